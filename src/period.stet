@@ -1,0 +1,73 @@
+// The time during which one treatment keeps a cow's milk out of the tank.
+import bytes { Bytes }
+
+// An unbroken stretch of time.
+pub data Span { start: Moment, end: Moment } where start < end
+
+// This is the boundary rule. Since a span has its start and not its end, the pieces of a split
+// period neither overlap nor leave a moment out.
+pub fn Span.covers(self, at: Moment) -> Bool { @start <= at < @end }
+
+// A period begins as one span, and corrections may split it into several.
+pub type Period { pub readonly spans: List<Span> = [] }
+  // The spans are in order and don't touch, so there's only one way to write each period.
+  claim every i in 1..@spans.size { @spans[i - 1].end < @spans[i].start }
+
+pub Period is Equal
+pub Period is Bytes
+
+pub fn Period.empty() -> Period { Period {} }
+
+pub fn Period.between(start: Moment, end: Moment) -> Period {
+  claim every at: Moment { result.covers(at) == (start <= at < end) }
+
+  if start < end { Period { spans: [Span { start, end }] } } else { Period {} }
+}
+
+pub fn Period.covers(self, at: Moment) -> Bool { @spans.any(span => span.covers(at)) }
+
+pub fn Period.without(self, cut: Span) -> Period {
+  // What's cut is cleared, and all the rest stays in force.
+  claim every at: Moment {
+    result.covers(at) == (@covers(at) and not cut.start <= at < cut.end)
+  }
+
+  var spans = List<Span>()
+  for span in @spans {
+    if span.start < cut.start { spans.push(Span { ..span, end: min(span.end, cut.start) }) }
+    if span.end > cut.end { spans.push(Span { ..span, start: max(span.start, cut.end) }) }
+  }
+
+  Period { spans }
+}
+
+pub fn Period.including(self, extra: Span) -> Period {
+  // The extra time is added, and nothing else changes.
+  claim every at: Moment {
+    result.covers(at) == (@covers(at) or extra.start <= at < extra.end)
+  }
+
+  var spans = List<Span>(), pending = extra
+  for index, span in @spans {
+    invariant every i in 1..spans.size { spans[i - 1].end < spans[i].start }
+    invariant if spans.last() is some(last) {
+      last.end < pending.start and (index == @spans.size or last.end < @spans[index].start)
+    }
+
+    invariant every at: Moment {
+      (spans.any(done => done.covers(at)) or pending.covers(at))
+        == (@spans[..index].any(seen => seen.covers(at)) or extra.covers(at))
+    }
+
+    if span.end < pending.start {
+      spans.push(span)
+    } else if pending.end < span.start {
+      spans.push(replace(edit pending, span))
+    } else {
+      pending = Span { start: min(pending.start, span.start), end: max(pending.end, span.end) }
+    }
+  }
+
+  spans.push(pending)
+  Period { spans }
+}
