@@ -1,0 +1,42 @@
+fn hour(n: Int) -> Moment { Moment.epoch() + 1h * n }
+fn span(start: Int, end: Int) -> Span { Span { start: hour(start), end: hour(end) } }
+
+fn penicillin(hours: Hours = 96) -> Treatment {
+  Treatment.new(Dose { cow: "17", medicine: "penicillin", given: hour(0), hours })
+}
+
+test "a dose withholds from when it's given, for the hours that were entered" {
+  expect penicillin().period.spans == [span(0, 96)]
+  expect not penicillin(hours: 0).withholds(hour(0))
+}
+
+test "a release and a hold change only their part" {
+  released = penicillin().corrected(:release(span(24, 48)))
+  expect released.period.spans == [span(0, 24), span(48, 96)]
+  expect released.corrected(:hold(span(90, 120))).period.spans == [span(0, 24), span(48, 120)]
+}
+
+test "a new time or length moves the whole period" {
+  expect penicillin().corrected(:amend(Amendment { hours: 48 })) == penicillin(hours: 48)
+  moved = penicillin().corrected(:amend(Amendment { given: hour(10) }))
+  expect moved.period.spans == [span(10, 106)]
+}
+
+test "earlier corrections are discarded only on request" {
+  held = penicillin().corrected(:hold(span(96, 120)))
+  expect held.corrected(:amend(Amendment { hours: 100 })) fails :needs_reset
+  expect held.corrected(:amend(Amendment { given: hour(1) })) fails :needs_reset
+  expect held.corrected(:amend(Amendment { hours: 100, reset: true })) == penicillin(hours: 100)
+
+  renamed = held.corrected(:amend(Amendment { cow: "71", medicine: "cloxacillin" }))
+  expect renamed.dose == Dose { ..held.dose, cow: "71", medicine: "cloxacillin" }
+  expect renamed.period == held.period
+}
+
+test "a retracted treatment withholds nothing, and can't be corrected" {
+  retracted = penicillin().corrected(:retract)
+  expect not retracted.withholds(hour(1))
+  expect retracted.corrected(:retract) == retracted
+  expect retracted.corrected(:hold(span(0, 1))) fails :retracted
+  expect retracted.corrected(:amend(Amendment { reset: true })) fails :retracted
+}
