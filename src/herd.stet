@@ -1,0 +1,136 @@
+// Every version of every treatment, and what was known of them at any time.
+import bytes { Bytes }
+import ./treatment { Cow, Treatment }
+
+// Treatments are numbered from 1, in the order that they were recorded.
+pub type Number = Int where it >= 1
+
+pub type Action = treated | released | held | amended | retracted
+
+// A change holds the treatment as it turned out, and not the request. So a later release with other
+// rules for corrections still gives the same answers about the past.
+pub type Change = add(List<Treatment>) | revise(Number, Action, Treatment)
+
+// What one command recorded.
+pub data Commit { recorded: Moment, note: Text = "", change: Change }
+
+pub Commit is Bytes { is_saved = true }
+
+// A treatment as it was known from `recorded` until its next version.
+pub data Version { recorded: Moment, note: Text, action: Action, treatment: Treatment }
+
+pub data Entry { number: Number, treatment: Treatment }
+
+// Treatment n's versions are `histories[n - 1]`, oldest first.
+pub type Herd {
+  pub readonly histories: List<List<Version>> = [],
+  pub readonly last_recorded: Moment = Moment.epoch(),
+}
+  claim every history in @histories {
+    every version in history { version.recorded <= @last_recorded }
+  }
+
+pub type InvalidCommit = out_of_order | unknown_treatment
+
+pub fn Herd.new() -> Herd { Herd {} }
+
+fn version_at(history: [Version], known: Moment) -> read Version? {
+  history.last_where(version => version.recorded <= known)
+}
+
+pub fn Herd.treatment(self, number: Number, known: Moment) -> Treatment? {
+  history = try @histories.get(number - 1)
+  (try version_at(history, known)).treatment
+}
+
+// The time to put on the next commit. It's later than all the others even if the clock has gone
+// back, or the commit would be filed behind the versions that it corrects.
+pub fn Herd.next_recorded(self, now: Moment) -> Moment { max(now, @last_recorded + 1us) }
+
+pub fn Herd.apply(edit self, commit: Commit) {
+  claim fails
+    == (commit.recorded <= old @last_recorded
+      or (commit.change is :revise(number, _, _) and number > old @histories.size))
+  claim if fails { identical(self, old self) } else { @last_recorded == commit.recorded }
+
+  // What was known earlier stays as it was.
+  claim every number: Number, known: Moment {
+    if known < commit.recorded {
+      @treatment(number, known) == (old self).treatment(number, known)
+    }
+  }
+
+  // A correction is known from when it's recorded, and touches no other treatment.
+  claim if succeeds and commit.change is :revise(revised, _, treatment) {
+    every number: Number, known: Moment {
+      @treatment(number, known)
+        == if number == revised and known >= commit.recorded {
+          some(treatment)
+        } else {
+          (old self).treatment(number, known)
+        }
+    }
+  }
+
+  // New treatments get the next numbers, and touch none of the others.
+  claim if succeeds and commit.change is :add(treatments) {
+    @histories.size == old @histories.size + treatments.size
+      and @histories[..old @histories.size] == old @histories
+      and every i, treatment in treatments {
+        @treatment(old @histories.size + i + 1, commit.recorded) == treatment
+      }
+  }
+
+  (recorded, note) = (commit.recorded, commit.note)
+  if recorded <= @last_recorded { fail InvalidCommit.out_of_order }
+  match commit.change {
+    :add(treatments) => for treatment in treatments {
+      @histories.push([Version { recorded, note, action: :treated, treatment }])
+    }
+    :revise(number, action, treatment) => {
+      if number > @histories.size { fail InvalidCommit.unknown_treatment }
+      @histories[number - 1].push(Version { recorded, note, action, treatment })
+    }
+  }
+
+  @last_recorded = recorded
+}
+
+// The treatments that `keep` accepts, each as it was known at that time, in order of number.
+pub fn Herd.entries(self, known: Moment, keep: fn(Treatment) -> Bool) -> List<Entry> {
+  var found = List<Entry>()
+  for index, history in @histories {
+    if version_at(history, known) is some(version) and keep(version.treatment) {
+      found.push(Entry { number: index + 1, treatment: version.treatment })
+    }
+  }
+
+  found
+}
+
+// Whether this is the treatment's newest version among those recorded by `known`.
+spec fn is_current(history: [Version], index: Int, known: Moment) -> Bool {
+  0 <= index < history.size
+    and history[index].recorded <= known
+    and every later in index + 1..history.size { history[later].recorded > known }
+}
+
+spec fn keeps_out(version: Version, cow: Cow, collection: Moment) -> Bool {
+  version.treatment.dose.cow == cow
+    and not version.treatment.is_retracted
+    and any span in version.treatment.period.spans { span.start <= collection < span.end }
+}
+
+// The treatments that kept milk out of a collection, as far as was known at that time.
+pub fn Herd.withheld(self, collection: Moment, known: Moment) -> List<Entry> {
+  // A cow is listed exactly when one of her periods, as it was then known, covers the collection.
+  claim every cow: Cow {
+    result.any(entry => entry.treatment.dose.cow == cow) == any history in @histories {
+      any index, version in history {
+        is_current(history, index, known) and keeps_out(version, cow, collection)
+      }
+    }
+  }
+
+  @entries(known, treatment => treatment.withholds(collection))
+}
