@@ -1,0 +1,64 @@
+fn written(records: [List<u8>]) -> (List<u8>, Head) {
+  var log = List<u8>(), head = Head {}
+  for record in records {
+    (frame, next) = head.frame(record)
+    log.extend(frame)
+    head = next
+  }
+
+  (log, head)
+}
+
+fn read_back(log: [u8], head: Head) -> List<List<u8>> {
+  var records = List<List<u8>>()
+  head.each_record(log, record => {
+    records.push(record)
+    true
+  })
+
+  records
+}
+
+fn sample() -> (List<u8>, Head) { written([copy "one".bytes, copy "two".bytes]) }
+
+test "records read back, whatever follows them" (records: List<List<u8>>, unfinished: List<u8>) {
+  (log, head) = written(records)
+  expect Head.decode(head.encode()) == head
+  expect read_back(log + unfinished, head) == records
+}
+
+test "a whole record that the head doesn't count is ignored" {
+  (log, head) = sample()
+  expect read_back(log + head.frame("three").0, head).size == 2
+}
+
+test "any flipped bit or lost end in the log is found" {
+  (log, head) = sample()
+  at = each(0..30)
+  expect log.size == 30
+  var flipped = copy log
+  flipped[at] ^= u8(1) << each(0..8)
+  expect read_back(flipped, head) fails BadRecord { .. }
+  expect read_back(log[..at], head) fails BadRecord { .. }
+}
+
+test "any flipped bit or lost end in the head is found" {
+  saved = sample().1.encode()
+  at = each(0..29)
+  expect saved.size == 29
+  var flipped = copy saved
+  flipped[at] ^= u8(1) << each(0..8)
+  expect Head.decode(flipped) is none and Head.decode(saved[..at]) is none
+}
+
+test "swapped records, and another store's log, are found" {
+  (log, head) = sample()
+  expect read_back(log[15..] + log[..15], head) fails BadRecord { offset: 0 }
+  other = written([copy "uno".bytes, copy "two".bytes]).0
+  expect read_back(other, head) fails BadRecord { .. }
+}
+
+test "a record that the reader rejects is reported" {
+  (log, head) = sample()
+  expect head.each_record(log, record => record == "one".bytes) fails BadRecord { offset: 15 }
+}
