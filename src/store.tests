@@ -1,0 +1,80 @@
+import system { FakeDisk }
+import ./treatment { Dose, Treatment }
+
+with Fs, Disk, FileInfo, FileControl = FakeDisk.new()
+
+fn treat(cow: treatment.Cow) {
+  dose = Dose { cow, medicine: "penicillin", given: Moment.epoch(), hours: 96 }
+  _ = change("farm", "", _ => Change.add([Treatment.new(dose)]))
+}
+
+fn cows() -> List<Text> {
+  snapshot("farm").herd.histories.map(history => copy history[0].treatment.dose.cow)
+}
+
+fn create_with_two_cows() {
+  expect create("farm")
+  treat("1")
+  treat("2")
+}
+
+test "records are kept, and creating the store again doesn't erase them" {
+  create_with_two_cows()
+  expect not create("farm")
+  expect cows() == ["1", "2"]
+}
+
+test "a folder without a store isn't an empty store" {
+  expect cows() fails StoreError.no_store
+  io.make_folders("farm")
+  expect cows() fails StoreError.no_store
+  expect treat("1") fails StoreError.no_store
+}
+
+test "a commit whose head was never saved leaves no trace" {
+  create_with_two_cows()
+  head = io.read("farm/herd.head")
+  treat("a cow that was never confirmed")
+  io.save("farm/herd.head", head)
+  expect cows() == ["1", "2"]
+
+  treat("3")
+  expect cows() == ["1", "2", "3"]
+  expect not io.read("farm/herd.log").contains("confirmed")
+}
+
+test "damage to the last record is reported, and isn't written over" {
+  create_with_two_cows()
+  var log = io.read("farm/herd.log")
+  log[log.size - 9] ^= 1
+  io.save("farm/herd.log", log)
+  expect cows() fails StoreError.bad_log(_)
+  expect treat("3") fails StoreError.bad_log(_)
+  expect create("farm") fails StoreError.bad_log(_)
+  expect io.read("farm/herd.log") == log
+}
+
+test "a lost log is reported" {
+  create_with_two_cows()
+  io.remove("farm/herd.log")
+  expect cows() fails StoreError.bad_log(0)
+}
+
+test "a lost or emptied head is reported, and isn't replaced" {
+  create_with_two_cows()
+  io.save("farm/herd.head", "")
+  expect cows() fails StoreError.bad_head
+  io.remove("farm/herd.head")
+  expect cows() fails StoreError.missing_head
+  expect create("farm") fails StoreError.missing_head
+}
+
+test "a full disk refuses a commit, and the store works once there's room" {
+  create_with_two_cows()
+  Fs.free_bytes = 0
+  expect treat("3") fails io.Error { reason: :full, .. }
+  expect cows() == ["1", "2"]
+  Fs.free_bytes = 1 << 20
+  treat("4")
+  expect cows() == ["1", "2", "4"]
+}
