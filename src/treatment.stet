@@ -26,6 +26,9 @@ pub fn Treatment.new(dose: Dose) -> Treatment { Treatment { dose, period: dose.p
 
 pub fn Treatment.withholds(self, at: Moment) -> Bool { not @is_retracted and @period.covers(at) }
 
+// Whether the period is still just the one that the dose gives.
+pub fn Treatment.is_as_entered(self) -> Bool { not @is_retracted and @period == @dose.period() }
+
 // The facts to replace. With `reset`, the period starts afresh from the dose.
 pub data Amendment {
   cow: Cow? = none,
@@ -84,6 +87,6 @@ fn Treatment.amended(self, amendment: Amendment) -> Treatment {
 
   // An earlier release could leave a hole in the new period, and dropping an earlier hold could
   // clear her too soon. Only the farmer can say which is right.
-  if @period != @dose.period() { fail Refusal.needs_reset }
+  if not @is_as_entered() { fail Refusal.needs_reset }
   Treatment.new(dose)
 }
