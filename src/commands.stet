@@ -48,17 +48,48 @@ pub fn Farm.treat(self, cows: [Text], options: Treat) -> Text {
   )
 }
 
-pub data Filter {
-  cow: Text?,  // only this cow's treatments
+pub data Question {
+  known: Text = "now",  // answer as known now, then (at the collection) or at a TIME
 }
 
-pub Filter is cli.Cli { cow as "--cow COW" }
+pub Question is cli.Cli { known as "--known WHEN" }
+
+pub fn Farm.withheld(self, collection_text: Str, options: Question) -> Text {
+  collection = @read_time("the collection", collection_text)
+  known = if options.known == "then" { some(collection) } else { @read_known(options.known) }
+  (herd, cutoff) = @open(known)
+  report.withheld(herd.withheld(collection, cutoff), collection, known, @local)
+}
+
+pub data Filter {
+  cow: Text?,           // only this cow's treatments
+  known: Text = "now",  // answer as known now or at a TIME
+}
+
+pub Filter is cli.Cli {
+  cow as "--cow COW"
+  known as "--known WHEN"
+}
 
 pub fn Farm.list(self, options: Filter) -> Text {
   cow = options.cow.map(text => read_cow(text))
-  herd = store.snapshot(@folder).herd
-  entries = herd.entries(herd.last_recorded, treatment => cow is none or treatment.dose.cow == cow)
+  (herd, cutoff) = @open(@read_known(options.known))
+  entries = herd.entries(cutoff, treatment => cow is none or treatment.dose.cow == cow)
   "{entries.size.with_noun("treatment", "treatments")}.\n" + report.treatments(entries, @local)
+}
+
+// Returns the records, and the last recording time that counts. With no `known`, they all count.
+fn Farm.open(self, known: Moment?) -> (Herd, Moment) {
+  store.Snapshot { herd, now } = store.snapshot(@folder)
+  @check_clock(herd, now)
+  cutoff = known else herd.last_recorded
+  if not herd.is_settled(cutoff, now) {
+    fail BadArgument {
+      message: "{format_time(cutoff, @local)} hasn't come yet, so what's known then may still change",
+    }
+  }
+
+  (herd, cutoff)
 }
 
 // Commits what `plan` returns, and shows the treatments that the command was about.
@@ -69,12 +100,13 @@ fn Farm.record<E>(
   is_shown: fn(herd.Entry) -> Bool,
 ) -> Text {
   var is_changed = false
-  herd = store.change(@folder, note, before => {
+  store.Snapshot { herd, now } = store.change(@folder, note, before => {
     change = plan(before)
     is_changed = change is not none
     change
-  }).herd
+  })
 
+  @check_clock(herd, now)
   outcome = if is_changed {
     "Recorded at {format_time(herd.last_recorded, @local)}.\n"
   } else {
@@ -96,12 +128,23 @@ fn Farm.check_dose(self, given: Moment, hours: Hours) {
   }
 }
 
+fn Farm.check_clock(self, herd: Herd, now: Moment) {
+  if now >= herd.last_recorded { return }
+  last = format_time(herd.last_recorded, @local)
+  warn("the clock is behind the last record, at {last}, so recording times may be too late")
+}
+
 fn warn(message: Str) { io.print_error("herd: warning: {message}") }
 
 fn Farm.read_time(self, name: Str, text: Str) -> Moment {
   notation.parse_time(text, @local) catch problem {
     fail BadArgument { message: "{name} {problem.message}" }
   }
+}
+
+// Returns none for "now".
+fn Farm.read_known(self, text: Str) -> Moment? {
+  if text == "now" { none } else { @read_time("--known", text) }
 }
 
 fn read_hours(text: Str) -> Hours {

@@ -47,6 +47,18 @@ pub fn Herd.treatment(self, number: Number, known: Moment) -> Treatment? {
 // back, or the commit would be filed behind the versions that it corrects.
 pub fn Herd.next_recorded(self, now: Moment) -> Moment { max(now, @last_recorded + 1us) }
 
+// Whether nothing more can be added to what was known at that time.
+pub fn Herd.is_settled(self, known: Moment, now: Moment) -> Bool {
+  // Unless the clock goes back, every later commit is recorded after a settled time.
+  claim every later: Moment {
+    if result and later >= now and @next_recorded(later) > @last_recorded {
+      @next_recorded(later) > known
+    }
+  }
+
+  known < now or known <= @last_recorded
+}
+
 pub fn Herd.apply(edit self, commit: Commit) {
   claim fails
     == (commit.recorded <= old @last_recorded

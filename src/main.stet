@@ -5,7 +5,7 @@ import cli
 import io
 import system
 import zone
-import ./commands { BadArgument, Farm, Filter, Treat }
+import ./commands { BadArgument, Farm, Filter, Question, Treat }
 import ./store { StoreError }
 
 // Keeps a dairy herd's treatments and withholding periods, with all that was known of them earlier.
@@ -20,9 +20,10 @@ Options is cli.Cli { folder as "STORE", command as "COMMAND" }
 type Cows = List<Text> where it.size > 0
 
 type Command =
-  | init                      // create an empty store
-  | treat(cows: Cows, Treat)  // record a treatment of one or more cows
-  | list(Filter)              // list the treatments
+  | init                            // create an empty store
+  | treat(cows: Cows, Treat)        // record a treatment of one or more cows
+  | withheld(time: Text, Question)  // list the cows whose milk is kept out of a collection
+  | list(Filter)                    // list the treatments
 
 const usage_error: u8 = 2
 const storage_error: u8 = 3
@@ -32,6 +33,7 @@ fn run(options: Options) -> Text {
   match options.command {
     :init => farm.init()
     :treat(cows, treat) => farm.treat(cows, treat)
+    :withheld(collection, question) => farm.withheld(collection, question)
     :list(filter) => farm.list(filter)
   }
 }

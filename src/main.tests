@@ -1,12 +1,21 @@
 // These tests run the real main on a simulated machine.
-import server/scenarios { CommandResult, run_command, write_file }
+import time
+import server/scenarios { CommandResult, move_clock, run_command, write_file }
+import ./notation
 
 // Runs a test's commands on a machine that has an empty store in the folder "farm".
 fn with_store(scene: fn()) {
   scenarios.run(main, autostart: false, () => {
+    set_clock("03-10T12:00")
     expect output("init") == "Created an empty store.\n"
     scene()
   })
+}
+
+// Sets the machine's date to this day and time of 2020.
+fn set_clock(text: Str) {
+  target = time.parse("2020-{text}:00Z") else panic("that's a time")
+  move_clock(target - Clock.now())
 }
 
 // Runs a command that has to succeed with no warning.
@@ -20,6 +29,11 @@ fn output(command: Str) -> Text {
 fn rows(command: Str) -> List<Text> {
   lines = output(command).replace("2020-", "").replace("+00:00", "").lines()
   lines[min(2, lines.size)..].map(line => line.words().list().join(" "))
+}
+
+// The cow of each treatment that withholds milk from a collection in 2020.
+fn cows(question: Str) -> List<Text> {
+  rows("withheld 2020-{question}").map(row => copy row.words().list()[1])
 }
 
 fn failure(exit_code: Int, message: Str) -> CommandResult {
@@ -100,5 +114,65 @@ test "a missing or damaged store gives no answer" with scenarios {
       3,
       "the store is damaged, or from a newer release: herd.log can't be read from byte 0",
     )
+  })
+}
+
+test "a collection at the start of a period is withheld, and one at its end isn't" with scenarios {
+  with_store(() => {
+    _ = output("treat 17 {penicillin}")
+    expect cows("03-01T07:59:59.999999") == [] and cows("03-01T08:00") == ["17"]
+    expect cows("03-05T07:59:59.999999") == ["17"] and cows("03-05T08:00") == []
+  })
+}
+
+test "a treatment that was recorded late wasn't known that morning" with scenarios {
+  with_store(() => {
+    set_clock("03-01T09:00")
+    _ = output("treat 17 {penicillin}")
+    set_clock("03-02T18:00")
+    _ = output("treat 9 {penicillin}")
+    _ = output("treat 17 --medicine meloxicam --given 2020-03-01T08:00 --withhold 5d")
+
+    expect cows("03-02T06:00 --known then") == ["17"]
+    expect cows("03-02T06:00 --known 2020-03-02T17:59") == ["17"]
+    expect cows("03-02T06:00") == ["9", "17", "17"]
+    expect output("withheld 2020-03-02T06:00")
+      .starts_with("2 cows withheld at 2020-03-02T06:00+00:00, as known now.\n")
+    expect output("withheld 2020-03-01T08:30 --known then")
+      == "0 cows withheld at 2020-03-01T08:30+00:00, as known at 2020-03-01T08:30+00:00.\n"
+    expect rows("list --known 2020-03-02T06:00").size == 1
+  })
+}
+
+test "the recording time that's printed is the first at which it was known" with scenarios {
+  with_store(() => {
+    recorded =
+      output("treat 17 {penicillin}").lines()[0].trim_prefix("Recorded at ").trim_suffix(".")
+    moment = notation.parse_time(recorded, zone.Zone.new_utc())
+    expect cows("03-02T06:00 --known {recorded}") == ["17"]
+    expect cows("03-02T06:00 --known {time.format(moment - 1us)}") == []
+  })
+}
+
+test "a future collection can be asked about, but not future knowledge" with scenarios {
+  with_store(() => {
+    set_clock("03-01T09:00")
+    _ = output("treat 17 {penicillin}")
+    expect cows("03-02T06:00") == ["17"]
+    expect run_command("farm withheld 2020-03-02T06:00 --known then")
+      == failure(2, "2020-03-02T06:00+00:00 hasn't come yet, so what's known then may still change")
+  })
+}
+
+test "a clock that goes back hides no record and backdates none" with scenarios {
+  with_store(() => {
+    _ = output("treat 17 {penicillin}")
+    set_clock("03-02T00:00")
+    expect run_command("farm treat 9 {penicillin}").stderr.contains("the clock is behind")
+    answer = run_command("farm withheld 2020-03-02T06:00")
+    expect answer.stdout.starts_with("2 cows") and answer.stderr.contains("the clock is behind")
+
+    set_clock("03-11T00:00")
+    expect cows("03-02T06:00 --known 2020-03-09T00:00") == []
   })
 }

@@ -15,6 +15,17 @@ pub fn treatments(entries: [Entry], local: Zone) -> Text {
   )
 }
 
+// `known` is none for an answer from all that has been recorded.
+pub fn withheld(entries: [Entry], collection: Moment, known: Moment?, local: Zone) -> Text {
+  cows = Set.of(entries.map(entry => copy entry.treatment.dose.cow)).size.with_noun("cow", "cows")
+  knowledge = if known is some(time) { "at {format_time(time, local)}" } else { "now" }
+
+  // Shorter tags go first, so that 9 comes before 17.
+  by_cow = entries.sorted_by(entry => (entry.treatment.dose.cow.size, entry.treatment.dose.cow[..]))
+  "{cows} withheld at {format_time(collection, local)}, as known {knowledge}.\n"
+    + treatments(by_cow, local)
+}
+
 fn cells(number: Int, treatment: Treatment, local: Zone) -> List<Text> {
   dose = treatment.dose
   given = format_time(dose.given, local)
