@@ -5,11 +5,12 @@ import system
 import unicode
 import zone { Zone }
 import ./changes
-import ./herd { Change, Herd }
+import ./herd { Change, Herd, Number }
 import ./notation { format_time }
+import ./period { Span }
 import ./report
 import ./store
-import ./treatment { Cow, Dose, Hours, Treatment }
+import ./treatment { Amendment, Correction, Cow, Dose, Hours }
 
 pub data BadArgument { message: Text }
 
@@ -45,6 +46,89 @@ pub fn Farm.treat(self, cows: [Text], options: Treat) -> Text {
     options.note,
     herd => changes.to_treat(herd, doses),
     entry => wanted.has(entry.treatment.dose) and entry.treatment.is_as_entered(),
+  )
+}
+
+pub data Release {
+  start: Text,      // the first moment at which this treatment doesn't withhold
+  end: Text?,       // when the rest of its period resumes. Without this, it doesn't
+  note: Text = "",  // a remark for the history
+}
+
+pub Release is cli.Cli {
+  start as "--from TIME"
+  end as "--until TIME"
+}
+
+pub fn Farm.release(self, number: Number, options: Release) -> Text {
+  end = if options.end is some(text) { @read_time("--until", text) } else { notation.latest }
+  @correct(number, :release(span_of(@read_time("--from", options.start), end)), options.note)
+}
+
+pub data Hold {
+  start: Text,      // the first moment to withhold
+  end: Text,        // when the hold ends
+  note: Text = "",  // a remark for the history
+}
+
+pub Hold is cli.Cli {
+  start as "--from TIME"
+  end as "--until TIME"
+}
+
+pub fn Farm.hold(self, number: Number, options: Hold) -> Text {
+  part = span_of(@read_time("--from", options.start), @read_time("--until", options.end))
+  @correct(number, :hold(part), options.note)
+}
+
+pub data Amend {
+  cow: Text?,       // the cow that was really treated
+  medicine: Text?,  // what she was really given
+  given: Text?,     // when she was really given it
+  withhold: Text?,  // the right length of the period
+  reset: Bool,      // discard earlier releases and holds
+  note: Text = "",  // a remark for the history
+} where reset or [cow, medicine, given, withhold].any(fact => fact is not none), "say what to amend"
+
+pub Amend is cli.Cli {
+  cow as "--cow COW"
+  medicine as "--medicine NAME"
+  given as "--given TIME"
+  withhold as "--withhold LENGTH"
+}
+
+pub fn Farm.amend(self, number: Number, options: Amend) -> Text {
+  amendment = Amendment {
+    cow: options.cow.map(text => read_cow(text)),
+    medicine: options.medicine.map(text => read_medicine(text)),
+    given: options.given.map(text => @read_time("--given", text)),
+    hours: options.withhold.map(text => read_hours(text)),
+    reset: options.reset,
+  }
+
+  @correct(number, :amend(amendment), options.note)
+}
+
+pub data Retract is cli.Cli {
+  note: Text = "",  // a remark for the history
+}
+
+pub fn Farm.retract(self, number: Number, options: Retract) -> Text {
+  @correct(number, :retract, options.note)
+}
+
+fn Farm.correct(self, number: Number, correction: Correction, note: Str) -> Text {
+  @record(
+    note,
+    herd => {
+      change = changes.to_correct(herd, number, correction)
+      if change is some(:revise(_, :amended, amended)) {
+        @check_dose(amended.dose.given, amended.dose.hours)
+      }
+
+      change
+    },
+    entry => entry.number == number,
   )
 }
 
@@ -145,6 +229,14 @@ fn Farm.read_time(self, name: Str, text: Str) -> Moment {
 // Returns none for "now".
 fn Farm.read_known(self, text: Str) -> Moment? {
   if text == "now" { none } else { @read_time("--known", text) }
+}
+
+fn span_of(start: Moment, end: Moment) -> Span {
+  if start >= end {
+    fail BadArgument { message: "--from has to be before --until" }
+  }
+
+  Span { start, end }
 }
 
 fn read_hours(text: Str) -> Hours {

@@ -5,7 +5,9 @@ import cli
 import io
 import system
 import zone
-import ./commands { BadArgument, Farm, Filter, Question, Treat }
+import ./changes
+import ./commands { Amend, BadArgument, Farm, Filter, Hold, Question, Release, Retract, Treat }
+import ./herd { Number }
 import ./store { StoreError }
 
 // Keeps a dairy herd's treatments and withholding periods, with all that was known of them earlier.
@@ -20,11 +22,16 @@ Options is cli.Cli { folder as "STORE", command as "COMMAND" }
 type Cows = List<Text> where it.size > 0
 
 type Command =
-  | init                            // create an empty store
-  | treat(cows: Cows, Treat)        // record a treatment of one or more cows
-  | withheld(time: Text, Question)  // list the cows whose milk is kept out of a collection
-  | list(Filter)                    // list the treatments
+  | init                                 // create an empty store
+  | treat(cows: Cows, Treat)             // record a treatment of one or more cows
+  | release(treatment: Number, Release)  // take part of a treatment's period away
+  | hold(treatment: Number, Hold)        // add time to a treatment's period
+  | amend(treatment: Number, Amend)      // correct a treatment's cow, medicine, time or length
+  | retract(treatment: Number, Retract)  // record that a treatment never happened
+  | withheld(time: Text, Question)       // list the cows whose milk is kept out of a collection
+  | list(Filter)                         // list the treatments
 
+const refused: u8 = 1
 const usage_error: u8 = 2
 const storage_error: u8 = 3
 
@@ -33,6 +40,10 @@ fn run(options: Options) -> Text {
   match options.command {
     :init => farm.init()
     :treat(cows, treat) => farm.treat(cows, treat)
+    :release(number, release) => farm.release(number, release)
+    :hold(number, hold) => farm.hold(number, hold)
+    :amend(number, amend) => farm.amend(number, amend)
+    :retract(number, retract) => farm.retract(number, retract)
     :withheld(collection, question) => farm.withheld(collection, question)
     :list(filter) => farm.list(filter)
   }
@@ -57,6 +68,7 @@ fn main() -> u8 {
   options = cli.read<Options>("herd", reject_repeats: true) catch e { return cli.report(e) }
   output = run(options) catch failure {
     return match failure {
+      changes.Refused(e) => report_error(refused, "treatment {e.number} {e.reason}")
       BadArgument(e) => report_error(usage_error, e.message)
       zone.UnknownZone(e) => report_error(usage_error, "{e}")
       StoreError(problem) => report_error(storage_error, describe(problem))

@@ -1,6 +1,6 @@
 // These tests run the real main on a simulated machine.
 import time
-import server/scenarios { CommandResult, move_clock, run_command, write_file }
+import server/scenarios { CommandResult, move_clock, read_file_bytes, run_command, write_file }
 import ./notation
 
 // Runs a test's commands on a machine that has an empty store in the folder "farm".
@@ -174,5 +174,75 @@ test "a clock that goes back hides no record and backdates none" with scenarios 
 
     set_clock("03-11T00:00")
     expect cows("03-02T06:00 --known 2020-03-09T00:00") == []
+  })
+}
+
+test "a correction splits a period, and the original is still known earlier" with scenarios {
+  with_store(() => {
+    _ = output("treat 17 {penicillin}")
+    set_clock("03-12T12:00")
+    expect rows("release 1 --from 2020-03-02T00:00 --until 2020-03-03T00:00")
+      == ["1 17 penicillin 03-01T08:00 96h 03-01T08:00 to 03-02T00:00, 03-03T00:00 to 03-05T08:00"]
+    expect cows("03-01T18:00") == ["17"] and cows("03-03T00:00") == ["17"]
+    expect cows("03-02T00:00") == []
+    expect cows("03-02T00:00 --known 2020-03-11T00:00") == ["17"]
+  })
+}
+
+test "shortening one period never clears her from another" with scenarios {
+  with_store(() => {
+    _ = output("treat 17 {penicillin}")
+    _ = output("treat 17 --medicine meloxicam --given 2020-03-02T08:00 --withhold 2d")
+    _ = output(each("release 1 --from 2020-03-02T00:00", "amend 1 --withhold 1h", "retract 1"))
+    expect cows("03-03T06:00") == ["17"]
+    expect cows("03-04T18:00") == []
+  })
+}
+
+test "a treatment of the wrong cow moves to the right one, with its hold" with scenarios {
+  with_store(() => {
+    _ = output("treat 17 {penicillin}")
+    _ = output("hold 1 --from 2020-03-05T08:00 --until 2020-03-07T08:00")
+    set_clock("03-12T12:00")
+    _ = output("amend 1 --cow 71")
+    expect cows("03-06T06:00") == ["71"]
+    expect cows("03-06T06:00 --known 2020-03-11T00:00") == ["17"]
+
+    expect run_command("farm amend 1 --withhold 5d") == failure(
+      1,
+      "treatment 1 has corrections to part of its period. To discard them, add --reset",
+    )
+    expect rows("amend 1 --withhold 5d --reset --medicine cloxacillin --given 2020-03-01T09:00")
+      == ["1 71 cloxacillin 03-01T09:00 120h 03-01T09:00 to 03-06T09:00"]
+  })
+}
+
+test "a treatment that's entered again after a correction withholds in full" with scenarios {
+  with_store(() => {
+    _ = output("treat 17 {penicillin}")
+    _ = output(each("release 1 --from 2020-03-02T00:00", "retract 1"))
+    expect rows("treat 17 {penicillin}")
+      == ["2 17 penicillin 03-01T08:00 96h 03-01T08:00 to 03-05T08:00"]
+  })
+}
+
+test "a correction that's refused or changes nothing isn't recorded" with scenarios {
+  with_store(() => {
+    _ = output("treat 17 9 {penicillin}")
+    expect rows("retract 2") == ["2 9 penicillin 03-01T08:00 96h retracted"]
+    log = read_file_bytes("farm/herd.log")
+
+    expect run_command("farm retract 3") == failure(1, "treatment 3 doesn't exist")
+    expect run_command("farm amend 2 --cow 4")
+      == failure(1, "treatment 2 was retracted, so record a new treatment in its place")
+    expect run_command("farm hold 1 --from 2020-03-09T00:00 --until 2020-03-09T00:00")
+      == failure(2, "--from has to be before --until")
+    expect run_command("farm amend 1 --given 9999-12-29T00:00")
+      == failure(2, "the period has to end before 9999-12-30")
+    expect run_command("farm amend 1").exit_code == 2
+    expect run_command("farm retract 0").exit_code == 2
+    expect output("release 1 --from 2020-03-05T08:00").starts_with("Nothing was recorded")
+    expect output("retract 2").starts_with("Nothing was recorded")
+    expect read_file_bytes("farm/herd.log") == log
   })
 }
