@@ -162,6 +162,13 @@ pub fn Farm.list(self, options: Filter) -> Text {
   "{entries.size.with_noun("treatment", "treatments")}.\n" + report.treatments(entries, @local)
 }
 
+pub fn Farm.history(self, options: Filter) -> Text {
+  cow = options.cow.map(text => read_cow(text))
+  (herd, cutoff) = @open(@read_known(options.known))
+  versions = herd.versions(cutoff, treatment => cow is none or treatment.dose.cow == cow)
+  report.history(versions, @local)
+}
+
 // Returns the records, and the last recording time that counts. With no `known`, they all count.
 fn Farm.open(self, known: Moment?) -> (Herd, Moment) {
   store.Snapshot { herd, now } = store.snapshot(@folder)

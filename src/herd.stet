@@ -120,6 +120,20 @@ pub fn Herd.entries(self, known: Moment, keep: fn(Treatment) -> Bool) -> List<En
   found
 }
 
+// The versions recorded by that time, oldest first, of each treatment that `keep` accepted in any
+// of them. So a cow's history shows where a treatment went if it was moved to another cow.
+pub fn Herd.versions(self, known: Moment, keep: fn(Treatment) -> Bool) -> List<(Number, Version)> {
+  var found = List<(Number, Version)>()
+  for index, history in @histories {
+    versions = history.filter(version => version.recorded <= known)
+    if not versions.any(version => keep(version.treatment)) { continue }
+    for version in take versions { found.push((index + 1, version)) }
+  }
+
+  found.sort_by(((_, version)) => version.recorded)
+  found
+}
+
 // Whether this is the treatment's newest version among those recorded by `known`.
 spec fn is_current(history: [Version], index: Int, known: Moment) -> Bool {
   0 <= index < history.size

@@ -30,6 +30,7 @@ type Command =
   | retract(treatment: Number, Retract)  // record that a treatment never happened
   | withheld(time: Text, Question)       // list the cows whose milk is kept out of a collection
   | list(Filter)                         // list the treatments
+  | history(Filter)                      // list every record and correction, oldest first
 
 const refused: u8 = 1
 const usage_error: u8 = 2
@@ -46,6 +47,7 @@ fn run(options: Options) -> Text {
     :retract(number, retract) => farm.retract(number, retract)
     :withheld(collection, question) => farm.withheld(collection, question)
     :list(filter) => farm.list(filter)
+    :history(filter) => farm.history(filter)
   }
 }
 

@@ -246,3 +246,37 @@ test "a correction that's refused or changes nothing isn't recorded" with scenar
     expect read_file_bytes("farm/herd.log") == log
   })
 }
+
+// A history's rows, each with just the day of its recording time.
+fn history(options: Str) -> List<Text> {
+  rows("history {options}").map(row => "{row[..5]} {row.cut(' ').1 else ""}")
+}
+
+test "the history has every version, in the order that they were recorded" with scenarios {
+  with_store(() => {
+    expect output("history") == "0 records.\n"
+    _ = output("treat 17 9 {penicillin} --note mastitis")
+    set_clock("03-11T12:00")
+    _ = output("amend 1 --cow 71 --note 'wrong tag'")
+    set_clock("03-12T12:00")
+    _ = output("release 1 --from 2020-03-04T08:00")
+
+    all_rows = history("")
+    expect all_rows == [
+      "03-10 treated 1 17 penicillin 03-01T08:00 96h 03-01T08:00 to 03-05T08:00 mastitis",
+      "03-10 treated 2 9 penicillin 03-01T08:00 96h 03-01T08:00 to 03-05T08:00 mastitis",
+      "03-11 amended 1 71 penicillin 03-01T08:00 96h 03-01T08:00 to 03-05T08:00 wrong tag",
+      "03-12 released 1 71 penicillin 03-01T08:00 96h 03-01T08:00 to 03-04T08:00",
+    ]
+    expect history("--cow 17") == [all_rows[0], all_rows[2], all_rows[3]]
+    expect history("--known 2020-03-11T00:00") == all_rows[..2]
+    expect history("--cow 71 --known 2020-03-11T00:00") == []
+  })
+}
+
+test "a note can't forge a row" with scenarios {
+  with_store(() => {
+    _ = output("treat 17 {penicillin} --note 'one\ntwo'")
+    expect history("").size == 1
+  })
+}

@@ -1,7 +1,7 @@
 // The tables that the commands print.
 import unicode
 import zone { Zone }
-import ./herd { Entry }
+import ./herd { Entry, Number, Version }
 import ./notation { format_time }
 import ./treatment { Treatment }
 
@@ -26,7 +26,20 @@ pub fn withheld(entries: [Entry], collection: Moment, known: Moment?, local: Zon
     + treatments(by_cow, local)
 }
 
-fn cells(number: Int, treatment: Treatment, local: Zone) -> List<Text> {
+pub fn history(versions: [(Number, Version)], local: Zone) -> Text {
+  summary = "{versions.size.with_noun("record", "records")}.\n"
+  if versions.is_empty() { return summary }
+
+  var rows: List<List<Text>> = [["RECORDED", "ACTION"] + columns + ["NOTE"]]
+  for (number, version) in versions {
+    event: List<Text> = [format_time(version.recorded, local), version.action.name]
+    rows.push(event + cells(number, version.treatment, local) + [version.note])
+  }
+
+  summary + unicode.format_table(rows, [])
+}
+
+fn cells(number: Number, treatment: Treatment, local: Zone) -> List<Text> {
   dose = treatment.dose
   given = format_time(dose.given, local)
   ["{number}", dose.cow, dose.medicine, given, "{dose.hours}h", describe_period(treatment, local)]
