@@ -1,6 +1,10 @@
 // These tests run the real main on a simulated machine.
+import tasks
 import time
-import server/scenarios { CommandResult, move_clock, read_file_bytes, run_command, write_file }
+import server/scenarios {
+  CommandResult, check_all_or_nothing, check_concurrent, move_clock, power_loss, wait,
+  read_file_bytes, run_command, write_file,
+}
 import ./notation
 
 // Runs a test's commands on a machine that has an empty store in the folder "farm".
@@ -278,5 +282,70 @@ test "a note can't forge a row" with scenarios {
   with_store(() => {
     _ = output("treat 17 {penicillin} --note 'one\ntwo'")
     expect history("").size == 1
+  })
+}
+
+// Commands that work on the store that `with_records` makes.
+table Sample | arguments: Str {
+  init       | "farm init"
+  treat      | "farm treat 4 5 6 --medicine meloxicam --given 2020-03-02T08:00 --withhold 5d"
+  release    | "farm release 1 --from 2020-03-02T00:00 --until 2020-03-03T00:00"
+  hold       | "farm hold 1 --from 2020-03-02T12:00 --until 2020-03-09T00:00"
+  amend      | "farm amend 1 --cow 71 --withhold 7d --reset"
+  retract    | "farm retract 1"
+  withheld   | "farm withheld 2020-03-02T06:00"
+}
+
+fn with_records(scene: fn()) {
+  with_store(() => {
+    _ = output("treat 17 9 {penicillin}")
+    scene()
+  })
+}
+
+test "whatever fails, a change is made whole or not at all" with scenarios {
+  sample = each(Sample.treat, :release, :hold, :amend, :retract)
+  with_records(() => check_all_or_nothing(sample.arguments, reads: ["farm list"], ignored_files: [
+    "farm/herd.log", "farm/herd.head",
+  ]))
+}
+
+test "whatever fails, the first change is made whole or not at all" with scenarios {
+  with_store(
+    () => check_all_or_nothing(Sample.treat.arguments, reads: ["farm list"], ignored_files: [
+      "farm/herd.log", "farm/herd.head",
+    ])
+  )
+}
+
+test "whatever fails, a store is created whole or not at all" with scenarios {
+  scenarios.run(main, autostart: false, () => check_all_or_nothing("farm init", reads: [
+    "farm list",
+  ]))
+}
+
+test "two commands at once act as if one ran after the other" with scenarios {
+  set_time_limit(120s)
+  (first, second) = (each(Sample.all), each(Sample.all))
+  with_records(() => check_concurrent(first.arguments, second.arguments, reads: ["farm list"]))
+}
+
+test "an answer about the past stands, even if a correction was being committed" with scenarios {
+  with_records(() => {
+    // A clock that jumps back can file a commit before a time that was already asked about.
+    (_, (question, answer)) = simulate(
+      except: [:clock_jump],
+      () => tasks.all(
+        () => run_command(Sample.retract.arguments),
+        () => {
+          wait(1ms * each(0, 2, 5, 20))
+          asked = "{Sample.withheld.arguments} --known {time.format(Clock.now() - 1us)}"
+          (copy asked, run_command(asked))
+        },
+      ),
+    )
+
+    power_loss()
+    if answer.exit_code == 0 { expect run_command(question) == answer }
   })
 }
