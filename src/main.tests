@@ -349,3 +349,96 @@ test "an answer about the past stands, even if a correction was being committed"
     if answer.exit_code == 0 { expect run_command(question) == answer }
   })
 }
+
+// The model below is written from the spec. It keeps a flag for each hour of each treatment, and a
+// copy of everything after each step. The numbers are small, so that periods often meet.
+type Hour = Int where 0 <= it <= 4
+type Tag = Int where 1 <= it <= 2
+type Which = Int where 1 <= it <= 3
+
+type Step =
+  | treat(Tag, given: Hour, length: Hour)
+  | release(Which, Hour, Hour)
+  | hold(Which, Hour, Hour)
+  | move(Which, Tag)
+  | restate(Which, length: Hour)
+  | retract(Which)
+
+type Steps = List<Step> where it.size <= 10
+
+data Modeled { cow: Int, given: Int, length: Int, flags: [Bool; 9], is_retracted: Bool = false }
+
+fn modeled(cow: Int, given: Int, length: Int) -> Modeled {
+  var flags = [false; 9]
+  for n in given..given + length { flags[n] = true }
+  Modeled { cow, given, length, flags }
+}
+
+// Takes the step in the model, and returns the exit code that the command should give.
+fn take_step(edit model: List<Modeled>, step: Step) -> Int {
+  match step {
+    :treat(cow, given, length) => model.push_unique(modeled(cow, given, length))
+    :retract(n) => {
+      if n > model.size { return 1 }
+      model[n - 1].is_retracted = true
+    }
+    :release(n, start, end) | :hold(n, start, end) => {
+      if start >= end { return 2 }
+      if n > model.size or model[n - 1].is_retracted { return 1 }
+      for hour in start..end { model[n - 1].flags[hour] = step is :hold(_, _, _) }
+    }
+    :move(n, cow) => {
+      if n > model.size or model[n - 1].is_retracted { return 1 }
+      model[n - 1].cow = cow
+    }
+    :restate(n, length) => {
+      if n > model.size or model[n - 1].is_retracted { return 1 }
+      model[n - 1] = modeled(model[n - 1].cow, model[n - 1].given, length)
+    }
+  }
+
+  0
+}
+
+fn at(hour: Int) -> Text { "2020-03-01T{hour.zero_pad(2)}:00" }
+
+fn command_for(step: Step) -> Text {
+  match step {
+    :treat(cow, given, length) =>
+      "treat {cow} --medicine m --given {at(given)} --withhold {length}h"
+    :release(n, start, end) => "release {n} --from {at(start)} --until {at(end)}"
+    :hold(n, start, end) => "hold {n} --from {at(start)} --until {at(end)}"
+    :move(n, cow) => "amend {n} --cow {cow}"
+    :restate(n, length) => "amend {n} --withhold {length}h --reset"
+    :retract(n) => "retract {n}"
+  }
+}
+
+test "every answer, as known at every time, matches the model" (steps: Steps) with scenarios {
+  set_time_limit(120s)
+  with_store(() => {
+    var model = List<Modeled>(), knowledge = List<(Text, List<Modeled>)>()
+    for day, step in [Step.treat(1, 0, 4), Step.treat(1, 2, 4)] + steps {
+      set_clock("03-{11 + day}T12:00")
+      expect run_command("farm {command_for(step)}").exit_code == take_step(edit model, step)
+      knowledge.push(("2020-03-{11 + day}T13:00", model))
+    }
+
+    set_clock("04-01T00:00")
+    for (known, treatments) in knowledge {
+      for hour in 0..9 {
+        var expected = List<Text>()
+        for cow in 1..=2 {
+          for index, one in treatments {
+            if one.cow == cow and one.flags[hour] and not one.is_retracted {
+              expected.push("{index + 1} {cow} m")
+            }
+          }
+        }
+
+        found = rows("withheld {at(hour)} --known {known}")
+        expect found.map(row => row.words().list()[..3].join(" ")) == expected
+      }
+    }
+  })
+}
