@@ -3,16 +3,44 @@
 import ./herd { Action, Change, Herd, Number }
 import ./treatment { Correction, Dose, Treatment }
 
+spec fn is_in_full(treatment: Treatment, dose: Dose) -> Bool {
+  treatment.dose == dose and every at: Moment {
+    treatment.withholds(at) == (dose.given <= at < dose.given + 1h * dose.hours)
+  }
+}
+
+spec fn is_on_record(herd: Herd, dose: Dose) -> Bool {
+  any number: Number {
+    herd.treatment(number, herd.last_recorded) is some(treatment) and is_in_full(treatment, dose)
+  }
+}
+
+fn doses_on_record(herd: Herd) -> List<Dose> {
+  claim every dose in result { is_on_record(herd, dose) }
+
+  herd
+    .entries(herd.last_recorded, treatment => treatment.is_as_entered())
+    .map(entry => entry.treatment.dose)
+}
+
 pub fn to_treat(herd: Herd, doses: [Dose]) -> Change? {
-  var known = Set<Dose>()
-  for entry in herd.entries(herd.last_recorded, treatment => treatment.is_as_entered()) {
-    known.add(entry.treatment.dose)
+  // A dose is only left out if it's already on record, with its whole period in force.
+  claim every dose in doses {
+    is_on_record(herd, dose)
+      or (result is some(:add(added)) and added.any(treatment => is_in_full(treatment, dose)))
   }
 
-  var treatments = List<Treatment>()
-  for dose in doses {
-    if known.has(dose) { continue }
-    known.add(dose)
+  var seen = Set.of(doses_on_record(herd)), treatments = List<Treatment>()
+  for index, dose in doses {
+    invariant every earlier in doses[..index] { seen.has(earlier) }
+    invariant every other: Dose {
+      if seen.has(other) {
+        is_on_record(herd, other) or treatments.any(treatment => is_in_full(treatment, other))
+      }
+    }
+
+    if seen.has(dose) { continue }
+    seen.add(dose)
     treatments.push(Treatment.new(dose))
   }
 

@@ -84,6 +84,15 @@ pub fn Herd.apply(edit self, commit: Commit) {
     }
   }
 
+  // A cow that another treatment withholds stays withheld, whatever is done to this one.
+  claim every number: Number, collection: Moment, known: Moment {
+    if not (commit.change is :revise(revised, _, _) and revised == number) {
+      if (old self).treatment(number, known) is some(other) and other.withholds(collection) {
+        @withheld(collection, known).any(entry => entry.treatment.dose.cow == other.dose.cow)
+      }
+    }
+  }
+
   // New treatments get the next numbers, and touch none of the others.
   claim if succeeds and commit.change is :add(treatments) {
     @histories.size == old @histories.size + treatments.size
@@ -155,6 +164,17 @@ pub fn Herd.withheld(self, collection: Moment, known: Moment) -> List<Entry> {
       any index, version in history {
         is_current(history, index, known) and keeps_out(version, cow, collection)
       }
+    }
+  }
+
+  // It gives just the treatments that cover it, each in the version that was known.
+  claim every entry in result {
+    @treatment(entry.number, known) == entry.treatment and entry.treatment.withholds(collection)
+  }
+
+  claim every number: Number {
+    if @treatment(number, known) is some(treatment) and treatment.withholds(collection) {
+      result.has(Entry { number, treatment })
     }
   }
 
