@@ -1,0 +1,31 @@
+#!/bin/sh
+# Runs each command on 200,000 treatments: one a year for 10,000 cows, over 20 years.
+set -eu
+export TZ=UTC
+cows=$(seq 10000)
+
+# Runs a command, and checks the start of what it prints.
+expect() {
+  start=$1
+  shift
+  "$PROGRAM" farm "$@" > out
+  head -n 1 out | grep -q "^$start" || { echo "$*: expected $start, but got $(head -n 1 out)"; exit 1; }
+}
+
+expect Created init
+for year in $(seq 2001 2020); do
+  expect Recorded treat $cows --medicine penicillin --given "$year-03-01T08:00" --withhold 4d
+done
+before=$(sed -n 's/^Recorded at \(.*\)\.$/\1/p' out)
+
+expect Recorded release 200000 --from 2020-03-02T00:00 --until 2020-03-03T00:00
+expect Recorded retract 199999
+expect Recorded amend 199998 --withhold 1h
+expect Recorded hold 1 --from 2020-03-06T00:00 --until 2020-03-07T00:00
+
+expect '9,997 cows' withheld 2020-03-02T06:00
+expect '10,000 cows' withheld 2020-03-02T06:00 --known "$before"
+expect '1 cow ' withheld 2020-03-06T06:00
+expect '200,000 treatments' list
+expect '200,004 records' history
+expect '21 records' history --cow 10000
