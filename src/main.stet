@@ -35,6 +35,7 @@ type Command =
 const refused: u8 = 1
 const usage_error: u8 = 2
 const storage_error: u8 = 3
+const closed_pipe: u8 = 141
 
 fn run(options: Options) -> Text {
   farm = Farm { folder: options.folder.path(), local: zone.local(system.time_zone()) }
@@ -79,6 +80,7 @@ fn main() -> u8 {
   }
 
   io.write_stdout(output) catch e {
+    if e.reason is :closed { return closed_pipe }
     return report_error(
       storage_error,
       "the command finished, but its output was lost: {e.unquoted()}",

@@ -3,7 +3,7 @@ import tasks
 import time
 import server/scenarios {
   CommandResult, check_all_or_nothing, check_concurrent, move_clock, power_loss, wait,
-  read_file_bytes, run_command, write_file,
+  read_file_bytes, run_command, start_command, write_file,
 }
 import ./notation
 
@@ -282,6 +282,14 @@ test "a note can't forge a row" with scenarios {
   with_store(() => {
     _ = output("treat 17 {penicillin} --note 'one\ntwo'")
     expect history("").size == 1
+  })
+}
+
+test "a reader that goes away ends the command with 141" with scenarios {
+  with_store(() => {
+    process = start_command("farm list")
+    process.close_output()
+    expect process.wait_for_exit(1m) == 141
   })
 }
 
