@@ -50,6 +50,12 @@ pub fn to_treat(herd: Herd, doses: [Dose]) -> Change? {
 pub data Refused { number: Number, reason: Text }
 
 pub fn to_correct(herd: Herd, number: Number, correction: Correction) -> Change? {
+  // A treatment that's in force can always be released, held or retracted.
+  claim if herd.treatment(number, herd.last_recorded) is some(current)
+      and not current.is_retracted {
+    succeeds or correction is :amend(_)
+  }
+
   // A correction builds on the treatment's newest version, and is filed under the same number.
   claim if succeeds {
     herd.treatment(number, herd.last_recorded) is some(current) and match result {
