@@ -21,3 +21,21 @@
    finished leaves no trace.
 6. A missing or damaged store is an error, and never an answer that a cow is clear.
 7. Commands that run at the same time lose none of each other's records.
+
+## Other rules
+- A command that would change nothing records nothing, not even its note, and succeeds. So one whose
+  outcome was lost can be run again, and two identical doses at one moment are a single treatment.
+- A retracted treatment stays in the list and the history, and can't be corrected or restored.
+- A day is 24 hours, even when the clocks change. A length may be 0h, and up to 10,000,000h.
+- A date with no time of day is refused. So is a local time that the clocks skip or repeat, and any
+  time or end of a period that isn't after 0001-01-01 and before 9999-12-30, in UTC.
+- A treatment may be dated in the future, with a warning. A future collection can be asked about,
+  but not as known at a time that hasn't come.
+- Recording times only go forward. While the clock is behind the last record, a new one is stamped
+  just after that, and treatments, corrections and questions print a warning. "Known now" still
+  counts every record. Rule 4 trusts the clock in one way: if it's set back, a record can be stamped
+  before a time that was already asked about, though never before another record.
+- Tags ignore case and spaces at their ends, and are shown in capitals. 017 and 17 are different cows.
+- `history --cow` shows every version of each treatment that was ever hers.
+- A damaged store is never repaired or written to, and has to be restored from a backup. Restore
+  both files: an older head with a newer log is read as the older store.
