@@ -61,7 +61,7 @@ These hold for any records and times, once the log has been read into memory:
   earlier commit.
 - A dose that's entered gets its whole period, unless it's already on record in full.
 
-It's also proved that a commit saves the head only after its record was written and synced.
+It's also proved that a commit saves the head only after it has added to the log and synced it.
 
 ## What's only tested
 - That commits survive whole or leave no trace. A simulation tries kills, power cuts and disk errors

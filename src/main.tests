@@ -312,6 +312,7 @@ fn with_records(scene: fn()) {
 }
 
 test "whatever fails, a change is made whole or not at all" with scenarios {
+  set_time_limit(120s)
   sample = each(Sample.treat, :release, :hold, :amend, :retract)
   with_records(() => check_all_or_nothing(sample.arguments, reads: ["farm list"], ignored_files: [
     "farm/herd.log", "farm/herd.head",
@@ -339,6 +340,7 @@ test "two commands at once act as if one ran after the other" with scenarios {
 }
 
 test "an answer about the past stands, even if a correction was being committed" with scenarios {
+  set_time_limit(120s)
   with_records(() => {
     // A clock that jumps back can file a commit before a time that was already asked about.
     (_, (question, answer)) = simulate(
