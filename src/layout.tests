@@ -62,3 +62,16 @@ test "a record that the reader rejects is reported" {
   (log, head) = sample()
   expect head.each_record(log, record => record == "one".bytes) fails BadRecord { offset: 15 }
 }
+
+// The first release wrote these, and farms have stores like them. Never write them afresh.
+const first_log: [u8] = embed "first_release/herd.log"
+const first_head: [u8] = embed "first_release/herd.head"
+
+test "records are framed byte for byte as the first release framed them" {
+  head = Head { size: 717, checksum: 0xf0d3_24a6 }
+  expect Head.decode(first_head) == head and head.encode() == first_head
+
+  records = read_back(first_log, head)
+  expect records.map(record => record.size) == [214, 54, 105, 124, 91, 57]
+  expect written(records) == (copy first_log, head)
+}

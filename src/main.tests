@@ -278,6 +278,40 @@ test "the history has every version, in the order that they were recorded" with 
   })
 }
 
+// The first release wrote these, and farms have stores like them. Never write them afresh: if this
+// test fails, it's the program that has to change.
+const first_log: [u8] = embed "first_release/herd.log"
+const first_head: [u8] = embed "first_release/herd.head"
+
+test "a store that the first release wrote can be read and corrected" with scenarios {
+  scenarios.run(main, autostart: false, () => {
+    write_file("farm/herd.log", first_log)
+    write_file("farm/herd.head", first_head)
+    recorded = "2027-01-06T05:40:31"
+    dose = "penicillin 03-01T08:00 96h 03-01T08:00 to"
+    calcium = "4 17 calcium 1969-12-31T23:59:59.999999 0h"
+    all_rows = rows("history")
+    expect all_rows == [
+      "{recorded}.509460 treated 1 17 {dose} 03-05T08:00 mastitis",
+      "{recorded}.509460 treated 2 RÓSA {dose} 03-05T08:00 mastitis",
+      "{recorded}.509460 treated 3 9 {dose} 03-05T08:00 mastitis",
+      "{recorded}.511192 treated {calcium} never",
+      "{recorded}.512369 released 1 17 {dose} 03-02T00:00, 03-03T00:00 to 03-05T08:00",
+      "{recorded}.513498 held 2 RÓSA {dose} 03-05T08:00, 03-07T00:00 to 03-08T00:00 the vet's advice",
+      "{recorded}.514793 amended 3 71 cloxacillin 03-01T09:00 9600h 03-01T09:00 to 2021-04-05T09:00",
+      "{recorded}.516126 retracted {calcium} retracted",
+    ]
+    expect cows("03-02T06:00") == ["71", "RÓSA"]
+    expect cows("03-02T06:00 --known {recorded}.512368") == ["9", "17", "RÓSA"]
+    expect rows("list --cow rósa").size == 1
+
+    _ = output("retract 3")
+    expect cows("03-02T06:00") == ["RÓSA"]
+    expect rows("history")[..8] == all_rows
+    expect read_file_bytes("farm/herd.log") is some(log) and log.starts_with(first_log)
+  })
+}
+
 test "a note can't forge a row" with scenarios {
   with_store(() => {
     _ = output("treat 17 {penicillin} --note 'one\ntwo'")
