@@ -5,6 +5,7 @@ import server/scenarios {
   CommandResult, check_all_or_nothing, check_concurrent, move_clock, power_loss, wait,
   read_file_bytes, run_command, start_command, write_file,
 }
+import ./model { Facts, Model, Step, last_hour, typed }
 import ./notation
 
 // Runs a test's commands on a machine that has an empty store in the folder "farm".
@@ -251,9 +252,9 @@ test "a correction that's refused or changes nothing isn't recorded" with scenar
   })
 }
 
-// A history's rows, each with just the day of its recording time.
+// A history's rows, with their recording times cut to the minute.
 fn history(options: Str) -> List<Text> {
-  rows("history {options}").map(row => "{row[..5]} {row.cut(' ').1 else ""}")
+  rows("history {options}").map(row => "{row[..11]} {row.cut(' ').1 else ""}")
 }
 
 test "the history has every version, in the order that they were recorded" with scenarios {
@@ -267,10 +268,10 @@ test "the history has every version, in the order that they were recorded" with 
 
     all_rows = history("")
     expect all_rows == [
-      "03-10 treated 1 17 penicillin 03-01T08:00 96h 03-01T08:00 to 03-05T08:00 mastitis",
-      "03-10 treated 2 9 penicillin 03-01T08:00 96h 03-01T08:00 to 03-05T08:00 mastitis",
-      "03-11 amended 1 71 penicillin 03-01T08:00 96h 03-01T08:00 to 03-05T08:00 wrong tag",
-      "03-12 released 1 71 penicillin 03-01T08:00 96h 03-01T08:00 to 03-04T08:00",
+      "03-10T12:00 treated 1 17 penicillin 03-01T08:00 96h 03-01T08:00 to 03-05T08:00 mastitis",
+      "03-10T12:00 treated 2 9 penicillin 03-01T08:00 96h 03-01T08:00 to 03-05T08:00 mastitis",
+      "03-11T12:00 amended 1 71 penicillin 03-01T08:00 96h 03-01T08:00 to 03-05T08:00 wrong tag",
+      "03-12T12:00 released 1 71 penicillin 03-01T08:00 96h 03-01T08:00 to 03-04T08:00",
     ]
     expect history("--cow 17") == [all_rows[0], all_rows[2], all_rows[3]]
     expect history("--known 2020-03-11T00:00") == all_rows[..2]
@@ -394,95 +395,73 @@ test "an answer about the past stands, even if a correction was being committed"
   })
 }
 
-// The model below is written from the spec. It keeps a flag for each hour of each treatment, and a
-// copy of everything after each step. The numbers are small, so that periods often meet.
-type Hour = Int where 0 <= it <= 4
-type Tag = Int where 1 <= it <= 2
-type Which = Int where 1 <= it <= 3
+// The steps are taken 40 minutes apart, during the hours that the treatments cover. So what was
+// known at a collection differs from one collection to the next.
+fn minute_of(step: Int) -> Int { 10 + 40 * step }
 
-type Step =
-  | treat(Tag, given: Hour, length: Hour)
-  | release(Which, Hour, Hour)
-  | hold(Which, Hour, Hour)
-  | move(Which, Tag)
-  | restate(Which, length: Hour)
-  | retract(Which)
-
-type Steps = List<Step> where it.size <= 10
-
-data Modeled { cow: Int, given: Int, length: Int, flags: [Bool; 9], is_retracted: Bool = false }
-
-fn modeled(cow: Int, given: Int, length: Int) -> Modeled {
-  var flags = [false; 9]
-  for n in given..given + length { flags[n] = true }
-  Modeled { cow, given, length, flags }
+fn time_at(minute: Int) -> Text {
+  "03-01T{(minute / 60).zero_pad(2)}:{(minute % 60).zero_pad(2)}"
 }
 
-// Takes the step in the model, and returns the exit code that the command should give.
-fn take_step(edit model: List<Modeled>, step: Step) -> Int {
-  match step {
-    :treat(cow, given, length) => model.push_unique(modeled(cow, given, length))
-    :retract(n) => {
-      if n > model.size { return 1 }
-      model[n - 1].is_retracted = true
-    }
-    :release(n, start, end) | :hold(n, start, end) => {
-      if start >= end { return 2 }
-      if n > model.size or model[n - 1].is_retracted { return 1 }
-      for hour in start..end { model[n - 1].flags[hour] = step is :hold(_, _, _) }
-    }
-    :move(n, cow) => {
-      if n > model.size or model[n - 1].is_retracted { return 1 }
-      model[n - 1].cow = cow
-    }
-    :restate(n, length) => {
-      if n > model.size or model[n - 1].is_retracted { return 1 }
-      model[n - 1] = modeled(model[n - 1].cow, model[n - 1].given, length)
-    }
+fn check_answers(model: Model, known: Str) {
+  for hour in 0..=last_hour {
+    expect rows("withheld {typed(hour)} --known {known}") == model.withheld(hour)
   }
 
-  0
-}
-
-fn at(hour: Int) -> Text { "2020-03-01T{hour.zero_pad(2)}:00" }
-
-fn command_for(step: Step) -> Text {
-  match step {
-    :treat(cow, given, length) =>
-      "treat {cow} --medicine m --given {at(given)} --withhold {length}h"
-    :release(n, start, end) => "release {n} --from {at(start)} --until {at(end)}"
-    :hold(n, start, end) => "hold {n} --from {at(start)} --until {at(end)}"
-    :move(n, cow) => "amend {n} --cow {cow}"
-    :restate(n, length) => "amend {n} --withhold {length}h --reset"
-    :retract(n) => "retract {n}"
+  expect rows("list --known {known}") == model.list(none)
+  expect history("--known {known}") == model.history(none)
+  for cow in 1..=2 {
+    expect rows("list --cow {cow} --known {known}") == model.list(cow)
+    expect history("--cow {cow} --known {known}") == model.history(cow)
   }
 }
 
-test "every answer, as known at every time, matches the model" (steps: Steps) with scenarios {
-  set_time_limit(120s)
+// Runs the steps after two treatments of one cow, and then asks every question at every time.
+fn check_against_model(steps: [Step]) {
   with_store(() => {
-    var model = List<Modeled>(), knowledge = List<(Text, List<Modeled>)>()
-    for day, step in [Step.treat(1, 0, 4), Step.treat(1, 2, 4)] + steps {
-      set_clock("03-{11 + day}T12:00")
-      expect run_command("farm {command_for(step)}").exit_code == take_step(edit model, step)
-      knowledge.push(("2020-03-{11 + day}T13:00", model))
+    var model = Model.new()
+    var knowledge: List<(Int, Model)> = [(0, model)]  // The model as it stood from each minute.
+    for index, step in [Step.treat(1, [], :m, 0, 4), Step.treat(1, [], :m, 2, 4)] + steps {
+      (now, note) = (time_at(minute_of(index)), "step{index}")
+      set_clock(now)
+      expect run_command("farm {step.command()} --note {note}").exit_code
+        == model.take_step(step, now, note)
+      expect history("") == model.history(none)
+      knowledge.push((minute_of(index) + 1, model))
     }
 
     set_clock("04-01T00:00")
-    for (known, treatments) in knowledge {
-      for hour in 0..9 {
-        var expected = List<Text>()
-        for cow in 1..=2 {
-          for index, one in treatments {
-            if one.cow == cow and one.flags[hour] and not one.is_retracted {
-              expected.push("{index + 1} {cow} m")
-            }
-          }
-        }
-
-        found = rows("withheld {at(hour)} --known {known}")
-        expect found.map(row => row.words().list()[..3].join(" ")) == expected
-      }
+    check_answers(model, "now")
+    for (minute, earlier) in knowledge { check_answers(earlier, "2020-{time_at(minute)}") }
+    for hour in 0..=last_hour {
+      (_, then) = knowledge.last_where(pair => pair.0 <= 60 * hour) else panic("one is at 00:00")
+      expect rows("withheld {typed(hour)} --known then") == then.withheld(hour)
     }
   })
+}
+
+type Steps = List<Step> where it.size <= 10
+
+test "every answer, as known at every time, matches the model" (steps: Steps) with scenarios {
+  set_time_limit(120s)
+  check_against_model(steps)
+}
+
+// Generated steps seldom correct one treatment twice, which is where the corrections interact.
+const corrections: List<Step> = [
+  :treat(2, [1, 2], :m, 0, 4),
+  :release(1, 1, 2),
+  :release(1, 3, none),
+  :hold(1, 1, 4),
+  :amend(1, Facts { cow: 2, medicine: :n }),
+  :amend(1, Facts { given: 2 }),
+  :amend(1, Facts { length: 2 }),
+  :amend(1, Facts { given: 1, length: 1, reset: true }),
+  :amend(1, Facts { reset: true }),
+  :retract(1),
+]
+
+test "each kind of change after each other matches the model" with scenarios {
+  set_time_limit(120s)
+  check_against_model([each(corrections), each(corrections)])
 }
