@@ -41,6 +41,10 @@ fn cows(question: Str) -> List<Text> {
   rows("withheld 2020-{question}").map(row => copy row.words().list()[1])
 }
 
+fn recording_time(printed: Str) -> Text {
+  printed.lines()[0].trim_prefix("Recorded at ").trim_suffix(".")
+}
+
 fn failure(exit_code: Int, message: Str) -> CommandResult {
   CommandResult { exit_code, stderr: "herd: {message}\n" }
 }
@@ -151,8 +155,7 @@ test "a treatment that was recorded late wasn't known that morning" with scenari
 
 test "the recording time that's printed is the first at which it was known" with scenarios {
   with_store(() => {
-    recorded =
-      output("treat 17 {penicillin}").lines()[0].trim_prefix("Recorded at ").trim_suffix(".")
+    recorded = recording_time(output("treat 17 {penicillin}"))
     moment = notation.parse_time(recorded, zone.Zone.new_utc())
     expect cows("03-02T06:00 --known {recorded}") == ["17"]
     expect cows("03-02T06:00 --known {time.format(moment - 1us)}") == []
@@ -339,43 +342,121 @@ table Sample | arguments: Str {
   withheld   | "farm withheld 2020-03-02T06:00"
 }
 
+// The records are made two days before the scene begins.
 fn with_records(scene: fn()) {
   with_store(() => {
     _ = output("treat 17 9 {penicillin}")
+    _ = output("release 2 --from 2020-03-02T00:00")
+    set_clock("03-12T12:00")
     scene()
   })
 }
 
+// What's known now, and what was known the day after those records were made.
+const questions: List<Text> = [
+  "farm list",
+  "farm history",
+  "farm withheld 2020-03-02T06:00",
+  "farm list --known 2020-03-11T12:00",
+  "farm history --known 2020-03-11T12:00",
+  "farm withheld 2020-03-02T06:00 --known 2020-03-11T12:00",
+]
+
+const store_files: List<Text> = ["farm/herd.log", "farm/herd.head"]
+
 test "whatever fails, a change is made whole or not at all" with scenarios {
   set_time_limit(120s)
   sample = each(Sample.treat, :release, :hold, :amend, :retract)
-  with_records(() => check_all_or_nothing(sample.arguments, reads: ["farm list"], ignored_files: [
-    "farm/herd.log", "farm/herd.head",
-  ]))
+  with_records(
+    () => check_all_or_nothing(sample.arguments, reads: questions, ignored_files: store_files)
+  )
 }
 
 test "whatever fails, the first change is made whole or not at all" with scenarios {
-  with_store(
-    () => check_all_or_nothing(Sample.treat.arguments, reads: ["farm list"], ignored_files: [
-      "farm/herd.log", "farm/herd.head",
-    ])
-  )
+  set_time_limit(120s)
+  with_store(() => {
+    set_clock("03-12T12:00")
+    check_all_or_nothing(Sample.treat.arguments, reads: questions, ignored_files: store_files)
+  })
 }
 
 test "whatever fails, a store is created whole or not at all" with scenarios {
   scenarios.run(main, autostart: false, () => check_all_or_nothing("farm init", reads: [
-    "farm list",
+    "farm list", "farm history",
   ]))
 }
 
 test "two commands at once act as if one ran after the other" with scenarios {
   set_time_limit(120s)
   (first, second) = (each(Sample.all), each(Sample.all))
-  with_records(() => check_concurrent(first.arguments, second.arguments, reads: ["farm list"]))
+  with_records(() => check_concurrent(first.arguments, second.arguments, reads: questions))
+}
+
+// The answers to `withheld`, `list` and `history`, as known at that time.
+fn known_at(time: Str) -> List<Text> {
+  ["withheld 2020-03-02T06:00", "list", "history"].map(
+    question => output("{question} --known {time}")
+  )
+}
+
+// A history's rows, without their recording times.
+fn versions() -> List<Text> { rows("history").map(row => copy (row.cut(' ').1 else "")) }
+
+// The checks above accept whatever a run with no faults does. This one says what that has to be.
+test "whatever fails, the past stands and the history gains the change once" with scenarios {
+  set_time_limit(120s)
+  with_records(() => {
+    last_recorded = recording_time(output("retract 2"))
+    (past, before) = (known_at(last_recorded), versions())
+    dose = "meloxicam 03-02T08:00 120h 03-02T08:00 to 03-07T08:00"
+    (sample, added): (Sample, List<Text>) = each(
+      (Sample.treat, ["treated 3 4 {dose}", "treated 4 5 {dose}", "treated 5 6 {dose}"]),
+      (Sample.amend, ["amended 1 71 penicillin 03-01T08:00 168h 03-01T08:00 to 03-08T08:00"]),
+    )
+
+    outcome = simulate(() => run_command(sample.arguments))
+    set_clock("12-01T00:00")
+    seen = versions()
+    expect seen == before + added or (seen == before and outcome.exit_code != 0)
+    expect known_at(last_recorded) == past
+
+    // Whichever it was, it has now been shown to the farmer, and can't be taken back.
+    power_loss()
+    expect versions() == seen
+    expect run_command(sample.arguments).exit_code == 0
+    expect versions() == before + added and known_at(last_recorded) == past
+  })
+}
+
+test "three corrections at once each build on the last, and leave the past alone" with scenarios {
+  set_time_limit(120s)
+  with_records(() => {
+    past = known_at("2020-03-11T12:00")
+    outputs = simulate(
+      only: [],
+      () => tasks.map_index(
+        3,
+        i => output("release 1 --from 2020-03-0{i + 2}T00:00 --until 2020-03-0{i + 2}T12:00"),
+      ),
+    )
+
+    expect rows("list --cow 17") == [
+      "1 17 penicillin 03-01T08:00 96h 03-01T08:00 to 03-02T00:00, 03-02T12:00 to 03-03T00:00, "
+        + "03-03T12:00 to 03-04T00:00, 03-04T12:00 to 03-05T08:00",
+    ]
+    expect versions().size == 6 and known_at("2020-03-11T12:00") == past
+
+    // What each one printed is what was known at the time that it printed.
+    for printed in outputs {
+      expect output("list --cow 17 --known {recording_time(printed)}").lines()[1..]
+        == printed.lines()[1..]
+    }
+  })
 }
 
 test "an answer about the past stands, even if a correction was being committed" with scenarios {
   set_time_limit(120s)
+  command = each(Sample.withheld.arguments, "farm list", "farm history")
   with_records(() => {
     // A clock that jumps back can file a commit before a time that was already asked about.
     (_, (question, answer)) = simulate(
@@ -384,7 +465,7 @@ test "an answer about the past stands, even if a correction was being committed"
         () => run_command(Sample.retract.arguments),
         () => {
           wait(1ms * each(0, 2, 5, 20))
-          asked = "{Sample.withheld.arguments} --known {time.format(Clock.now() - 1us)}"
+          asked = "{command} --known {time.format(Clock.now() - 1us)}"
           (copy asked, run_command(asked))
         },
       ),
