@@ -3,7 +3,7 @@ import tasks
 import time
 import server/scenarios {
   CommandResult, check_all_or_nothing, check_concurrent, move_clock, power_loss, wait,
-  read_file_bytes, run_command, start_command, write_file,
+  read_file_bytes, remove_file, run_command, start_command, write_file,
 }
 import ./model { Facts, Model, Step, last_hour, typed }
 import ./notation
@@ -363,6 +363,45 @@ const questions: List<Text> = [
 ]
 
 const store_files: List<Text> = ["farm/herd.log", "farm/herd.head"]
+
+type Damage = flipped_log | short_log | lost_log | flipped_head | short_head | lost_head
+
+test "every command refuses a damaged store, and leaves it as it is" with scenarios {
+  command = each(Sample.all.map(sample => copy sample.arguments) + questions)
+  damage = each(Damage.all)
+  with_records(() => {
+    path = if damage is :flipped_log | :short_log | :lost_log {
+      store_files[0]
+    } else {
+      store_files[1]
+    }
+
+    var contents = read_file_bytes(path) else panic("the store has both files")
+    match damage {
+      :flipped_log | :flipped_head => {
+        contents[contents.size - 9] ^= 1
+        write_file(path, contents)
+      }
+      :short_log | :short_head => write_file(path, contents[..contents.size - 1])
+      :lost_log | :lost_head => remove_file(path)
+    }
+
+    damaged = store_files.map(file => read_file_bytes(file))
+    outcome = run_command(command)
+    expect outcome.exit_code == 3 and outcome.stdout == "" and outcome.stderr.contains("damaged")
+    expect store_files.map(file => read_file_bytes(file)) == damaged
+  })
+}
+
+test "a disk that fails during a question gives the right answer or none" with scenarios {
+  question = each(questions)
+  with_records(() => {
+    answer = run_command(question).stdout
+    outcome = simulate(() => run_command(question))
+    if outcome.exit_code == 0 { expect outcome.stdout == answer }
+    expect answer.starts_with(outcome.stdout)
+  })
+}
 
 test "whatever fails, a change is made whole or not at all" with scenarios {
   set_time_limit(120s)

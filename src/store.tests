@@ -78,3 +78,16 @@ test "a full disk refuses a commit, and the store works once there's room" {
   treat("4")
   expect cows() == ["1", "2", "4"]
 }
+
+test "a record with a good checksum is still refused if it makes no sense" {
+  create_with_two_cows()
+  (herd, head) = load("farm")
+  (last, treatment) = (herd.last_recorded, herd.histories[0][0].treatment)
+  record: List<u8> = each(
+    copy "not a commit".bytes,
+    bytes.encode(Commit { recorded: last, change: :revise(1, :amended, treatment) }),
+    bytes.encode(Commit { recorded: last + 1h, change: :revise(3, :amended, treatment) }),
+  )
+  append("farm", head, record)
+  expect cows() fails StoreError.bad_log(head.size)
+}
