@@ -71,3 +71,60 @@ pub fn Period.including(self, extra: Span) -> Period {
   spans.push(pending)
   Period { spans }
 }
+
+// So `==` tells whether two periods withhold the same milk.
+pub proof fn one_way_to_write(a: Period, b: Period) {
+  claim (a == b) == every at: Moment { a.covers(at) == b.covers(at) }
+
+  if every at: Moment { a.covers(at) == b.covers(at) } {
+    prove every at: Moment { any_covers(a.spans, at) == any_covers(b.spans, at) } by {
+      prove a.covers(at) == b.covers(at)
+    }
+
+    same_spans(a.spans, b.spans)
+  }
+}
+
+spec fn are_apart(spans: [Span]) -> Bool {
+  every i in 1..spans.size { spans[i - 1].end < spans[i].start }
+}
+
+spec fn any_covers(spans: [Span], at: Moment) -> Bool {
+  any span in spans { span.covers(at) }
+}
+
+proof fn rest_come_later(spans: [Span]) {
+  require are_apart(spans)
+  claim every i in 1..spans.size { spans[0].end < spans[i].start }
+
+  if spans.size > 1 { rest_come_later(spans[..spans.size - 1]) }
+}
+
+proof fn same_spans(a: [Span], b: [Span]) {
+  require are_apart(a), are_apart(b)
+  require every at: Moment { any_covers(a, at) == any_covers(b, at) }
+  claim a == b
+
+  rest_come_later(a)
+  rest_come_later(b)
+  if a.size > 0 {
+    prove any_covers(a, a[0].start) and not any_covers(a, a[0].end)
+  }
+
+  if b.size > 0 {
+    prove any_covers(b, b[0].start) and not any_covers(b, b[0].end)
+  }
+
+  if a.size > 0 and b.size > 0 {
+    prove a[0] == b[0]
+    prove every at: Moment {
+      any_covers(a[1..], at) == (any_covers(a, at) and at > a[0].end)
+    }
+
+    prove every at: Moment {
+      any_covers(b[1..], at) == (any_covers(b, at) and at > b[0].end)
+    }
+
+    same_spans(a[1..], b[1..])
+  }
+}

@@ -26,8 +26,20 @@ pub fn Treatment.new(dose: Dose) -> Treatment { Treatment { dose, period: dose.p
 
 pub fn Treatment.withholds(self, at: Moment) -> Bool { not @is_retracted and @period.covers(at) }
 
+// Whether it withholds from when the dose was given, for its whole length, and at no other time.
+pub spec fn Treatment.is_in_full(self) -> Bool {
+  not @is_retracted and every at: Moment {
+    @period.covers(at) == (@dose.given <= at < @dose.given + 1h * @dose.hours)
+  }
+}
+
 // Whether the period is still just the one that the dose gives.
-pub fn Treatment.is_as_entered(self) -> Bool { not @is_retracted and @period == @dose.period() }
+pub fn Treatment.is_as_entered(self) -> Bool {
+  claim result == @is_in_full()
+
+  proof period.one_way_to_write(@period, @dose.period())
+  not @is_retracted and @period == @dose.period()
+}
 
 // The facts to replace. With `reset`, the period starts afresh from the dose.
 pub data Amendment {
@@ -37,6 +49,8 @@ pub data Amendment {
   hours: Hours? = none,
   reset: Bool = false,
 }
+
+spec fn restates(facts: Amendment) -> Bool { facts.given is not none or facts.hours is not none }
 
 pub type Correction = release(Span) | hold(Span) | amend(Amendment) | retract
 
@@ -59,11 +73,53 @@ pub fn Treatment.corrected(self, correction: Correction) -> Treatment {
     }
   }
 
+  // An amendment replaces the facts that it gives, and no others.
+  claim if succeeds and correction is :amend(facts) {
+    result.dose.cow == (facts.cow else @dose.cow)
+      and result.dose.medicine == (facts.medicine else @dose.medicine)
+      and result.dose.given == (facts.given else @dose.given)
+      and result.dose.hours == (facts.hours else @dose.hours)
+  }
+
   // Mending the cow or the medicine never clears any milk.
   claim if succeeds
       and correction is :amend(Amendment { given: none, hours: none, reset: false, .. }) {
     every at: Moment { result.withholds(at) == @withholds(at) }
   }
+
+  // A new time or length, or a reset, gives just the period that the amended dose would have had.
+  claim if succeeds and correction is :amend(facts) and (restates(facts) or facts.reset) {
+    result.is_in_full()
+  }
+
+  // Without a reset, no amendment loses a hold or a release: a moment at which the treatment
+  // differed from its dose is withheld, or not, just as before.
+  claim if succeeds and correction is :amend(Amendment { reset: false, .. }) {
+    every at: Moment {
+      if @withholds(at) != (@dose.given <= at < @dose.given + 1h * @dose.hours) {
+        result.withholds(at) == @withholds(at)
+      }
+    }
+  }
+
+  // A retraction withholds nothing, and keeps the facts. Nothing else retracts or restores.
+  claim if correction is :retract {
+    succeeds
+      and result.dose == @dose
+      and result.period == @period
+      and every at: Moment { not result.withholds(at) }
+  }
+
+  claim if succeeds { result.is_retracted == (correction is :retract) }
+
+  // It's refused in just these two cases.
+  claim (fails Refusal.retracted) == (@is_retracted and correction is not :retract)
+  claim (fails Refusal.needs_reset)
+    == (not @is_retracted
+      and not @is_in_full()
+      and correction is :amend(facts)
+      and restates(facts)
+      and not facts.reset)
 
   if @is_retracted and correction is not :retract { fail Refusal.retracted }
   match correction {
