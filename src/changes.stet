@@ -4,9 +4,7 @@ import ./herd { Action, Change, Herd, Number }
 import ./treatment { Correction, Dose, Treatment }
 
 spec fn is_in_full(treatment: Treatment, dose: Dose) -> Bool {
-  treatment.dose == dose and every at: Moment {
-    treatment.withholds(at) == (dose.given <= at < dose.given + 1h * dose.hours)
-  }
+  treatment.dose == dose and treatment.is_in_full()
 }
 
 spec fn is_on_record(herd: Herd, dose: Dose) -> Bool {
@@ -16,7 +14,7 @@ spec fn is_on_record(herd: Herd, dose: Dose) -> Bool {
 }
 
 fn doses_on_record(herd: Herd) -> List<Dose> {
-  claim every dose in result { is_on_record(herd, dose) }
+  claim every dose: Dose { result.has(dose) == is_on_record(herd, dose) }
 
   herd
     .entries(herd.last_recorded, treatment => treatment.is_as_entered())
@@ -30,13 +28,29 @@ pub fn to_treat(herd: Herd, doses: [Dose]) -> Change? {
       or (result is some(:add(added)) and added.any(treatment => is_in_full(treatment, dose)))
   }
 
+  // Nothing else is recorded: no correction, no dose that wasn't entered, and no dose twice.
+  claim if result is some(change) {
+    change is :add(added) and not added.is_empty() and every i, treatment in added {
+      doses.has(treatment.dose)
+        and treatment.is_in_full()
+        and not is_on_record(herd, treatment.dose)
+        and every earlier in added[..i] { earlier.dose != treatment.dose }
+    }
+  }
+
   var seen = Set.of(doses_on_record(herd)), treatments = List<Treatment>()
   for index, dose in doses {
     invariant every earlier in doses[..index] { seen.has(earlier) }
     invariant every other: Dose {
-      if seen.has(other) {
-        is_on_record(herd, other) or treatments.any(treatment => is_in_full(treatment, other))
-      }
+      seen.has(other)
+        == (is_on_record(herd, other) or treatments.any(treatment => treatment.dose == other))
+    }
+
+    invariant every i, treatment in treatments {
+      doses.has(treatment.dose)
+        and treatment.is_in_full()
+        and not is_on_record(herd, treatment.dose)
+        and every earlier in treatments[..i] { earlier.dose != treatment.dose }
     }
 
     if seen.has(dose) { continue }
@@ -56,11 +70,16 @@ pub fn to_correct(herd: Herd, number: Number, correction: Correction) -> Change?
     succeeds or correction is :amend(_)
   }
 
+  // An amendment is only refused if the treatment's own rules refuse it.
+  claim if herd.treatment(number, herd.last_recorded) is some(current) {
+    if current.corrected(correction) returns _ { succeeds }
+  }
+
   // A correction builds on the treatment's newest version, and is filed under the same number.
   claim if succeeds {
     herd.treatment(number, herd.last_recorded) is some(current) and match result {
       some(:revise(revised, _, treatment)) =>
-        revised == number and treatment == current.corrected(correction)
+        revised == number and treatment == current.corrected(correction) and treatment != current
       some(:add(_)) => false
       none => current.corrected(correction) == current
     }

@@ -119,6 +119,16 @@ pub fn Herd.apply(edit self, commit: Commit) {
 
 // The treatments that `keep` accepts, each as it was known at that time, in order of number.
 pub fn Herd.entries(self, known: Moment, keep: fn(Treatment) -> Bool) -> List<Entry> {
+  claim every entry in result {
+    @treatment(entry.number, known) == entry.treatment and keep(entry.treatment)
+  }
+
+  claim every number: Number {
+    if @treatment(number, known) is some(treatment) and keep(treatment) {
+      result.has(Entry { number, treatment })
+    }
+  }
+
   var found = List<Entry>()
   for index, history in @histories {
     if version_at(history, known) is some(version) and keep(version.treatment) {
