@@ -158,15 +158,14 @@ pub Filter is cli.Cli {
 pub fn Farm.list(self, options: Filter) -> Text {
   cow = options.cow.map(text => read_cow(text))
   (herd, cutoff) = @open(@read_known(options.known))
-  entries = herd.entries(cutoff, treatment => cow is none or treatment.dose.cow == cow)
+  entries = herd.list(cow, cutoff)
   "{entries.size.with_noun("treatment", "treatments")}.\n" + report.treatments(entries, @local)
 }
 
 pub fn Farm.history(self, options: Filter) -> Text {
   cow = options.cow.map(text => read_cow(text))
   (herd, cutoff) = @open(@read_known(options.known))
-  versions = herd.versions(cutoff, treatment => cow is none or treatment.dose.cow == cow)
-  report.history(versions, @local)
+  report.history(herd.history(cow, cutoff), @local)
 }
 
 // Returns the records, and the last recording time that counts. With no `known`, they all count.
