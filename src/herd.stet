@@ -32,6 +32,13 @@ pub type Herd {
 
   claim every history in @histories { is_oldest_first(history) }
 
+  // No method changes what was known at or before the last recording time.
+  claim every method {
+    every known: Moment {
+      if known <= old @last_recorded { knew_the_same(old self, self, known) }
+    }
+  }
+
 pub type InvalidCommit = out_of_order | unknown_treatment
 
 pub fn Herd.new() -> Herd { Herd {} }
@@ -43,6 +50,12 @@ fn version_at(history: [Version], known: Moment) -> read Version? {
 // Whether this version of the treatment had been recorded by that time.
 pub spec fn Herd.knew(self, number: Number, version: Version, known: Moment) -> Bool {
   number <= @histories.size and @histories[number - 1].has(version) and version.recorded <= known
+}
+
+pub spec fn knew_the_same(a: Herd, b: Herd, known: Moment) -> Bool {
+  every number: Number, version: Version {
+    a.knew(number, version, known) == b.knew(number, version, known)
+  }
 }
 
 spec fn Herd.is_newest(self, number: Number, version: Version, known: Moment) -> Bool {
@@ -65,7 +78,12 @@ pub fn Herd.treatment(self, number: Number, known: Moment) -> Treatment? {
 
 // The time to put on the next commit. It's later than all the others even if the clock has gone
 // back, or the commit would be filed behind the versions that it corrects.
-pub fn Herd.next_recorded(self, now: Moment) -> Moment { max(now, @last_recorded + 1us) }
+pub fn Herd.next_recorded(self, now: Moment) -> Moment {
+  // It's the clock's time whenever that can be, and is never backdated.
+  claim if now > @last_recorded { result == now } else { result == @last_recorded + 1us }
+
+  max(now, @last_recorded + 1us)
+}
 
 // Whether nothing more can be added to what was known at that time.
 pub fn Herd.is_settled(self, known: Moment, now: Moment) -> Bool {
@@ -79,6 +97,16 @@ pub fn Herd.is_settled(self, known: Moment, now: Moment) -> Bool {
   known < now or known <= @last_recorded
 }
 
+// Whether the commit records this version, in a herd that had `count` treatments.
+spec fn records(commit: Commit, count: Int, number: Number, version: Version) -> Bool {
+  version.recorded == commit.recorded and version.note == commit.note and match commit.change {
+    :add(treatments) =>
+      version.action == :treated and treatments.get(number - count - 1) == version.treatment
+    :revise(revised, action, treatment) =>
+      number == revised and version.action == action and version.treatment == treatment
+  }
+}
+
 pub fn Herd.apply(edit self, commit: Commit) {
   claim fails
     == (commit.recorded <= old @last_recorded
@@ -89,6 +117,19 @@ pub fn Herd.apply(edit self, commit: Commit) {
   claim every number: Number, known: Moment {
     if known < commit.recorded {
       @treatment(number, known) == (old self).treatment(number, known)
+    }
+  }
+
+  claim every known: Moment {
+    if known < commit.recorded { knew_the_same(old self, self, known) }
+  }
+
+  // The history gains the commit's versions, with its time and its note, and loses none.
+  claim if succeeds {
+    every number: Number, version: Version {
+      @knew(number, version, commit.recorded)
+        == ((old self).knew(number, version, commit.recorded)
+          or records(commit, old @histories.size, number, version))
     }
   }
 
@@ -291,4 +332,53 @@ pub fn Herd.withheld(self, collection: Moment, known: Moment) -> List<Entry> {
   claim every i in 1..result.size { result[i - 1].number < result[i].number }
 
   @entries(known, treatment => treatment.withholds(collection))
+}
+
+// Every question has the same answer, row for row, in two herds that knew the same at that time.
+// So with the claims on `apply`, nothing that's recorded later changes an earlier answer.
+pub proof fn same_answers(a: Herd, b: Herd, known: Moment, cow: Cow?, collection: Moment) {
+  require knew_the_same(a, b, known)
+  claim a.withheld(collection, known) == b.withheld(collection, known)
+  claim a.list(cow, known) == b.list(cow, known)
+  claim a.history(cow, known) == b.history(cow, known)
+
+  prove every number: Number { a.treatment(number, known) == b.treatment(number, known) } by {
+    same_treatment(a, b, number, known)
+  }
+
+  same_entries(a.withheld(collection, known), b.withheld(collection, known))
+  same_entries(a.list(cow, known), b.list(cow, known))
+  prove every number: Number {
+    a.was_hers(number, cow, known) == b.was_hers(number, cow, known)
+  }
+
+  same_rows(a.history(cow, known), b.history(cow, known))
+}
+
+proof fn same_treatment(a: Herd, b: Herd, number: Number, known: Moment) {
+  require knew_the_same(a, b, known)
+  claim a.treatment(number, known) == b.treatment(number, known)
+
+  if a.histories.get(number - 1) is some(history) and version_at(history, known) is some(version) {
+    prove a.is_newest(number, version, known)
+    prove b.is_newest(number, version, known)
+  }
+}
+
+proof fn same_entries(a: [Entry], b: [Entry]) {
+  require every i in 1..a.size { a[i - 1].number < a[i].number }
+  require every i in 1..b.size { b[i - 1].number < b[i].number }
+  require every entry in a { b.has(entry) }, every entry in b { a.has(entry) }
+  claim a == b
+
+  same_members_sorted(a, b, (x, y) => x.number < y.number)
+}
+
+proof fn same_rows(a: [(Number, Version)], b: [(Number, Version)]) {
+  require every i in 1..a.size { comes_before(a[i - 1], a[i]) }
+  require every i in 1..b.size { comes_before(b[i - 1], b[i]) }
+  require every row in a { b.has(row) }, every row in b { a.has(row) }
+  claim a == b
+
+  same_members_sorted(a, b, (x, y) => comes_before(x, y))
 }
