@@ -12,7 +12,53 @@ const signature: Str = "herd store 1\n"
 // Where the committed part of the log ends.
 pub data Head { size: Size = 0, checksum: u32 = 0 }
 
+spec fn bytes_32(n: u32) -> [u8] {
+  [u8.wrap(n), u8.wrap(n >> 8), u8.wrap(n >> 16), u8.wrap(n >> 24)]
+}
+
+spec fn bytes_64(n: u64) -> [u8] {
+  [
+    u8.wrap(n),
+    u8.wrap(n >> 8),
+    u8.wrap(n >> 16),
+    u8.wrap(n >> 24),
+    u8.wrap(n >> 32),
+    u8.wrap(n >> 40),
+    u8.wrap(n >> 48),
+    u8.wrap(n >> 56),
+  ]
+}
+
+pub spec fn head_bytes(head: Head) -> [u8] {
+  fields = signature.bytes + bytes_64(u64(head.size)) + bytes_32(head.checksum)
+  fields + bytes_32(crc.crc32c_of(0, fields))
+}
+
+spec fn sized(record: [u8]) -> [u8] { bytes_64(u64.wrap(record.size)) + record }
+
+spec fn framed(checksum: u32, record: [u8]) -> [u8] {
+  sized(record) + bytes_32(crc.crc32c_of(checksum, sized(record)))
+}
+
+spec fn checksum_of(records: [[u8]]) -> u32 {
+  last = records.last() else return 0
+  crc.crc32c_of(checksum_of(records[..records.size - 1]), sized(last))
+}
+
+spec fn log_of(records: [[u8]]) -> [u8] {
+  last = records.last() else return []
+  earlier = records[..records.size - 1]
+  log_of(earlier) + framed(checksum_of(earlier), last)
+}
+
+// Whether the log starts with just these records, and the head marks their end.
+pub spec fn Head.commits(self, log: [u8], records: [[u8]]) -> Bool {
+  @size <= log.size and log[..@size] == log_of(records) and @checksum == checksum_of(records)
+}
+
 pub fn Head.encode(self) -> List<u8> {
+  claim result == head_bytes(self)
+
   var out = copy signature.bytes
   out.put_le64(u64(@size))
   out.put_le32(@checksum)
@@ -21,6 +67,9 @@ pub fn Head.encode(self) -> List<u8> {
 }
 
 pub fn Head.decode(saved: [u8]) -> Head? {
+  // It reads back every head, and accepts nothing else.
+  claim every head: Head { (result == head) == (saved == head_bytes(head)) }
+
   fields = try saved.strip_prefix(signature)
   head = Head { size: try Size.of(try fields.le64(0)), checksum: try fields.le32(8) }
   if head.encode() == saved { head } else { none }
@@ -28,6 +77,12 @@ pub fn Head.decode(saved: [u8]) -> Head? {
 
 // Returns the bytes to add to the log for one more record, and the head that commits them.
 pub fn Head.frame(self, record: [u8]) -> (List<u8>, Head) {
+  claim every log: List<u8>, records: List<[u8]> {
+    if @commits(log, records) {
+      result.1.commits(log[..@size] + result.0, records + [record])
+    }
+  }
+
   var frame = List<u8>()
   frame.put_le64(u64(record.size))
   frame.extend(record)
@@ -40,22 +95,98 @@ pub fn Head.frame(self, record: [u8]) -> (List<u8>, Head) {
 // The log is sound before this offset.
 pub data BadRecord { offset: Size }
 
-// Visits the committed records in order, and ignores whatever follows them. `visit` returns false
-// for a record that it can't accept. After a failure, none of what was visited can be trusted.
-pub fn Head.each_record(self, log: [u8], visit: fn([u8]) -> Bool) {
+// Returns the committed records in order, and ignores whatever follows them.
+pub fn Head.records(self, log: [u8]) -> List<[u8]> {
+  // What was committed reads back, and any other log is refused.
+  claim every records: List<[u8]> {
+    if @commits(log, records) { succeeds and result == records }
+  }
+
+  claim if succeeds { @commits(log, result) }
+
   committed = log.first_items(@size)
-  var reached = Head {}
+  var reached = Head {}, found = List<[u8]>()
   while reached != self {
+    invariant reached.commits(committed, found)
+    invariant every records: List<[u8]> {
+      if @commits(log, records) {
+        found.size <= records.size and found == records[..found.size]
+      }
+    }
+
+    prove every records: List<[u8]> {
+      if @commits(log, records) {
+        found.size < records.size and reached.is_before(committed, records[found.size])
+      }
+    } by {
+      next_is_there(self, reached, committed, records, found.size)
+    }
+
     (record, next) = reached.next_record(committed) else fail BadRecord { offset: reached.size }
-    if not visit(record) { fail BadRecord { offset: reached.size } }
+    found.push(record)
     reached = next
   }
+
+  prove every records: List<[u8]> {
+    if @commits(log, records) { found.size == records.size }
+  } by {
+    if found.size < records.size { starts_log(records, found.size + 1) }
+  }
+
+  found
+}
+
+// Where the record after these begins.
+pub fn offset_after(records: [[u8]]) -> Size { records.sum(record => 8 + record.size + 4) }
+
+spec fn Head.is_before(self, log: [u8], record: [u8]) -> Bool {
+  end = @size + 12 + record.size
+  end <= log.size and log[@size..end] == framed(@checksum, record)
 }
 
 fn Head.next_record(self, log: [u8]) -> ([u8], Head)? {
+  claim every record: [u8] {
+    if @is_before(log, record) { result is some((found, _)) and found == record }
+  }
+
+  claim if result is some((record, next)) {
+    @is_before(log, record)
+      and next.size == @size + 12 + record.size
+      and next.checksum == crc.crc32c_of(@checksum, sized(record))
+  }
+
   record_size = try Size.of(try log.le64(@size))
   end = @size + 8 + record_size
   checksum = try log.le32(end)
   if checksum != crc.crc32c(@checksum, log[@size..end]) { return none }
   (log[@size + 8..end], Head { size: end + 4, checksum })
+}
+
+proof fn starts_log(records: [[u8]], count: Int) {
+  require 0 <= count <= records.size
+  claim log_of(records[..count]).is_prefix_of(log_of(records))
+
+  if count < records.size {
+    starts_log(records[..records.size - 1], count)
+    prove records[..records.size - 1][..count] == records[..count]
+  } else {
+    prove records[..count] == records
+  }
+}
+
+proof fn next_is_there(head: Head, reached: Head, log: [u8], records: [[u8]], count: Int) {
+  require 0 <= count <= records.size,
+    head.commits(log, records),
+    reached.commits(log, records[..count]),
+    reached != head
+  claim count < records.size and reached.is_before(log, records[count])
+
+  if count == records.size {
+    prove records[..count] == records
+  } else {
+    starts_log(records, count + 1)
+    prove records[..count + 1][..count] == records[..count]
+    prove log_of(records[..count + 1])
+      == log_of(records[..count]) + framed(reached.checksum, records[count])
+  }
 }

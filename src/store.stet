@@ -77,16 +77,22 @@ fn load(folder: Path) -> (Herd, Head) {
 
   // A new store has no log yet. If one has been lost, the head's records won't be found.
   log = io.read(log_path(folder)) catch io.Error { reason: :missing, .. } { List<u8>() }
+  (replay(head, log), head)
+}
+
+fn replay(head: Head, log: [u8]) -> Herd {
+  records = head.records(log) catch e { fail StoreError.bad_log(e.offset) }
   var herd = Herd.new()
-  head.each_record(log, record => {
-    commit = bytes.try_decode<Commit>(record) else return false
-    herd.apply(commit) catch _ { return false }
-    true
-  }) catch e {
-    fail StoreError.bad_log(e.offset)
+  for index, record in records {
+    commit = bytes.try_decode<Commit>(record) else fail bad_record(records, index)
+    herd.apply(commit) catch _ { fail bad_record(records, index) }
   }
 
-  (herd, head)
+  herd
+}
+
+fn bad_record(records: [[u8]], index: Size) -> StoreError {
+  :bad_log(layout.offset_after(records[..index]))
 }
 
 fn append(folder: Path, head: Head, record: [u8]) {
