@@ -21,11 +21,21 @@ pub data Version { recorded: Moment, note: Text, action: Action, treatment: Trea
 
 pub data Entry { number: Number, treatment: Treatment }
 
-// Treatment n's versions are `histories[n - 1]`, oldest first.
+// Treatment n's versions are `histories[n - 1]`, oldest first. `commits` is all that was applied.
 pub type Herd {
   pub readonly histories: List<List<Version>> = [],
   pub readonly last_recorded: Moment = Moment.epoch(),
+  pub readonly commits: ProofOnly<List<Commit>> = proof_only([]),
 }
+  // It has just the versions that its commits record.
+  claim every number: Number, version: Version {
+    @knew(number, version, @last_recorded) == has_version(@commits, number, version)
+  }
+
+  claim is_sound(@commits)
+    and @histories.size == count_treatments(@commits)
+    and @last_recorded == last_time(@commits)
+
   claim every history in @histories {
     every version in history { version.recorded <= @last_recorded }
   }
@@ -41,7 +51,11 @@ pub type Herd {
 
 pub type InvalidCommit = out_of_order | unknown_treatment
 
-pub fn Herd.new() -> Herd { Herd {} }
+pub fn Herd.new() -> Herd {
+  claim result.commits.is_empty()
+
+  Herd {}
+}
 
 fn version_at(history: [Version], known: Moment) -> read Version? {
   history.last_where(version => version.recorded <= known)
@@ -107,7 +121,31 @@ spec fn records(commit: Commit, count: Int, number: Number, version: Version) ->
   }
 }
 
+spec fn count_treatments(commits: [Commit]) -> Int {
+  commits.sum(commit => if commit.change is :add(treatments) { treatments.size } else { 0 })
+}
+
+spec fn last_time(commits: [Commit]) -> Moment { commits.last()?.recorded else Moment.epoch() }
+
+spec fn has_version(commits: [Commit], number: Number, version: Version) -> Bool {
+  last = commits.last() else return false
+  earlier = commits[..commits.size - 1]
+  has_version(earlier, number, version) or records(last, count_treatments(earlier), number, version)
+}
+
+spec fn can_follow(earlier: [Commit], commit: Commit) -> Bool {
+  commit.recorded > last_time(earlier)
+    and if commit.change is :revise(number, _, _) { number <= count_treatments(earlier) }
+}
+
+// Whether each commit is later than the one before, and only revises a treatment that exists.
+pub spec fn is_sound(commits: [Commit]) -> Bool {
+  every i, commit in commits { can_follow(commits[..i], commit) }
+}
+
 pub fn Herd.apply(edit self, commit: Commit) {
+  claim succeeds == is_sound(old @commits + [commit])
+  claim if succeeds { @commits == old @commits + [commit] }
   claim fails
     == (commit.recorded <= old @last_recorded
       or (commit.change is :revise(number, _, _) and number > old @histories.size))
@@ -176,6 +214,7 @@ pub fn Herd.apply(edit self, commit: Commit) {
   }
 
   @last_recorded = recorded
+  @commits = proof_only(@commits + [commit])
 }
 
 // The treatments that `keep` accepts, each as it was known at that time, in order of number.
@@ -194,6 +233,18 @@ pub fn Herd.entries(self, known: Moment, keep: fn(Treatment) -> Bool) -> List<En
 
   var found = List<Entry>()
   for index, history in @histories {
+    invariant every entry in found {
+      entry.number <= index
+        and @treatment(entry.number, known) == entry.treatment
+        and keep(entry.treatment)
+    }
+
+    invariant every number: Number {
+      if number <= index and @treatment(number, known) is some(treatment) and keep(treatment) {
+        found.has(Entry { number, treatment })
+      }
+    }
+
     if version_at(history, known) is some(version) and keep(version.treatment) {
       found.push(Entry { number: index + 1, treatment: version.treatment })
     }

@@ -6,7 +6,7 @@
 // both.
 import bytes
 import io
-import ./herd { Change, Commit, Herd }
+import ./herd { Change, Commit, Herd, is_sound }
 import ./layout { Head }
 
 // After `unconfirmed`, the commit may or may not have been made.
@@ -80,12 +80,45 @@ fn load(folder: Path) -> (Herd, Head) {
   (replay(head, log), head)
 }
 
+// Whether the committed part of the log is just these records, and they spell these commits.
+spec fn is_stored(head: Head, log: [u8], records: [[u8]], commits: [Commit]) -> Bool {
+  head.commits(log, records)
+    and records.size == commits.size
+    and (every i, record in records { bytes.spells(record, commits[i]) })
+    and is_sound(commits)
+}
+
+// Whether each committed record of the log is one of the herd's commits, and it has no others.
+spec fn is_read_from(herd: Herd, head: Head, log: [u8]) -> Bool {
+  any records: List<[u8]> {
+    head.commits(log, records)
+      and records.size == herd.commits.size
+      and every i, record in records { bytes.try_decode<Commit>(record) == herd.commits[i] }
+  }
+}
+
 fn replay(head: Head, log: [u8]) -> Herd {
-  records = head.records(log) catch e { fail StoreError.bad_log(e.offset) }
+  // The log reads back as what was committed, whatever follows it.
+  claim every records: List<[u8]>, commits: List<Commit> {
+    if is_stored(head, log, records, commits) { succeeds and result.commits == commits }
+  }
+
+  // It never answers from a part of the log, or from one whose checksums are wrong.
+  claim if succeeds { is_read_from(result, head, log) }
+
+  found = head.records(log) catch e { fail StoreError.bad_log(e.offset) }
   var herd = Herd.new()
-  for index, record in records {
-    commit = bytes.try_decode<Commit>(record) else fail bad_record(records, index)
-    herd.apply(commit) catch _ { fail bad_record(records, index) }
+  for index, record in found {
+    invariant herd.commits.size == index
+      and every i in 0..index { bytes.try_decode<Commit>(found[i]) == herd.commits[i] }
+    invariant every records: List<[u8]>, commits: List<Commit> {
+      if is_stored(head, log, records, commits) {
+        found == records and herd.commits == commits[..index]
+      }
+    }
+
+    commit = bytes.try_decode<Commit>(record) else fail bad_record(found, index)
+    herd.apply(commit) catch _ { fail bad_record(found, index) }
   }
 
   herd
