@@ -1,14 +1,34 @@
 // herd STORE COMMAND
 //
 // Reads the command line, runs the command, and turns its failure into a message and an exit code.
+import bytes
 import cli
 import io
 import system
 import zone
 import ./changes
 import ./commands { Amend, BadArgument, Farm, Filter, Hold, Question, Release, Retract, Treat }
-import ./herd { Number }
+import ./herd { Change, Commit, Herd, Number }
 import ./store { StoreError }
+
+// Every command writes through the functions whose claims say what they may write.
+claim never uses files except [files.read, io.sync_parent, store.lock, store.create, store.append]
+claim never uses store.append except [store.change]
+
+// All that's ever recorded is a change that `to_treat` or `to_correct` planned for the records that
+// had just been read. So what's proved of those two is true of every command.
+claim before store.append(_, _, record) {
+  last store.load returned (loaded, _) and any commit: Commit {
+    bytes.spells(record, commit) and was_planned(loaded, commit.change)
+  }
+}
+
+spec fn was_planned(loaded: Herd, change: Change) -> Bool {
+  (any changes.to_treat(herd, _) returned plan { identical(herd, loaded) and plan == change })
+    or any changes.to_correct(herd, _, _) returned plan {
+      identical(herd, loaded) and plan == change
+    }
+}
 
 // Keeps a dairy herd's treatments and withholding periods, with all that was known of them earlier.
 // A TIME looks like 2027-01-06T06:00, and is local unless it ends with Z or an offset.

@@ -7,7 +7,7 @@
 import bytes
 import io
 import ./herd { Change, Commit, Herd, is_sound }
-import ./layout { Head }
+import ./layout { Head, head_bytes }
 
 // After `unconfirmed`, the commit may or may not have been made.
 pub type StoreError =
@@ -25,6 +25,13 @@ fn log_path(folder: Path) -> Path { "{folder}/herd.log" }
 
 // Makes an empty store, or returns false if the folder already has one.
 pub fn create(folder: Path) -> Bool {
+  // It only writes where it found no store, and so never over one that's damaged.
+  claim before io.save(path, saved, _) {
+    path == head_path(folder) and saved == head_bytes(Head {}) and load failed StoreError.no_store
+  }
+
+  claim never uses files except [files.read, io.make_folders, lock, load, io.save]
+
   io.make_folders(folder)
   _lock = lock(folder, shared: false)
   _ = load(folder) catch StoreError.no_store {
@@ -36,6 +43,10 @@ pub fn create(folder: Path) -> Bool {
 }
 
 pub fn snapshot(folder: Path) -> Snapshot {
+  claim if succeeds {
+    any load(place) returned (herd, _) { place == folder and identical(result.herd, herd) }
+  }
+
   _lock = lock(folder, shared: true)
   (herd, _) = load(folder)
   Snapshot { herd, now: Clock.now() }
@@ -43,6 +54,31 @@ pub fn snapshot(folder: Path) -> Snapshot {
 
 // Commits the change that `plan` returns, if any, and returns the records as they then stand.
 pub fn change<E>(folder: Path, note: Str, plan: fn(Herd) -> Change? fails E) -> Snapshot {
+  // It only adds to a log that it has read and found sound, and what it adds will read back.
+  claim load.calls.size <= 1 and append.calls.size <= 1 except [plan]
+  claim before append(place, head, record) {
+    place == folder and any load(source) returned (herd, loaded) {
+      source == folder and head == loaded and any commit: Commit {
+        bytes.spells(record, commit)
+          and commit.note == note
+          and is_sound(herd.commits + [commit])
+          and any Clock.now() returned now { commit.recorded == herd.next_recorded(now) }
+      }
+    }
+  }
+
+  // The records that it returns are those that it read, and the one commit that it saved, if any.
+  claim if succeeds {
+    any load(_) returned (herd, _) {
+      (append never called and identical(result.herd, herd))
+        or any append(_, _, record) returned _ {
+          result.herd.commits.last() is some(commit)
+            and bytes.spells(record, commit)
+            and result.herd.commits == herd.commits + [commit]
+        }
+    }
+  }
+
   _lock = lock(folder, shared: false)
   var (herd, head) = load(folder)
   now = Clock.now()
@@ -65,6 +101,26 @@ fn lock(folder: Path, shared: Bool) -> io.Lock {
 }
 
 fn load(folder: Path) -> (Herd, Head) {
+  claim never uses files except [files.read, io.sync_parent]
+
+  // A log that has lost its head isn't taken for a folder that `create` may fill.
+  claim if fails StoreError.no_store {
+    any io.exists(path) returned false { path == log_path(folder) }
+  }
+
+  // There's no answer without a sound head, and all of the log that it commits.
+  claim if succeeds {
+    any io.read(path, _) returned saved {
+      path == head_path(folder) and saved == head_bytes(result.1)
+    }
+  }
+
+  claim if succeeds {
+    is_read_from(result.0, result.1, []) or any io.read(path, _) returned log {
+      path == log_path(folder) and is_read_from(result.0, result.1, log)
+    }
+  }
+
   saved = io.read(head_path(folder)) catch io.Error { reason: :missing, .. } {
     fail if io.exists(log_path(folder)) { StoreError.missing_head } else { StoreError.no_store }
   }
@@ -136,6 +192,32 @@ fn append(folder: Path, head: Head, record: [u8]) {
 
   // Only bytes that were never committed are cut off.
   claim before io.Appender.cut_to(_, size) { size == head.size }
+  claim before io.Appender.add(log, _) {
+    log.size == head.size and log.file.name == log_path(folder).display()
+  }
+
+  // Whatever was stored before, the new head commits that and then this record.
+  claim before io.save(path, saved, durable) {
+    path == head_path(folder) and durable and any io.Appender.add(_, frame) returned _ {
+      any next: Head {
+        saved == head_bytes(next) and every log: List<u8>, records: List<[u8]> {
+          if head.commits(log, records) {
+            next.commits(log[..head.size] + frame, records + [record])
+          }
+        }
+      }
+    }
+  }
+
+  claim io.Appender.add.calls.size <= 1
+  claim before io.Appender.cut_to(_, _) { io.Appender.add never called }
+  claim never uses files except [
+    io.open_appender,
+    io.Appender.cut_to,
+    io.Appender.add,
+    io.Appender.sync,
+    io.save,
+  ]
 
   (frame, next_head) = head.frame(record)
   var log = io.open_appender(log_path(folder))
