@@ -138,7 +138,42 @@ pub data Question {
 
 pub Question is cli.Cli { known as "--known WHEN" }
 
+// Whether `cutoff` is the moment that `--known` names with "now" or a time. "Now" has to count
+// every record, even if the clock is behind them.
+spec fn Farm.is_cutoff(self, cutoff: Moment, known: Str, herd: Herd) -> Bool {
+  if known == "now" { cutoff == herd.last_recorded } else { @was_typed(known, cutoff) }
+}
+
+spec fn Farm.was_typed(self, text: Str, moment: Moment) -> Bool {
+  any notation.parse_time(typed, local) returned parsed {
+    typed == text and identical(local, @local) and parsed == moment
+  }
+}
+
+spec fn was_chosen(option: Text?, cow: Cow?) -> Bool {
+  if option is some(text) {
+    cow is not none and notation.parse_cow(text) == cow
+  } else {
+    cow is none
+  }
+}
+
 pub fn Farm.withheld(self, collection_text: Str, options: Question) -> Text {
+  // It reports on the collection that was asked about, as known now, then or at the time given.
+  claim if succeeds {
+    any report.withheld(entries, collection, _, _) returned _ {
+      @was_typed(collection_text, collection)
+        and any Farm.open(_, _) returned (herd, cutoff) {
+          entries == herd.withheld(collection, cutoff)
+            and if options.known == "then" {
+              cutoff == collection
+            } else {
+              @is_cutoff(cutoff, options.known, herd)
+            }
+        }
+    }
+  }
+
   collection = @read_time("the collection", collection_text)
   known = if options.known == "then" { some(collection) } else { @read_known(options.known) }
   (herd, cutoff) = @open(known)
@@ -156,20 +191,57 @@ pub Filter is cli.Cli {
 }
 
 pub fn Farm.list(self, options: Filter) -> Text {
-  cow = options.cow.map(text => read_cow(text))
+  // It reports on the cow that was asked about, as known now or at the time given.
+  claim if succeeds {
+    any report.treatments(entries, _) returned _ {
+      any Farm.open(_, _) returned (herd, cutoff) {
+        @is_cutoff(cutoff, options.known, herd) and any cow: Cow? {
+          was_chosen(options.cow, cow) and entries == herd.list(cow, cutoff)
+        }
+      }
+    }
+  }
+
+  cow = read_chosen_cow(options.cow)
   (herd, cutoff) = @open(@read_known(options.known))
   entries = herd.list(cow, cutoff)
   "{entries.size.with_noun("treatment", "treatments")}.\n" + report.treatments(entries, @local)
 }
 
 pub fn Farm.history(self, options: Filter) -> Text {
-  cow = options.cow.map(text => read_cow(text))
+  // It reports on the cow that was asked about, as known now or at the time given.
+  claim if succeeds {
+    any report.history(versions, _) returned _ {
+      any Farm.open(_, _) returned (herd, cutoff) {
+        @is_cutoff(cutoff, options.known, herd) and any cow: Cow? {
+          was_chosen(options.cow, cow) and versions == herd.history(cow, cutoff)
+        }
+      }
+    }
+  }
+
+  cow = read_chosen_cow(options.cow)
   (herd, cutoff) = @open(@read_known(options.known))
   report.history(herd.history(cow, cutoff), @local)
 }
 
 // Returns the records, and the last recording time that counts. With no `known`, they all count.
 fn Farm.open(self, known: Moment?) -> (Herd, Moment) {
+  // It reads this farm's store, and never answers as of a time that could still gain a record.
+  claim if succeeds {
+    any store.snapshot(folder) returned seen {
+      folder == @folder
+        and identical(result.0, seen.herd)
+        and result.1 == (known else seen.herd.last_recorded)
+        and seen.herd.is_settled(result.1, seen.now)
+    }
+  }
+
+  // "Now", and any time that has passed, are never refused.
+  claim every store.snapshot(_) returned seen {
+    if known is none or (known is some(time) and time < seen.now) { succeeds }
+  }
+
   store.Snapshot { herd, now } = store.snapshot(@folder)
   @check_clock(herd, now)
   cutoff = known else herd.last_recorded
@@ -232,8 +304,11 @@ fn Farm.read_time(self, name: Str, text: Str) -> Moment {
   }
 }
 
-// Returns none for "now".
 fn Farm.read_known(self, text: Str) -> Moment? {
+  claim if succeeds {
+    if result is some(time) { text != "now" and @was_typed(text, time) } else { text == "now" }
+  }
+
   if text == "now" { none } else { @read_time("--known", text) }
 }
 
@@ -254,6 +329,12 @@ fn read_hours(text: Str) -> Hours {
 fn read_cow(text: Str) -> Cow {
   notation.parse_cow(text)
     else fail BadArgument { message: "a cow's tag can't be blank or have control characters" }
+}
+
+fn read_chosen_cow(option: Text?) -> Cow? {
+  claim if succeeds { was_chosen(option, result) }
+
+  option.map(text => read_cow(text))
 }
 
 fn read_medicine(text: Str) -> Text {
