@@ -295,6 +295,7 @@ pub fn Herd.history(self, cow: Cow?, known: Moment) -> List<(Number, Version)> {
         == (number <= index and @knew(number, version, known) and @was_hers(number, cow, known))
     }
 
+    // The sort below is stable, so this decides the order within a commit.
     invariant is_by_number(found)
 
     add_versions(edit found, index + 1, @versions_if_hers(index + 1, cow, known))
@@ -411,7 +412,6 @@ proof fn same_treatment(a: Herd, b: Herd, number: Number, known: Moment) {
   claim a.treatment(number, known) == b.treatment(number, known)
 
   if a.histories.get(number - 1) is some(history) and version_at(history, known) is some(version) {
-    prove a.is_newest(number, version, known)
     prove b.is_newest(number, version, known)
   }
 }

@@ -162,18 +162,15 @@ fn Head.next_record(self, log: [u8]) -> ([u8], Head)? {
   (log[@size + 8..end], Head { size: end + 4, checksum })
 }
 
+// The log of the first few records is the start of the whole log.
 proof fn starts_log(records: [[u8]], count: Int) {
   require 0 <= count <= records.size
   claim log_of(records[..count]).is_prefix_of(log_of(records))
 
-  if count < records.size {
-    starts_log(records[..records.size - 1], count)
-    prove records[..records.size - 1][..count] == records[..count]
-  } else {
-    prove records[..count] == records
-  }
+  if count < records.size { starts_log(records[..records.size - 1], count) }
 }
 
+// A reader that has reached some of the committed records finds the next one just after them.
 proof fn next_is_there(head: Head, reached: Head, log: [u8], records: [[u8]], count: Int) {
   require 0 <= count <= records.size,
     head.commits(log, records),
@@ -181,12 +178,5 @@ proof fn next_is_there(head: Head, reached: Head, log: [u8], records: [[u8]], co
     reached != head
   claim count < records.size and reached.is_before(log, records[count])
 
-  if count == records.size {
-    prove records[..count] == records
-  } else {
-    starts_log(records, count + 1)
-    prove records[..count + 1][..count] == records[..count]
-    prove log_of(records[..count + 1])
-      == log_of(records[..count]) + framed(reached.checksum, records[count])
-  }
+  if count < records.size { starts_log(records, count + 1) }
 }

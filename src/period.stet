@@ -76,13 +76,7 @@ pub fn Period.including(self, extra: Span) -> Period {
 pub proof fn one_way_to_write(a: Period, b: Period) {
   claim (a == b) == every at: Moment { a.covers(at) == b.covers(at) }
 
-  if every at: Moment { a.covers(at) == b.covers(at) } {
-    prove every at: Moment { any_covers(a.spans, at) == any_covers(b.spans, at) } by {
-      prove a.covers(at) == b.covers(at)
-    }
-
-    same_spans(a.spans, b.spans)
-  }
+  if every at: Moment { a.covers(at) == b.covers(at) } { same_spans(a.spans, b.spans) }
 }
 
 spec fn are_apart(spans: [Span]) -> Bool {
@@ -107,24 +101,10 @@ proof fn same_spans(a: [Span], b: [Span]) {
 
   rest_come_later(a)
   rest_come_later(b)
-  if a.size > 0 {
-    prove any_covers(a, a[0].start) and not any_covers(a, a[0].end)
-  }
-
-  if b.size > 0 {
-    prove any_covers(b, b[0].start) and not any_covers(b, b[0].end)
-  }
 
   if a.size > 0 and b.size > 0 {
+    // Both first spans start at the first moment that's covered, and end at the next that isn't.
     prove a[0] == b[0]
-    prove every at: Moment {
-      any_covers(a[1..], at) == (any_covers(a, at) and at > a[0].end)
-    }
-
-    prove every at: Moment {
-      any_covers(b[1..], at) == (any_covers(b, at) and at > b[0].end)
-    }
-
     same_spans(a[1..], b[1..])
   }
 }
