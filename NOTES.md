@@ -21,6 +21,7 @@
    finished leaves no trace.
 6. A missing or damaged store is an error, and never an answer that a cow is clear.
 7. Commands that run at the same time lose none of each other's records.
+8. A store that an earlier release wrote can still be read and added to.
 
 ## Other rules
 - A command that would change nothing records nothing, not even its note, and succeeds. So one whose

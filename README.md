@@ -52,21 +52,51 @@ There's no index on disk. Each command checks the whole log, and indexes its ver
 memory. With 200,000 treatments (a 12 MB log), `withheld` or a correction takes about 0.1 s and 80 MB.
 
 ## What's proved
-These hold for any records and times, once the log has been read into memory:
+These hold for any records and times. They say nothing of a run that panics, is killed or runs out of
+memory.
+
+**Questions**
 - A cow is found to be withheld exactly when one of her periods, as it was then known, covers the
   collection.
-- A release or a hold changes just the part that it names, and leaves the rest in force.
-- Correcting one treatment changes no other, and never clears a cow that another withholds.
-- A commit changes nothing that was known before its recording time, and can't be filed before an
-  earlier commit.
-- A dose that's entered gets its whole period, unless it's already on record in full.
+- `list` finds just the treatments that were known, each in its newest version at that time.
+  `history` finds just the versions that had been recorded, oldest first. Neither repeats a row. With
+  `--cow`, `list` finds those that were hers then, and `history` those that had ever been hers.
+- `--known now` counts every record, `then` those up to the collection itself, and a time those up to
+  that time.
+- A commit changes no row of `withheld`, `list` or `history` as known before its recording time. That
+  time is the clock's, or just after the last commit's if the clock is behind.
 
-It's also proved that a commit saves the head only after it has added to the log and synced it.
+**Treatments and corrections**
+- `treat` plans a treatment, with its whole period, for each dose that isn't already on record in
+  full. It plans nothing else, and no dose twice.
+- A release or a hold changes just the part that it names, and leaves the rest in force.
+- An amendment replaces just the facts that it gives. A new cow or medicine keeps the period. A new
+  time or length, or `--reset`, gives just the period of the amended dose.
+- Without `--reset`, no amendment loses a release or a hold. It's refused exactly when the treatment
+  was retracted, or it gives a time or a length and the period is no longer the dose's own.
+- A retracted treatment withholds nothing and keeps its facts, and no correction restores it.
+- Correcting one treatment changes no other, and never clears a cow that another withholds.
+- No command records any change but those.
+
+**The files**
+- The bytes that a commit writes read back as the earlier commits and then that one, whatever follows
+  them in the log. The records in memory are just the versions that those commits record.
+- There's no answer and no commit unless the head is sound, and the log has all that the head commits
+  with the right checksums. `init` only writes where it found neither file.
+- A commit cuts off only bytes that were never committed, and saves the head only after it has added
+  to the log and synced it.
 
 ## What's only tested
-- That commits survive whole or leave no trace. A simulation tries kills, power cuts and disk errors
-  at the file operations of each command that writes, and a script kills the real program.
-- That commands which run at once lose nothing, and that an answer about the past stands.
-- That a damaged or missing store is refused. The checksums are checked on every run.
-- The period that a new time or length gives, reading and writing the log, reading arguments and
-  times, and printing. A model of the spec checks the `withheld` command's answers from end to end.
+- That the disk keeps what was written, so that commits survive whole or leave no trace. A simulation
+  tries kills, power cuts and disk errors at the file operations of each command that writes, and a
+  script kills the real program. Both check the history and earlier answers as well as today's list.
+- That commands which run at once lose nothing, and that an answer about the past stands while a
+  commit is on its way. The proofs don't cover the lock, or a clock that's set back.
+- That damage changes a checksum, and that every command then exits with 3. The checksums are checked
+  on every run.
+- That old stores stay readable. The tests open the one in src/first_release, which must never be
+  written afresh.
+- Reading arguments, times and tags, turning them into a dose or a correction, committing every
+  change that was planned, the word in the history's ACTION column, and printing. A model of the spec,
+  in src/model.tests, checks `withheld`, `list` and `history` from end to end, after every kind of
+  change and as known at each step.
