@@ -72,8 +72,9 @@ memory.
 - A release or a hold changes just the part that it names, and leaves the rest in force.
 - An amendment replaces just the facts that it gives. A new cow or medicine keeps the period. A new
   time or length, or `--reset`, gives just the period of the amended dose.
-- Without `--reset`, no amendment loses a release or a hold. It's refused exactly when the treatment
-  was retracted, or it gives a time or a length and the period is no longer the dose's own.
+- Without `--reset`, no amendment loses a release or a hold: a new time or length is refused if the
+  period is no longer the dose's own. So is any correction but `retract` of a retracted treatment.
+  The rules for corrections refuse nothing else to a treatment that exists.
 - A retracted treatment withholds nothing and keeps its facts, and no correction restores it.
 - Correcting one treatment changes no other, and never clears a cow that another withholds.
 - No command records any change but those.

@@ -103,9 +103,11 @@ fn lock(folder: Path, shared: Bool) -> io.Lock {
 fn load(folder: Path) -> (Herd, Head) {
   claim never uses files except [files.read, io.sync_parent]
 
-  // A log that has lost its head isn't taken for a folder that `create` may fill.
+  // A store that still has either file isn't taken for a folder that `create` may fill.
   claim if fails StoreError.no_store {
-    any io.exists(path) returned false { path == log_path(folder) }
+    io.read failed io.Error { reason: :missing, .. }
+      and not io.read returned _
+      and any io.exists(path) returned false { path == log_path(folder) }
   }
 
   // There's no answer without a sound head, and all of the log that it commits.
