@@ -393,6 +393,21 @@ test "every command refuses a damaged store, and leaves it as it is" with scenar
   })
 }
 
+test "a head from a backup doesn't hide or erase the records made since" with scenarios {
+  command = each(Sample.all.map(sample => copy sample.arguments) + questions)
+  with_records(() => {
+    backup = read_file_bytes("farm/herd.head") else panic("the store has a head")
+    _ = output("treat 30 {penicillin}")
+    _ = output("treat 31 {penicillin}")
+    write_file("farm/herd.head", backup)
+
+    restored = store_files.map(file => read_file_bytes(file))
+    outcome = run_command(command)
+    expect outcome.exit_code == 3 and outcome.stdout == "" and outcome.stderr.contains("damaged")
+    expect store_files.map(file => read_file_bytes(file)) == restored
+  })
+}
+
 test "a disk that fails during a question gives the right answer or none" with scenarios {
   question = each(questions)
   with_records(() => {
