@@ -164,6 +164,12 @@ fn replay(head: Head, log: [u8]) -> Herd {
   // It never answers from a part of the log, or from one whose checksums are wrong.
   claim if succeeds { is_read_from(result, head, log) }
 
+  // Whichever head was really the last one saved, the answer lacks at most one of its records. A
+  // kill can leave that one behind too, so the two can't be told apart.
+  claim every latest: Head, records: List<[u8]> {
+    if succeeds and latest.commits(log, records) { records.size <= result.commits.size + 1 }
+  }
+
   found = head.records(log) catch e { fail StoreError.bad_log(e.offset) }
   var herd = Herd.new()
   for index, record in found {
