@@ -38,5 +38,5 @@
   before a time that was already asked about, though never before another record.
 - Tags ignore case and spaces at their ends, and are shown in capitals. 017 and 17 are different cows.
 - `history --cow` shows every version of each treatment that was ever hers.
-- A damaged store is never repaired or written to, and has to be restored from a backup. Restore
-  both files: an older head with a newer log is read as the older store.
+- A damaged store is never repaired or written to, and has to be restored from a backup. If a
+  backup is refused because its head was copied before its log, cut the log to the size in the message.

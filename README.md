@@ -45,8 +45,12 @@ missing or damaged, or a read or a write fails.
 
 ## The files
 `herd.log` has a checksummed record for each commit, and `herd.head` says where the committed part
-ends. A commit is added to the log and synced, and takes effect when a rename replaces the head. To
-back up a store, copy the head and then the log. src/layout.stet describes the bytes.
+ends. A commit is added to the log and synced, and takes effect when a rename replaces the head.
+src/layout.stet describes the bytes.
+
+Back up a store while no command is writing to it, as `flock -s farm cp -r farm backup` does, and
+restore both files together. A head that's two or more commits older than its log is refused. One
+that's a single commit older looks just like a command that was killed, so that commit is dropped.
 
 There's no index on disk. Each command checks the whole log, and indexes its versions by treatment in
 memory. With 200,000 treatments (a 12 MB log), `withheld` or a correction takes about 0.1 s and 80 MB.
@@ -80,8 +84,10 @@ memory.
 - No command records any change but those.
 
 **The files**
-- The bytes that a commit writes read back as the earlier commits and then that one, whatever follows
-  them in the log. The records in memory are just the versions that those commits record.
+- The bytes that a commit writes read back as the earlier commits and then that one, whatever an
+  unfinished commit leaves after them. The records in memory are just the versions that those
+  commits record.
+- Even with an old head, no answer leaves out more than one of the log's whole commits.
 - There's no answer and no commit unless the head is sound, and the log has all that the head commits
   with the right checksums. `init` only writes where it found neither file.
 - A commit cuts off only bytes that were never committed, and saves the head only after it has added

@@ -46,6 +46,8 @@ spec fn checksum_of(records: [[u8]]) -> u32 {
 }
 
 spec fn log_of(records: [[u8]]) -> [u8] {
+  claim result.size >= records.size
+
   last = records.last() else return []
   earlier = records[..records.size - 1]
   log_of(earlier) + framed(checksum_of(earlier), last)
@@ -136,6 +138,47 @@ pub fn Head.records(self, log: [u8]) -> List<[u8]> {
   found
 }
 
+// Whether the log starts with more than this many whole records, committed or not.
+pub spec fn has_more_than(log: [u8], count: Int) -> Bool {
+  any head: Head, records: List<[u8]> { head.commits(log, records) and records.size > count }
+}
+
+// Whether two whole records follow those that the head commits. No kill leaves that many, since a
+// commit first cuts off whatever is unfinished. So a later head was saved, and has been lost.
+pub fn Head.is_outdated(self, log: [u8]) -> Bool {
+  claim every records: List<[u8]> {
+    if @commits(log, records) { result == has_more_than(log, records.size + 1) }
+  }
+
+  prove every records: List<[u8]>, latest: Head, later: List<[u8]> {
+    if @commits(log, records) and latest.commits(log, later) and later.size > records.size + 1 {
+      @is_before_two(log, later[records.size], later[records.size + 1])
+    }
+  } by {
+    two_are_there(self, latest, log, records, later)
+  }
+
+  (first, next) = @next_record(log) else return false
+  (second, last) = next.next_record(log) else return false
+  prove every records: List<[u8]> {
+    if @commits(log, records) { has_more_than(log, records.size + 1) }
+  } by {
+    prove next.commits(log, records + [first])
+    prove last.commits(log, records + [first] + [second])
+    has_that_many(log, last, records + [first] + [second])
+  }
+
+  true
+}
+
+spec fn Head.is_before_two(self, log: [u8], first: [u8], second: [u8]) -> Bool {
+  @is_before(log, first)
+    and Head {
+      size: @size + 12 + first.size,
+      checksum: crc.crc32c_of(@checksum, sized(first)),
+    }.is_before(log, second)
+}
+
 // Where the record after these begins.
 pub fn offset_after(records: [[u8]]) -> Size { records.sum(record => 8 + record.size + 4) }
 
@@ -179,4 +222,37 @@ proof fn next_is_there(head: Head, reached: Head, log: [u8], records: [[u8]], co
   claim count < records.size and reached.is_before(log, records[count])
 
   if count < records.size { starts_log(records, count + 1) }
+}
+
+// A log can only be split into records in one way.
+proof fn same_start(log: [u8], records: [[u8]], later: [[u8]]) {
+  require log.size <= 1 << 56, records.size <= later.size
+  require log_of(records).is_prefix_of(log), log_of(later).is_prefix_of(log)
+  claim records == later[..records.size]
+
+  if records.size > 0 {
+    n = records.size - 1
+    same_start(log, records[..n], later)
+    starts_log(later, records.size)
+    at = log_of(records[..n]).size
+    prove log[at..at + 8] == bytes_64(u64.wrap(records[n].size))
+    prove log[at..at + 8] == bytes_64(u64.wrap(later[n].size))
+    prove records[n].size == later[n].size
+    prove records[n] == later[n]
+  }
+}
+
+proof fn two_are_there(head: Head, latest: Head, log: [u8], records: [[u8]], later: [[u8]]) {
+  require head.commits(log, records), latest.commits(log, later), later.size > records.size + 1
+  require log.size <= 1 << 56
+  claim head.is_before_two(log, later[records.size], later[records.size + 1])
+
+  same_start(log, records, later)
+  starts_log(later, records.size + 1)
+  starts_log(later, records.size + 2)
+}
+
+proof fn has_that_many(log: [u8], head: Head, records: List<[u8]>) {
+  require head.commits(log, records)
+  claim has_more_than(log, records.size - 1)
 }

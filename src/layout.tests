@@ -26,6 +26,17 @@ test "a whole record that the head doesn't count is ignored" {
   expect read_back(log + head.frame("three").0, head).size == 2
 }
 
+test "a head is outdated once two whole records follow it" (first: List<u8>, second: List<u8>) {
+  (log, head) = sample()
+  (frame, next) = head.frame(first)
+  longer = log + frame + next.frame(second).0
+  expect head.is_outdated(longer) and Head {}.is_outdated(longer)
+  for end in log.size..longer.size { expect not head.is_outdated(longer[..end]) }
+
+  // A power cut can leave one unfinished commit's bytes after another's.
+  expect not head.is_outdated(log + frame + head.frame(second).0)
+}
+
 test "any flipped bit or lost end in the log is found" {
   (log, head) = sample()
   at = each(0..30)

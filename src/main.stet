@@ -77,6 +77,8 @@ fn describe(problem: StoreError) -> Text {
     :no_store => "there's no store there. Check the name, or create one with init"
     :missing_head => "the store is damaged: herd.head is missing"
     :bad_head => "the store is damaged, or from a newer release: herd.head can't be read"
+    :old_head(size) =>
+      "the store is damaged: herd.head is older than herd.log, whose records go on past byte {size}"
     :bad_log(offset) =>
       "the store is damaged, or from a newer release: herd.log can't be read from byte {offset}"
     :unconfirmed(e) => "the change may not have been recorded, so run this again: {e.unquoted()}"

@@ -482,6 +482,18 @@ test "whatever fails, the past stands and the history gains the change once" wit
   })
 }
 
+test "a run of failed changes is never taken for a head that's out of date" with scenarios {
+  set_time_limit(120s)
+  with_records(() => {
+    for sample in [Sample.treat, :retract, :treat] {
+      _ = simulate(() => run_command(sample.arguments))
+      power_loss()
+    }
+
+    expect run_command("farm list").exit_code == 0
+  })
+}
+
 test "three corrections at once each build on the last, and leave the past alone" with scenarios {
   set_time_limit(120s)
   with_records(() => {

@@ -14,6 +14,7 @@ pub type StoreError =
   | no_store
   | missing_head
   | bad_head
+  | old_head(size: Size)
   | bad_log(offset: Size)
   | unconfirmed(io.Error)
 
@@ -156,9 +157,11 @@ spec fn is_read_from(herd: Herd, head: Head, log: [u8]) -> Bool {
 }
 
 fn replay(head: Head, log: [u8]) -> Herd {
-  // The log reads back as what was committed, whatever follows it.
+  // The log reads back as what was committed, whatever an unfinished commit left after it.
   claim every records: List<[u8]>, commits: List<Commit> {
-    if is_stored(head, log, records, commits) { succeeds and result.commits == commits }
+    if is_stored(head, log, records, commits) and not layout.has_more_than(log, records.size + 1) {
+      succeeds and result.commits == commits
+    }
   }
 
   // It never answers from a part of the log, or from one whose checksums are wrong.
@@ -171,6 +174,8 @@ fn replay(head: Head, log: [u8]) -> Herd {
   }
 
   found = head.records(log) catch e { fail StoreError.bad_log(e.offset) }
+  if head.is_outdated(log) { fail StoreError.old_head(head.size) }
+
   var herd = Herd.new()
   for index, record in found {
     invariant herd.commits.size == index
