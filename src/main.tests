@@ -77,6 +77,22 @@ test "the same treatment isn't recorded twice" with scenarios {
   })
 }
 
+test "a tag that only looks like 17 doesn't become another cow" with scenarios {
+  with_store(() => {
+    _ = output("treat 17 {penicillin}")
+
+    // A spreadsheet saves its first cell with this mark in front.
+    command = each(
+      "treat \u{feff}17 {penicillin}",
+      "amend 1 --cow \u{feff}17",
+      "list --cow \u{feff}17",
+      "history --cow \u{feff}17",
+    )
+    expect run_command("farm {command}").exit_code == 2
+    expect rows("list --cow 17").size == 1 and rows("history").size == 1
+  })
+}
+
 test "four days are 96 hours, even when the clocks change" with scenarios {
   with_store(() => {
     command = "treat 17 --medicine penicillin --given 2020-03-27T08:00 --withhold 4d"
