@@ -48,3 +48,24 @@ test "a cow's tag is the same in any case" {
   expect parse_cow(" uk17 ") == "UK17" and parse_cow("Blümchen") == "BLÜMCHEN"
   expect parse_cow(each("", "  ", "1\n7", "1\t7")) is none
 }
+
+test "no character that can't be seen makes a cow of its own" {
+  for code in 0..=0x10_ffff {
+    char = Char.of(u32(code)) else continue
+    is_unseen = char.is_space()
+      or unicode.is_default_ignorable(char)
+      or unicode.category(char) is :control | :format
+    if not is_unseen { continue }
+
+    for text in ["{char}17", "1{char}7", "17{char}"] {
+      expect parse_cow(text) is none | some("17") | some("1 7")
+    }
+
+    expect parse_cow("{char}") is none
+  }
+}
+
+test "a tag may be in any script, and have spaces and punctuation" {
+  tag = each("UK 12/0034-5", "RÓSA", "ЗОРЬКА", "花子", "गौरी", "١٧", "🐄")
+  expect parse_cow("\u{a0}{tag} ") == tag
+}
