@@ -37,6 +37,9 @@
   counts every record. Rule 4 trusts the clock in one way: if it's set back, a record can be stamped
   before a time that was already asked about, though never before another record.
 - Tags ignore case and spaces at their ends, and are shown in capitals. 017 and 17 are different cows.
+- A tag with a character that can't be seen, such as a byte-order mark or a no-break space inside it,
+  is refused. If an old store has one, `withheld` and `list` still show her, but `--cow` doesn't find
+  her until `amend --cow` has mended the tag.
 - `history --cow` shows every version of each treatment that was ever hers.
 - A damaged store is never repaired or written to, and has to be restored from a backup. If a
   backup is refused because its head was copied before its log, cut the log to the size in the message.

@@ -327,8 +327,9 @@ fn read_hours(text: Str) -> Hours {
 }
 
 fn read_cow(text: Str) -> Cow {
-  notation.parse_cow(text)
-    else fail BadArgument { message: "a cow's tag can't be blank or have control characters" }
+  notation.parse_cow(text) else fail BadArgument {
+    message: "a cow's tag can't be blank or have control or invisible characters",
+  }
 }
 
 fn read_chosen_cow(option: Text?) -> Cow? {

@@ -53,8 +53,15 @@ fn count_of_hours(text: Str) -> Hours? {
   Hours.of(try (try text.strip_suffix("h")).parse_digits(10))
 }
 
-// "uk17" and " UK17" are the same cow.
+// "uk17" and " UK17" are the same cow. A tag with a character that can't be seen is refused, since
+// it would look like one cow's and be filed under another.
 pub fn parse_cow(text: Str) -> Cow? {
   if text.chars.any(char => char.is_unsafe_to_print()) { return none }
-  Cow.of(unicode.upper(unicode.name_key(text)))
+  tag = unicode.upper(unicode.name_key(text))
+  if tag.chars.all(char => is_visible(char)) { Cow.of(tag) } else { none }
+}
+
+// Of the spaces, only the plain one counts.
+fn is_visible(char: Char) -> Bool {
+  unicode.is_printable(char) and not unicode.is_default_ignorable(char)
 }
