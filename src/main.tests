@@ -201,6 +201,19 @@ test "a clock that goes back hides no record and backdates none" with scenarios 
   })
 }
 
+// The program can't tell whether the clock is wrong now, or was at the last record.
+test "a clock that's behind is warned about, whichever way it errs" with scenarios {
+  (first_clock, second_clock) = each(("03-01T09:00", "01-01T00:00"), ("12-01T00:00", "03-04T09:00"))
+  with_store(() => {
+    set_clock(first_clock)
+    _ = output("treat 17 {penicillin}")
+    set_clock(second_clock)
+    outcome = run_command("farm retract 1")
+    expect outcome.stdout.starts_with("Recorded at 2020-{first_clock}")
+    expect outcome.stderr.ends_with("so recording times may be too early or too late\n")
+  })
+}
+
 test "a correction splits a period, and the original is still known earlier" with scenarios {
   with_store(() => {
     _ = output("treat 17 {penicillin}")
