@@ -293,7 +293,9 @@ fn Farm.check_dose(self, given: Moment, hours: Hours) {
 fn Farm.check_clock(self, herd: Herd, now: Moment) {
   if now >= herd.last_recorded { return }
   last = format_time(herd.last_recorded, @local)
-  warn("the clock is behind the last record, at {last}, so recording times may be too late")
+  warn(
+    "the clock is behind the last record, at {last}, so recording times may be too early or too late"
+  )
 }
 
 fn warn(message: Str) { io.print_error("herd: warning: {message}") }
