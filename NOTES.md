@@ -10,6 +10,19 @@
 - **May the farmer say when something was recorded?** No. It always comes from the clock, or what
   was known on a past morning could be rewritten. Old paper records count as known from the day that
   they're typed in.
+- **Should a change be refused while the clock is behind the last record?** It's recorded, with a
+  warning, so that a bad clock never stops a treatment from being entered. But if the clock has fallen
+  back, the change counts as known days before it was typed, against rule 4. And after one record
+  with the clock years ahead, `--known then` misses every later record until that date. Refusing
+  would stop most of the first, and make the store read-only in the second.
+- **Should a hold or a dose that's already covered be recorded anyway?** It isn't, so that a command
+  can be run twice. But after a vet's hold on days 2 to 4 of a 4-day period, `amend --withhold 1d`
+  clears those days without `--reset`. And if cow 17's dose matches one that was filed under her by
+  mistake, moving that one to the right cow clears her. Both first say "Nothing was recorded".
+- **Should a head that's just one commit old be refused too?** The files then look just as they do
+  after a kill, so that commit is ignored and then cut off, against rules 5 and 6. It takes a head
+  that's restored without its log. A mark in the log after each commit would show it, but would also
+  spoil any backup that was copied during a commit.
 
 ## Rules that must always hold
 1. A cow is withheld exactly when at least one of her periods covers the collection. A period covers

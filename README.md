@@ -68,7 +68,8 @@ memory.
 - `--known now` counts every record, `then` those up to the collection itself, and a time those up to
   that time.
 - A commit changes no row of `withheld`, `list` or `history` as known before its recording time. That
-  time is the clock's, or just after the last commit's if the clock is behind.
+  time is the clock's, or just after the last commit's if the clock is behind. So if the clock is
+  set back, an answer that was already given can change.
 
 **Treatments and corrections**
 - `treat` plans a treatment, with its whole period, for each dose that isn't already on record in
@@ -76,9 +77,11 @@ memory.
 - A release or a hold changes just the part that it names, and leaves the rest in force.
 - An amendment replaces just the facts that it gives. A new cow or medicine keeps the period. A new
   time or length, or `--reset`, gives just the period of the amended dose.
-- Without `--reset`, no amendment loses a release or a hold: a new time or length is refused if the
-  period is no longer the dose's own. So is any correction but `retract` of a retracted treatment.
-  The rules for corrections refuse nothing else to a treatment that exists.
+- Without `--reset`, no amendment loses time that a hold added to the dose's own period, or that a
+  release took from it: a new time or length is refused. A hold within the dose's own period isn't
+  protected, so a shorter length can still clear that time.
+- The only other correction that the rules refuse is one to a treatment that doesn't exist or was
+  retracted. Retracting it again is allowed.
 - A retracted treatment withholds nothing and keeps its facts, and no correction restores it.
 - Correcting one treatment changes no other, and never clears a cow that another withholds.
 - No command records any change but those.
@@ -87,11 +90,11 @@ memory.
 - The bytes that a commit writes read back as the earlier commits and then that one, whatever an
   unfinished commit leaves after them. The records in memory are just the versions that those
   commits record.
-- Even with an old head, no answer leaves out more than one of the log's whole commits.
+- Even with an old head, a command reads all but at most one of the log's whole commits, or fails.
 - There's no answer and no commit unless the head is sound, and the log has all that the head commits
   with the right checksums. `init` only writes where it found neither file.
-- A commit cuts off only bytes that were never committed, and saves the head only after it has added
-  to the log and synced it.
+- A commit cuts off only bytes that the head doesn't count, and saves the head only after it has
+  added to the log and synced it.
 
 ## What's only tested
 - That the disk keeps what was written, so that commits survive whole or leave no trace. A simulation

@@ -227,7 +227,8 @@ pub fn Farm.history(self, options: Filter) -> Text {
 
 // Returns the records, and the last recording time that counts. With no `known`, they all count.
 fn Farm.open(self, known: Moment?) -> (Herd, Moment) {
-  // It reads this farm's store, and never answers as of a time that could still gain a record.
+  // It reads this farm's store, and only answers as of a time that can't gain a record unless the
+  // clock is set back.
   claim if succeeds {
     any store.snapshot(folder) returned seen {
       folder == @folder

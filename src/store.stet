@@ -203,7 +203,7 @@ fn append(folder: Path, head: Head, record: [u8]) {
   claim before io.Appender.add(_, _) { io.Appender.sync never called }
   claim if succeeds { io.save returned _ }
 
-  // Only bytes that were never committed are cut off.
+  // Only bytes that the head doesn't count are cut off.
   claim before io.Appender.cut_to(_, size) { size == head.size }
   claim before io.Appender.add(log, _) {
     log.size == head.size and log.file.name == log_path(folder).display()
