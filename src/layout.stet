@@ -46,7 +46,7 @@ spec fn checksum_of(records: [[u8]]) -> u32 {
 }
 
 spec fn log_of(records: [[u8]]) -> [u8] {
-  claim result.size >= records.size
+  claim result.size >= records.size  // So a real log's records fit in a List.
 
   last = records.last() else return []
   earlier = records[..records.size - 1]
@@ -150,6 +150,7 @@ pub fn Head.is_outdated(self, log: [u8]) -> Bool {
     if @commits(log, records) { result == has_more_than(log, records.size + 1) }
   }
 
+  // If a later head commits two more records, these reads find them.
   prove every records: List<[u8]>, latest: Head, later: List<[u8]> {
     if @commits(log, records) and latest.commits(log, later) and later.size > records.size + 1 {
       @is_before_two(log, later[records.size], later[records.size + 1])
@@ -160,12 +161,13 @@ pub fn Head.is_outdated(self, log: [u8]) -> Bool {
 
   (first, next) = @next_record(log) else return false
   (second, last) = next.next_record(log) else return false
+
+  // And two that are found are committed by `last`.
   prove every records: List<[u8]> {
     if @commits(log, records) { has_more_than(log, records.size + 1) }
   } by {
     prove next.commits(log, records + [first])
     prove last.commits(log, records + [first] + [second])
-    has_that_many(log, last, records + [first] + [second])
   }
 
   true
@@ -248,11 +250,5 @@ proof fn two_are_there(head: Head, latest: Head, log: [u8], records: [[u8]], lat
   claim head.is_before_two(log, later[records.size], later[records.size + 1])
 
   same_start(log, records, later)
-  starts_log(later, records.size + 1)
   starts_log(later, records.size + 2)
-}
-
-proof fn has_that_many(log: [u8], head: Head, records: List<[u8]>) {
-  require head.commits(log, records)
-  claim has_more_than(log, records.size - 1)
 }

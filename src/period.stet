@@ -99,6 +99,7 @@ proof fn same_spans(a: [Span], b: [Span]) {
   require every at: Moment { any_covers(a, at) == any_covers(b, at) }
   claim a == b
 
+  // No later span can cover a moment up to the end of the first.
   rest_come_later(a)
   rest_come_later(b)
 
