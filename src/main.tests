@@ -254,6 +254,34 @@ test "a treatment of the wrong cow moves to the right one, with its hold" with s
   })
 }
 
+test "a hold within the period is recorded, and outlasts a shorter length" with scenarios {
+  with_store(() => {
+    set_clock("03-02T12:00")
+    _ = output("treat 17 {penicillin}")
+    hold = "hold 1 --from 2020-03-02T08:00 --until 2020-03-05T08:00"
+    expect output("{hold} --note 'vet: residue test pending'").starts_with("Recorded at ")
+    row = "1 17 penicillin 03-01T08:00 96h 03-01T08:00 to 03-05T08:00"
+    expect versions() == ["treated {row}", "held {row} vet: residue test pending"]
+
+    for repeated in [
+      hold,
+      "hold 1 --from 2020-03-03T00:00 --until 2020-03-05T08:00",
+      "treat 17 {penicillin}",
+      "release 1 --from 2020-03-05T08:00",
+    ] {
+      expect output(repeated).starts_with("Nothing was recorded") and rows(repeated) == [row]
+    }
+
+    expect run_command("farm amend 1 --withhold 1d") == failure(
+      1,
+      "treatment 1 has corrections to part of its period. To discard them, add --reset",
+    )
+    expect cows("03-03T06:00") == ["17"]
+    expect output("amend 1 --withhold 1d --reset").starts_with("Recorded at ")
+    expect cows("03-03T06:00") == []
+  })
+}
+
 test "a treatment that's entered again after a correction withholds in full" with scenarios {
   with_store(() => {
     _ = output("treat 17 {penicillin}")
