@@ -657,6 +657,7 @@ const corrections: List<Step> = [
   :release(1, 1, 2),
   :release(1, 3, none),
   :hold(1, 1, 4),
+  :hold(1, 0, 2),
   :amend(1, Facts { cow: 2, medicine: :n }),
   :amend(1, Facts { given: 2 }),
   :amend(1, Facts { length: 2 }),

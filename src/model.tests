@@ -1,6 +1,6 @@
 // A model of the spec, which main.tests compares with the real commands. It shares no code with
-// them. It keeps a flag for each hour of each treatment, and every version in one list. The numbers
-// are small, so that periods often meet.
+// them. For each hour of each treatment, it flags whether that's withheld and whether it's on hold.
+// It keeps every version in one list. The numbers are small, so that periods often meet.
 type Hour = Int where 0 <= it <= 4
 type Tag = Int where 1 <= it <= 2
 type Which = Int where 1 <= it <= 3
@@ -57,12 +57,13 @@ data Modeled {
   given: Int,
   length: Int,
   flags: List<Bool>,
+  holds: List<Bool>,
   is_retracted: Bool = false,
 }
 
 fn modeled(cow: Int, medicine: Medicine, given: Int, length: Int) -> Modeled {
   flags = List.filled_by(last_hour + 1, hour => given <= hour < given + length)
-  Modeled { cow, medicine, given, length, flags }
+  Modeled { cow, medicine, given, length, flags, holds: List.filled(last_hour + 1, false) }
 }
 
 fn Modeled.row(self, number: Int) -> Text {
@@ -115,7 +116,10 @@ pub fn Model.take_step(edit self, step: Step, recorded: Str, note: Str) -> Int {
 fn change(edit treatments: List<Modeled>, step: Step) -> Int {
   match step {
     :treat(first, others, medicine, given, length) => for cow in [first] + others {
-      treatments.push_unique(modeled(cow, medicine, given, length))
+      dosed = modeled(cow, medicine, given, length)
+      if not treatments.any(one => Modeled { ..one, holds: dosed.holds } == dosed) {
+        treatments.push(dosed)
+      }
     }
     :release(n, start, end) =>
       return set_flags(edit treatments, n, start, end else last_hour, false)
@@ -133,7 +137,11 @@ fn change(edit treatments: List<Modeled>, step: Step) -> Int {
 fn set_flags(edit treatments: List<Modeled>, n: Int, start: Int, end: Int, to: Bool) -> Int {
   if start >= end { return 2 }
   if n > treatments.size or treatments[n - 1].is_retracted { return 1 }
-  for hour in start..end { treatments[n - 1].flags[hour] = to }
+  for hour in start..end {
+    treatments[n - 1].flags[hour] = to
+    treatments[n - 1].holds[hour] = to
+  }
+
   0
 }
 
@@ -151,6 +159,7 @@ fn amend(edit treatments: List<Modeled>, n: Int, facts: Facts) -> Int {
   if not facts.reset and was != modeled(was.cow, was.medicine, was.given, was.length) {
     if facts.given is not none or facts.length is not none { return 1 }
     now.flags = was.flags
+    now.holds = was.holds
   }
 
   treatments[n - 1] = now

@@ -40,3 +40,31 @@ test "a retracted treatment withholds nothing, and can't be corrected" {
   expect retracted.corrected(:hold(span(0, 1))) fails :retracted
   expect retracted.corrected(:amend(Amendment { reset: true })) fails :retracted
 }
+
+type Hour = Int where 0 <= it < 6
+type Step = hold(Hour, Hour) | release(Hour, Hour) | amend(Cow?, Hour?, Hour?, reset: Bool)
+
+fn hours_of(a: Hour, b: Hour) -> Span { span(min(a, b), max(a, b) + 1) }
+
+test "an hour on hold is withheld until it's released or reset" (length: Hour, steps: List<Step>) {
+  var treatment = penicillin(hours: length), on_hold = Set<Moment>()
+  for step in steps {
+    match step {
+      :hold(a, b) => {
+        treatment = treatment.corrected(:hold(hours_of(a, b)))
+        for n in min(a, b)..=max(a, b) { on_hold.add(hour(n)) }
+      }
+      :release(a, b) => {
+        treatment = treatment.corrected(:release(hours_of(a, b)))
+        on_hold.retain(at => not hours_of(a, b).covers(at))
+      }
+      :amend(cow, given, hours, reset) => {
+        facts = Amendment { cow, given: given.map(n => hour(n)), hours, reset }
+        treatment = treatment.corrected(:amend(facts)) catch :needs_reset { continue }
+        if reset { on_hold = Set() }
+      }
+    }
+
+    for at in on_hold { expect treatment.withholds(at) }
+  }
+}
