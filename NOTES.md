@@ -1,24 +1,11 @@
 # Notes
 
 ## Open questions
-- **Does "as known that morning" mean at the collection itself?** It's taken to: `--known then`
-  counts what was recorded up to and including the moment of the collection. Any other time of that
-  morning can be given instead.
-- **Should a new time or length keep earlier corrections to part of the period?** Keeping a release
-  could leave a hole in a longer period, and dropping a hold could clear her early. So the store
-  refuses, until the farmer says with `--reset` that the period starts afresh.
-- **May the farmer say when something was recorded?** No. It always comes from the clock, or what
-  was known on a past morning could be rewritten. Old paper records count as known from the day that
-  they're typed in.
 - **Should a change be refused while the clock is behind the last record?** It's recorded, with a
   warning, so that a bad clock never stops a treatment from being entered. But if the clock has fallen
   back, the change counts as known days before it was typed, against rule 4. And after one record
   with the clock years ahead, `--known then` misses every later record until that date. Refusing
   would stop most of the first, and make the store read-only in the second.
-- **Should a hold or a dose that's already covered be recorded anyway?** It isn't, so that a command
-  can be run twice. But after a vet's hold on days 2 to 4 of a 4-day period, `amend --withhold 1d`
-  clears those days without `--reset`. And if cow 17's dose matches one that was filed under her by
-  mistake, moving that one to the right cow clears her. Both first say "Nothing was recorded".
 - **Should a head that's just one commit old be refused too?** The files then look just as they do
   after a kill, so that commit is ignored and then cut off, against rules 5 and 6. It takes a head
   that's restored without its log. A mark in the log after each commit would show it, but would also
@@ -34,11 +21,21 @@
    finished leaves no trace.
 6. A missing or damaged store is an error, and never an answer that a cow is clear.
 7. Commands that run at the same time lose none of each other's records.
-8. A store that an earlier release wrote can still be read and added to.
+8. A store that an earlier release wrote still opens, gives the same answers and can be added to.
+9. Time that I've put on hold is cleared only by a release, a reset or a retraction.
 
 ## Other rules
+- `--known then` means the collection itself: it counts what was recorded up to and including that
+  moment. Any other time of that morning can be given instead.
+- A new time or length needs `--reset` to discard corrections, even if it's the same as the old one.
+- Recording times come only from the clock. Old paper records count as known from the day that
+  they're typed in.
 - A command that would change nothing records nothing, not even its note, and succeeds. So one whose
-  outcome was lost can be run again, and two identical doses at one moment are a single treatment.
+  outcome was lost can be run again.
+- A hold is recorded, with its note, unless that treatment's earlier holds, still in force, cover all
+  of it. A release outside the period records nothing.
+- A dose that matches one on record is that treatment, so long as its period is just the dose's own.
+  That's so even if some of the period is on hold.
 - A retracted treatment stays in the list and the history, and can't be corrected or restored.
 - A day is 24 hours, even when the clocks change. A length may be 0h, and up to 10,000,000h.
 - A date with no time of day is refused. So is a local time that the clocks skip or repeat, and any

@@ -27,8 +27,8 @@ herd farm history --cow 17
 | `init` | Creates an empty store. |
 | `treat COW... --medicine NAME --given TIME --withhold LENGTH` | Records a numbered treatment for each cow, all in one commit. |
 | `release N --from TIME [--until TIME]` | Takes that part, or all the rest, out of treatment N's period. |
-| `hold N --from TIME --until TIME` | Adds that time to its period. |
-| `amend N [--cow] [--medicine] [--given] [--withhold] [--reset]` | Replaces those facts. A new time or length restates the period, which needs `--reset` if that would discard a release or a hold. |
+| `hold N --from TIME --until TIME` | Puts that time on hold, and adds it to the period if it isn't there already. |
+| `amend N [--cow] [--medicine] [--given] [--withhold] [--reset]` | Replaces those facts. A new time or length restates the period, which needs `--reset` if a release or a hold is in force. `--reset` alone discards them too. |
 | `retract N` | Records that it never happened. |
 | `withheld TIME [--known now\|then\|TIME]` | Lists the cows withheld from that collection, with a row for each treatment that's the reason. |
 | `list [--cow COW] [--known TIME]` | Lists the treatments. |
@@ -36,6 +36,13 @@ herd farm history --cow 17
 
 Treatments and corrections take a `--note`. A TIME is local unless it ends with `Z` or an offset, and
 a LENGTH is written as `96h`, `4d` or `4d12h`.
+
+**Time on hold** stays withheld until a release takes it out, `--reset` discards it or the treatment
+is retracted. Earlier releases only kept the part of a hold that lay outside the dose's own period,
+and that's still protected. To protect the rest of such a hold, enter it again.
+
+**After `amend --cow`,** enter the first cow's dose again if she had one too. A dose that matches one
+on record is that treatment, so hers was never recorded apart from the one that has moved.
 
 **On a boundary,** a collection at the very start of a period is withheld, and one at its very end
 isn't. A record counts as known from the very moment that it's recorded.
@@ -77,9 +84,11 @@ memory.
 - A release or a hold changes just the part that it names, and leaves the rest in force.
 - An amendment replaces just the facts that it gives. A new cow or medicine keeps the period. A new
   time or length, or `--reset`, gives just the period of the amended dose.
-- Without `--reset`, no amendment loses time that a hold added to the dose's own period, or that a
-  release took from it: a new time or length is refused. A hold within the dose's own period isn't
-  protected, so a shorter length can still clear that time.
+- A hold puts all of its time on hold, even where the dose covers it. The treatment withholds that
+  time until a release of it, a reset or a retraction. A new cow takes the hold with the treatment.
+- Without `--reset`, a new time or length is refused exactly when some time is on hold, or the
+  period isn't the dose's own. So it never undoes a release, or the part of an older store's hold
+  that was kept.
 - The only other correction that the rules refuse is one to a treatment that doesn't exist or was
   retracted. Retracting it again is allowed.
 - A retracted treatment withholds nothing and keeps its facts, and no correction restores it.
@@ -106,6 +115,8 @@ memory.
   on every run.
 - That old stores stay readable. The tests open the one in src/first_release, which must never be
   written afresh.
+- That a hold records nothing when earlier holds cover all of it, and nor does a release outside the
+  period.
 - Reading arguments, times and tags, turning them into a dose or a correction, committing every
   change that was planned, the word in the history's ACTION column, and printing. A model of the spec,
   in src/model.tests, checks `withheld`, `list` and `history` from end to end, after every kind of

@@ -373,6 +373,17 @@ test "a store that the first release wrote can be read and corrected" with scena
   })
 }
 
+test "a hold that the first release recorded still needs --reset" with scenarios {
+  scenarios.run(main, autostart: false, () => {
+    write_file("farm/herd.log", first_log)
+    write_file("farm/herd.head", first_head)
+    expect run_command("farm amend 2 --withhold 1d").exit_code == 1
+    expect cows("03-07T06:00") == ["71", "RÓSA"]
+    _ = output("amend 2 --reset")
+    expect cows("03-07T06:00") == ["71"]
+  })
+}
+
 test "a note can't forge a row" with scenarios {
   with_store(() => {
     _ = output("treat 17 {penicillin} --note 'one\ntwo'")

@@ -26,6 +26,13 @@ pub fn Period.between(start: Moment, end: Moment) -> Period {
 
 pub fn Period.covers(self, at: Moment) -> Bool { @spans.any(span => span.covers(at)) }
 
+pub fn Period.is_empty(self) -> Bool {
+  claim result == every at: Moment { not @covers(at) }
+
+  prove if @spans.first() is some(span) { @covers(span.start) }
+  @spans.is_empty()
+}
+
 pub fn Period.without(self, cut: Span) -> Period {
   // What's cut is cleared, and all the rest stays in force.
   claim every at: Moment {

@@ -17,14 +17,23 @@ pub fn Dose.period(self) -> Period {
   Period.between(@given, @given + 1h * @hours)
 }
 
-// `period` begins as the dose's own, and differs from it once a part has been corrected.
-pub data Treatment { dose: Dose, period: Period, is_retracted: Bool = false }
+// `period` begins as the dose's own, and differs from it once a part has been corrected. `held` is
+// the part of it that's on hold, whether or not the dose covers that too. Earlier releases didn't
+// save `held`, so their holds only show in the period.
+pub data Treatment {
+  dose: Dose,
+  period: Period,
+  is_retracted: Bool = false,
+  held: Period = Period.empty(),
+}
 
 pub Treatment is Bytes
 
 pub fn Treatment.new(dose: Dose) -> Treatment { Treatment { dose, period: dose.period() } }
 
 pub fn Treatment.withholds(self, at: Moment) -> Bool { not @is_retracted and @period.covers(at) }
+
+spec fn Treatment.is_on_hold(self, at: Moment) -> Bool { @held.covers(at) and @withholds(at) }
 
 // Whether it withholds from when the dose was given, for its whole length, and at no other time.
 pub spec fn Treatment.is_in_full(self) -> Bool {
@@ -54,6 +63,16 @@ spec fn restates(facts: Amendment) -> Bool { facts.given is not none or facts.ho
 
 pub type Correction = release(Span) | hold(Span) | amend(Amendment) | retract
 
+// Whether the farmer is asking to end any hold on that moment.
+spec fn ends_hold(correction: Correction, at: Moment) -> Bool {
+  match correction {
+    :release(part) => part.start <= at < part.end
+    :hold(_) => false
+    :amend(facts) => facts.reset
+    :retract => true
+  }
+}
+
 pub table Refusal | message: Str {
   retracted       | "was retracted, so record a new treatment in its place"
   needs_reset     | "has corrections to part of its period. To discard them, add --reset"
@@ -73,6 +92,15 @@ pub fn Treatment.corrected(self, correction: Correction) -> Treatment {
     }
   }
 
+  // A hold puts all of its time on hold, and that's withheld until the farmer asks to end it.
+  claim if succeeds {
+    every at: Moment {
+      result.is_on_hold(at)
+        == ((@is_on_hold(at) and not ends_hold(correction, at))
+          or (correction is :hold(part) and part.start <= at < part.end))
+    }
+  }
+
   // An amendment replaces the facts that it gives, and no others.
   claim if succeeds and correction is :amend(facts) {
     result.dose.cow == (facts.cow else @dose.cow)
@@ -89,11 +117,11 @@ pub fn Treatment.corrected(self, correction: Correction) -> Treatment {
 
   // A new time or length, or a reset, gives just the period that the amended dose would have had.
   claim if succeeds and correction is :amend(facts) and (restates(facts) or facts.reset) {
-    result.is_in_full()
+    result.is_in_full() and result.held.is_empty()
   }
 
-  // Without a reset, no amendment loses a hold or a release: a moment at which the treatment
-  // differed from its dose is withheld, or not, just as before.
+  // Without a reset, no amendment loses a release, or a hold in an older store: a moment at which
+  // the treatment differed from its dose is withheld, or not, just as before.
   claim if succeeds and correction is :amend(Amendment { reset: false, .. }) {
     every at: Moment {
       if @withholds(at) != (@dose.given <= at < @dose.given + 1h * @dose.hours) {
@@ -116,15 +144,19 @@ pub fn Treatment.corrected(self, correction: Correction) -> Treatment {
   claim (fails Refusal.retracted) == (@is_retracted and correction is not :retract)
   claim (fails Refusal.needs_reset)
     == (not @is_retracted
-      and not @is_in_full()
+      and not (@is_in_full() and @held.is_empty())
       and correction is :amend(facts)
       and restates(facts)
       and not facts.reset)
 
   if @is_retracted and correction is not :retract { fail Refusal.retracted }
   match correction {
-    :release(part) => Treatment { ..self, period: @period.without(part) }
-    :hold(part) => Treatment { ..self, period: @period.including(part) }
+    :release(part) => Treatment { ..self, period: @period.without(part), held: @held.without(part) }
+    :hold(part) => Treatment {
+      ..self,
+      period: @period.including(part),
+      held: @held.including(part),
+    }
     :amend(amendment) => @amended(amendment)
     :retract => Treatment { ..self, is_retracted: true }
   }
@@ -143,6 +175,6 @@ fn Treatment.amended(self, amendment: Amendment) -> Treatment {
 
   // An earlier release could leave a hole in the new period, and dropping an earlier hold could
   // clear her too soon. Only the farmer can say which is right.
-  if not @is_as_entered() { fail Refusal.needs_reset }
+  if not @is_as_entered() or not @held.is_empty() { fail Refusal.needs_reset }
   Treatment.new(dose)
 }

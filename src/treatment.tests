@@ -33,6 +33,17 @@ test "earlier corrections are discarded only on request" {
   expect renamed.period == held.period
 }
 
+test "a hold that the dose covers lasts until all of it is released, or it's reset" {
+  held = penicillin().corrected(:hold(span(72, 120)))
+  inside = held.corrected(:release(span(96, 120)))
+  expect inside.period == penicillin().period and inside.held.spans == [span(72, 96)]
+  expect inside.corrected(:amend(Amendment { hours: 24 })) fails :needs_reset
+  expect inside.corrected(:amend(Amendment { reset: true })) == penicillin()
+
+  outside = penicillin().corrected(:hold(span(96, 120)))
+  expect outside.corrected(:release(span(96, 120))) == penicillin()
+}
+
 test "a retracted treatment withholds nothing, and can't be corrected" {
   retracted = penicillin().corrected(:retract)
   expect not retracted.withholds(hour(1))
