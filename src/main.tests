@@ -476,6 +476,23 @@ test "a head from a backup doesn't hide or erase the records made since" with sc
   })
 }
 
+test "a head from just before a treatment doesn't hide or erase it" with scenarios {
+  with_store(() => {
+    backup = read_file_bytes("farm/herd.head") else panic("the store has a head")
+    _ = output("treat 17 {penicillin}")
+    write_file("farm/herd.head", backup)
+
+    log = read_file_bytes("farm/herd.log")
+    refusal = failure(
+      3,
+      "the store is damaged: herd.head is older than herd.log, whose records go on past byte 0",
+    )
+    expect run_command("farm withheld 2020-03-02T06:00") == refusal
+    expect run_command("farm treat 9 {penicillin}") == refusal
+    expect read_file_bytes("farm/herd.log") == log
+  })
+}
+
 test "a disk that fails during a question gives the right answer or none" with scenarios {
   question = each(questions)
   with_records(() => {
