@@ -493,6 +493,62 @@ test "a head from just before a treatment doesn't hide or erase it" with scenari
   })
 }
 
+// Puts back a head that lacks a confirmed record. No command may answer from it, or write.
+fn check_refused(old_head: [u8]) {
+  write_file("farm/herd.head", old_head)
+  restored = store_files.map(file => read_file_bytes(file))
+  for sample in Sample.all {
+    outcome = run_command(sample.arguments)
+    expect outcome.exit_code == 3 and outcome.stdout == "" and outcome.stderr.contains("damaged")
+  }
+
+  expect store_files.map(file => read_file_bytes(file)) == restored
+}
+
+fn saved_head() -> List<u8> {
+  read_file_bytes("farm/herd.head") else panic("there's a head")
+}
+
+test "no head from before a confirmed change is accepted" (steps: Steps) with scenarios {
+  set_time_limit(120s)
+  with_store(() => {
+    var old_heads = List<List<u8>>()
+    for step in steps {
+      head = saved_head()
+      if run_command("farm {step.command()}").stdout.starts_with("Recorded") {
+        old_heads.push(head)
+      }
+    }
+
+    for head in old_heads { check_refused(head) }
+  })
+}
+
+// The second run may be the one that confirms it, by saying that the store already has it.
+test "whatever fails, a change that's confirmed can't be hidden by an old head" with scenarios {
+  set_time_limit(120s)
+  with_records(() => {
+    head = saved_head()
+    if simulate(() => run_command(Sample.treat.arguments)).exit_code != 0 {
+      expect run_command(Sample.treat.arguments).exit_code == 0
+    }
+
+    power_loss()
+    check_refused(head)
+  })
+}
+
+test "whatever befalls the next change, an old head can't hide a confirmed one" with scenarios {
+  set_time_limit(120s)
+  with_records(() => {
+    head = saved_head()
+    expect run_command(Sample.treat.arguments).exit_code == 0
+    _ = simulate(() => run_command(Sample.retract.arguments))
+    power_loss()
+    check_refused(head)
+  })
+}
+
 test "a disk that fails during a question gives the right answer or none" with scenarios {
   question = each(questions)
   with_records(() => {
