@@ -6,10 +6,6 @@
   back, the change counts as known days before it was typed, against rule 4. And after one record
   with the clock years ahead, `--known then` misses every later record until that date. Refusing
   would stop most of the first, and make the store read-only in the second.
-- **Should a head that's just one commit old be refused too?** The files then look just as they do
-  after a kill, so that commit is ignored and then cut off, against rules 5 and 6. It takes a head
-  that's restored without its log. A mark in the log after each commit would show it, but would also
-  spoil any backup that was copied during a commit.
 
 ## Rules that must always hold
 1. A cow is withheld exactly when at least one of her periods covers the collection. A period covers
@@ -23,6 +19,8 @@
 7. Commands that run at the same time lose none of each other's records.
 8. A store that an earlier release wrote still opens, gives the same answers and can be added to.
 9. Time that I've put on hold is cleared only by a release, a reset or a retraction.
+10. A record that was confirmed is never silently ignored or erased while the log still has it.
+    README.md gives the one exception, for the last commit by an earlier release.
 
 ## Other rules
 - `--known then` means the collection itself: it counts what was recorded up to and including that
@@ -52,4 +50,5 @@
   her until `amend --cow` has mended the tag.
 - `history --cow` shows every version of each treatment that was ever hers.
 - A damaged store is never repaired or written to, and has to be restored from a backup. If a
-  backup is refused because its head was copied before its log, cut the log to the size in the message.
+  backup is refused because its head was copied before its log, cut the backup's log to the size in
+  the message. That discards the later records, so don't do it to the store's own log.

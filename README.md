@@ -55,12 +55,21 @@ missing or damaged, or a read or a write fails.
 ends. A commit is added to the log and synced, and takes effect when a rename replaces the head.
 src/layout.stet describes the bytes.
 
+Before a treatment or correction is confirmed, a *seal* is committed after it, which is an empty
+record. That's how a head from before a confirmed change is told from a command that was killed.
+**A store with such a head is refused as damaged** (exit 3), and no command writes to it.
+
+Earlier releases wrote no seals, so **the last commit that one of them made isn't protected.** With
+the head from just before it, it looks unfinished, and is ignored and then cut off. So is a commit
+whose command was stopped before its seal, and so never confirmed it. The next treatment or correction
+that succeeds protects either, even if it records nothing. After that, earlier releases can't open
+the store.
+
 Back up a store while no command is writing to it, as `flock -s farm cp -r farm backup` does, and
-restore both files together. A head that's two or more commits older than its log is refused. One
-that's a single commit older looks just like a command that was killed, so that commit is dropped.
+restore both files together. A backup that was copied without the lock may be refused.
 
 There's no index on disk. Each command checks the whole log, and indexes its versions by treatment in
-memory. With 200,000 treatments (a 12 MB log), `withheld` or a correction takes about 0.1 s and 80 MB.
+memory. With 200,000 treatments (a 13 MB log), `withheld` or a correction takes about 0.1 s and 85 MB.
 
 ## What's proved
 These hold for any records and times. They say nothing of a run that panics, is killed or runs out of
@@ -99,7 +108,8 @@ memory.
 - The bytes that a commit writes read back as the earlier commits and then that one, whatever an
   unfinished commit leaves after them. The records in memory are just the versions that those
   commits record.
-- Even with an old head, a command reads all but at most one of the log's whole commits, or fails.
+- No treatment or correction succeeds unless the log ends with a seal. Even with an old head, a
+  command reads every commit that has a whole record after it, such as its seal, or fails.
 - There's no answer and no commit unless the head is sound, and the log has all that the head commits
   with the right checksums. `init` only writes where it found neither file.
 - A commit cuts off only bytes that the head doesn't count, and saves the head only after it has
@@ -109,6 +119,7 @@ memory.
 - That the disk keeps what was written, so that commits survive whole or leave no trace. A simulation
   tries kills, power cuts and disk errors at the file operations of each command that writes, and a
   script kills the real program. Both check the history and earlier answers as well as today's list.
+- That an old head is still refused after those faults, and that the store is then left as it is.
 - That commands which run at once lose nothing, and that an answer about the past stands while a
   commit is on its way. The proofs don't cover the lock, or a clock that's set back.
 - That damage changes a checksum, and that every command then exits with 3. The checksums are checked

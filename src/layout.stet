@@ -244,6 +244,15 @@ proof fn same_start(log: [u8], records: [[u8]], later: [[u8]]) {
   }
 }
 
+// Of two heads of one log, the earlier commits the first of the later one's records.
+pub proof fn heads_agree(earlier: Head, later: Head, log: [u8], first: [[u8]], records: [[u8]]) {
+  require earlier.commits(log, first), later.commits(log, records), first.size <= records.size
+  require log.size <= 1 << 56
+  claim first == records[..first.size]
+
+  same_start(log, first, records)
+}
+
 proof fn two_are_there(head: Head, latest: Head, log: [u8], records: [[u8]], later: [[u8]]) {
   require head.commits(log, records), latest.commits(log, later), later.size > records.size + 1
   require log.size <= 1 << 56

@@ -15,12 +15,14 @@ import ./store { StoreError }
 claim never uses files except [files.read, io.sync_parent, store.lock, store.create, store.append]
 claim never uses store.append except [store.change]
 
-// All that's ever recorded is a change that `to_treat` or `to_correct` planned for the records that
-// had just been read. So what's proved of those two is true of every command.
+// Apart from a seal, which is empty, all that's ever recorded is a change that `to_treat` or
+// `to_correct` planned for the records that had just been read. So what's proved of those two is
+// true of every command.
 claim before store.append(_, _, record) {
-  last store.load returned (loaded, _) and any commit: Commit {
-    bytes.spells(record, commit) and was_planned(loaded, commit.change)
-  }
+  record.is_empty()
+    or (last store.load returned stored and any commit: Commit {
+      bytes.spells(record, commit) and was_planned(stored.herd, commit.change)
+    })
 }
 
 spec fn was_planned(loaded: Herd, change: Change) -> Bool {

@@ -432,13 +432,20 @@ const questions: List<Text> = [
 
 const store_files: List<Text> = ["farm/herd.log", "farm/herd.head"]
 
-type Damage = flipped_log | short_log | lost_log | flipped_head | short_head | lost_head
+type Damage =
+  | flipped_log
+  | flipped_seal
+  | short_log
+  | lost_log
+  | flipped_head
+  | short_head
+  | lost_head
 
 test "every command refuses a damaged store, and leaves it as it is" with scenarios {
   command = each(Sample.all.map(sample => copy sample.arguments) + questions)
   damage = each(Damage.all)
   with_records(() => {
-    path = if damage is :flipped_log | :short_log | :lost_log {
+    path = if damage is :flipped_log | :flipped_seal | :short_log | :lost_log {
       store_files[0]
     } else {
       store_files[1]
@@ -446,8 +453,8 @@ test "every command refuses a damaged store, and leaves it as it is" with scenar
 
     var contents = read_file_bytes(path) else panic("the store has both files")
     match damage {
-      :flipped_log | :flipped_head => {
-        contents[contents.size - 9] ^= 1
+      :flipped_log | :flipped_seal | :flipped_head => {
+        contents[contents.size - if damage is :flipped_log { 21 } else { 9 }] ^= 1
         write_file(path, contents)
       }
       :short_log | :short_head => write_file(path, contents[..contents.size - 1])

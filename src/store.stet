@@ -4,6 +4,10 @@
 // rename, readers ignore the record, and the next commit cuts it off. The head is also how damage
 // to the last record is told from a write that never finished: a log alone would silently drop
 // both.
+//
+// A commit whose head was replaced by the one before would look just like one that never finished.
+// So before anything is confirmed, a seal is committed after it in the same way. Any head from
+// before the commit is then followed by two whole records, which no kill can leave.
 import bytes
 import io
 import ./herd { Change, Commit, Herd, is_sound }
@@ -20,6 +24,21 @@ pub type StoreError =
 
 // `now` is read under the lock, so no commit from before it is still on its way.
 pub data Snapshot { herd: Herd, now: Moment }
+
+// `is_sealed` is false if the last commit has no seal, because its command was stopped just before
+// that, or was an earlier release's.
+pub data Stored { herd: Herd, head: Head, is_sealed: Bool }
+
+// A seal is a record with nothing in it. Every other record is a commit.
+const seal: [u8] = []
+
+pub proof fn no_commit_is_a_seal(commit: Commit) { claim not bytes.spells(seal, commit) }
+
+spec fn without_seals(records: [[u8]]) -> [[u8]] { records.filter(record => not record.is_empty()) }
+
+spec fn ends_sealed(records: [[u8]]) -> Bool {
+  records.size == 0 or records[records.size - 1].is_empty()
+}
 
 fn head_path(folder: Path) -> Path { "{folder}/herd.head" }
 fn log_path(folder: Path) -> Path { "{folder}/herd.log" }
@@ -45,43 +64,53 @@ pub fn create(folder: Path) -> Bool {
 
 pub fn snapshot(folder: Path) -> Snapshot {
   claim if succeeds {
-    any load(place) returned (herd, _) { place == folder and identical(result.herd, herd) }
+    any load(place) returned stored { place == folder and identical(result.herd, stored.herd) }
   }
 
   _lock = lock(folder, shared: true)
-  (herd, _) = load(folder)
+  Stored { herd, .. } = load(folder)
   Snapshot { herd, now: Clock.now() }
 }
 
 // Commits the change that `plan` returns, if any, and returns the records as they then stand.
 pub fn change<E>(folder: Path, note: Str, plan: fn(Herd) -> Change? fails E) -> Snapshot {
   // It only adds to a log that it has read and found sound, and what it adds will read back.
-  claim load.calls.size <= 1 and append.calls.size <= 1 except [plan]
+  claim load.calls.size <= 1 except [plan]
   claim before append(place, head, record) {
-    place == folder and any load(source) returned (herd, loaded) {
-      source == folder and head == loaded and any commit: Commit {
-        bytes.spells(record, commit)
-          and commit.note == note
-          and is_sound(herd.commits + [commit])
-          and any Clock.now() returned now { commit.recorded == herd.next_recorded(now) }
-      }
+    place == folder and any load(source) returned stored {
+      source == folder
+        and (if append called { last append returned head } else { head == stored.head })
+        and (record == seal
+          or (append never called and any commit: Commit {
+            bytes.spells(record, commit)
+              and commit.note == note
+              and is_sound(stored.herd.commits + [commit])
+              and any Clock.now() returned now { commit.recorded == stored.herd.next_recorded(now) }
+          }))
     }
   }
 
   // The records that it returns are those that it read, and the one commit that it saved, if any.
   claim if succeeds {
-    any load(_) returned (herd, _) {
-      (append never called and identical(result.herd, herd))
+    any load(_) returned stored {
+      (identical(result.herd, stored.herd)
+          and every append(_, _, record) returned _ { record == seal })
         or any append(_, _, record) returned _ {
           result.herd.commits.last() is some(commit)
             and bytes.spells(record, commit)
-            and result.herd.commits == herd.commits + [commit]
+            and result.herd.commits == stored.herd.commits + [commit]
         }
     }
   }
 
+  // It only succeeds once the log ends with a seal.
+  claim if succeeds {
+    (last append(_, _, record) returned _ and record == seal)
+      or (append never called and last load returned Stored { is_sealed: true, .. })
+  }
+
   _lock = lock(folder, shared: false)
-  var (herd, head) = load(folder)
+  var Stored { herd, head, is_sealed } = load(folder)
   now = Clock.now()
   if plan(herd) is some(planned) {
     commit = Commit { recorded: herd.next_recorded(now), note, change: planned }
@@ -89,7 +118,13 @@ pub fn change<E>(folder: Path, note: Str, plan: fn(Herd) -> Change? fails E) -> 
       panic("a planned change fits the herd that it was planned for")
     }
 
-    append(folder, head, bytes.encode(commit))
+    head = append(folder, head, bytes.encode(commit))
+    is_sealed = false
+  }
+
+  // This is needed even with no new commit, since saying that the store has a change confirms it.
+  if not is_sealed {
+    _ = append(folder, head, seal) catch io.Error(e) { fail StoreError.unconfirmed(e) }
   }
 
   Snapshot { herd, now }
@@ -101,7 +136,7 @@ fn lock(folder: Path, shared: Bool) -> io.Lock {
   }
 }
 
-fn load(folder: Path) -> (Herd, Head) {
+fn load(folder: Path) -> Stored {
   claim never uses files except [files.read, io.sync_parent]
 
   // A store that still has either file isn't taken for a folder that `create` may fill.
@@ -114,13 +149,13 @@ fn load(folder: Path) -> (Herd, Head) {
   // There's no answer without a sound head, and all of the log that it commits.
   claim if succeeds {
     any io.read(path, _) returned saved {
-      path == head_path(folder) and saved == head_bytes(result.1)
+      path == head_path(folder) and saved == head_bytes(result.head)
     }
   }
 
   claim if succeeds {
-    is_read_from(result.0, result.1, []) or any io.read(path, _) returned log {
-      path == log_path(folder) and is_read_from(result.0, result.1, log)
+    is_read_from(result, []) or any io.read(path, _) returned log {
+      path == log_path(folder) and is_read_from(result, log)
     }
   }
 
@@ -136,72 +171,115 @@ fn load(folder: Path) -> (Herd, Head) {
 
   // A new store has no log yet. If one has been lost, the head's records won't be found.
   log = io.read(log_path(folder)) catch io.Error { reason: :missing, .. } { List<u8>() }
-  (replay(head, log), head)
+  replay(head, log)
 }
 
-// Whether the committed part of the log is just these records, and they spell these commits.
+// Whether the committed part of the log is just these records, which are seals and these commits.
 spec fn is_stored(head: Head, log: [u8], records: [[u8]], commits: [Commit]) -> Bool {
   head.commits(log, records)
-    and records.size == commits.size
-    and (every i, record in records { bytes.spells(record, commits[i]) })
+    and without_seals(records).size == commits.size
+    and (every i, record in without_seals(records) { bytes.spells(record, commits[i]) })
     and is_sound(commits)
 }
 
-// Whether each committed record of the log is one of the herd's commits, and it has no others.
-spec fn is_read_from(herd: Herd, head: Head, log: [u8]) -> Bool {
-  any records: List<[u8]> {
-    head.commits(log, records)
-      and records.size == herd.commits.size
-      and every i, record in records { bytes.try_decode<Commit>(record) == herd.commits[i] }
+// Whether the herd's commits are just those in these records.
+spec fn has_just(herd: Herd, records: [[u8]]) -> Bool {
+  without_seals(records).size == herd.commits.size and every i, record in without_seals(records) {
+    bytes.try_decode<Commit>(record) == herd.commits[i]
   }
 }
 
-fn replay(head: Head, log: [u8]) -> Herd {
+spec fn is_read_from(stored: Stored, log: [u8]) -> Bool {
+  any records: List<[u8]> {
+    stored.head.commits(log, records)
+      and has_just(stored.herd, records)
+      and stored.is_sealed == ends_sealed(records)
+  }
+}
+
+fn replay(head: Head, log: [u8]) -> Stored {
   // The log reads back as what was committed, whatever an unfinished commit left after it.
   claim every records: List<[u8]>, commits: List<Commit> {
     if is_stored(head, log, records, commits) and not layout.has_more_than(log, records.size + 1) {
-      succeeds and result.commits == commits
+      succeeds and result.herd.commits == commits
     }
   }
 
   // It never answers from a part of the log, or from one whose checksums are wrong.
-  claim if succeeds { is_read_from(result, head, log) }
+  claim if succeeds { result.head == head and is_read_from(result, log) }
 
-  // Whichever head was really the last one saved, the answer lacks at most one of its records. A
-  // kill can leave that one behind too, so the two can't be told apart.
+  // Whichever head was really the last one saved, the answer lacks none of its commits that was
+  // sealed. It may lack an unsealed one at the end, since a kill can leave that behind too.
   claim every latest: Head, records: List<[u8]> {
-    if succeeds and latest.commits(log, records) { records.size <= result.commits.size + 1 }
+    if succeeds and latest.commits(log, records) {
+      without_seals(records).size
+        <= result.herd.commits.size + if ends_sealed(records) { 0 } else { 1 }
+    }
   }
 
   found = head.records(log) catch e { fail StoreError.bad_log(e.offset) }
   if head.is_outdated(log) { fail StoreError.old_head(head.size) }
 
+  // The latest head's records are among those that were found, apart from at most the last.
+  prove every latest: Head, records: List<[u8]> {
+    if latest.commits(log, records) {
+      without_seals(records).size
+        <= without_seals(found).size + if ends_sealed(records) { 0 } else { 1 }
+    }
+  } by {
+    if records.size <= found.size {
+      layout.heads_agree(latest, head, log, records, found)
+      first_commits(found, records.size)
+    } else {
+      layout.heads_agree(head, latest, log, found, records)
+      prove records.size == found.size + 1
+      first_commits(records, found.size)
+    }
+  }
+
   var herd = Herd.new()
   for index, record in found {
-    invariant herd.commits.size == index
-      and every i in 0..index { bytes.try_decode<Commit>(found[i]) == herd.commits[i] }
+    invariant has_just(herd, found[..index])
     invariant every records: List<[u8]>, commits: List<Commit> {
       if is_stored(head, log, records, commits) {
-        found == records and herd.commits == commits[..index]
+        found == records and herd.commits.is_prefix_of(commits)
       }
     }
 
+    proof first_commits(found, index)
+    proof first_commits(found, index + 1)
+    if record == seal { continue }
     commit = bytes.try_decode<Commit>(record) else fail bad_record(found, index)
     herd.apply(commit) catch _ { fail bad_record(found, index) }
   }
 
-  herd
+  Stored { herd, head, is_sealed: found.is_empty() or found.last() == seal }
+}
+
+// The commits in the first few records are the first commits, and the next record adds at most one.
+proof fn first_commits(records: [[u8]], count: Int) {
+  require 0 <= count <= records.size
+  claim without_seals(records[..count]).is_prefix_of(without_seals(records))
+  claim if records.get(count) is some(next) {
+    without_seals(records[..count + 1])
+      == without_seals(records[..count]) + if next.is_empty() { [] } else { [next] }
+  }
+
+  filter_join(records[..count], records[count..], record => not record.is_empty())
 }
 
 fn bad_record(records: [[u8]], index: Size) -> StoreError {
   :bad_log(layout.offset_after(records[..index]))
 }
 
-fn append(folder: Path, head: Head, record: [u8]) {
+// Commits one record, and returns the new head.
+fn append(folder: Path, head: Head, record: [u8]) -> Head {
   // The head only moves once the record is on the disk, and success means that it has moved.
   claim before io.save(_, _, _) { io.Appender.add returned _ and io.Appender.sync returned _ }
   claim before io.Appender.add(_, _) { io.Appender.sync never called }
-  claim if succeeds { io.save returned _ }
+  claim if succeeds {
+    any io.save(_, saved, _) returned _ { saved == head_bytes(result) }
+  }
 
   // Only bytes that the head doesn't count are cut off.
   claim before io.Appender.cut_to(_, size) { size == head.size }
@@ -238,4 +316,5 @@ fn append(folder: Path, head: Head, record: [u8]) {
   log.add(frame)
   log.sync()
   io.save(head_path(folder), next_head.encode()) catch e { fail StoreError.unconfirmed(e) }
+  next_head
 }

@@ -3,9 +3,17 @@ import ./treatment { Dose, Treatment }
 
 with Fs, Disk, FileInfo, FileControl = FakeDisk.new()
 
-fn treat(cow: treatment.Cow) {
-  dose = Dose { cow, medicine: "penicillin", given: Moment.epoch(), hours: 96 }
-  _ = change("farm", "", _ => Change.add([Treatment.new(dose)]))
+fn dosing(cow: treatment.Cow) -> Change {
+  :add([Treatment.new(Dose { cow, medicine: "penicillin", given: Moment.epoch(), hours: 96 })])
+}
+
+fn treat(cow: treatment.Cow) { _ = change("farm", "", _ => dosing(cow)) }
+
+// Does what an earlier release's command did, or one that was killed before its seal.
+fn commit_unsealed(cow: treatment.Cow) {
+  Stored { herd, head, .. } = load("farm")
+  commit = Commit { recorded: herd.next_recorded(Clock.now()), change: dosing(cow) }
+  _ = append("farm", head, bytes.encode(commit))
 }
 
 fn cows() -> List<Text> {
@@ -34,7 +42,7 @@ test "a folder without a store isn't an empty store" {
 test "a commit whose head was never saved leaves no trace" {
   create_with_two_cows()
   head = io.read("farm/herd.head")
-  treat("a cow that was never confirmed")
+  commit_unsealed("a cow that was never confirmed")
   io.save("farm/herd.head", head)
   expect cows() == ["1", "2"]
 
@@ -43,10 +51,22 @@ test "a commit whose head was never saved leaves no trace" {
   expect not io.read("farm/herd.log").contains("confirmed")
 }
 
-test "damage to the last record is reported, and isn't written over" {
+test "an unsealed commit counts, and the next change seals it even if it records nothing" {
+  create_with_two_cows()
+  head = io.read("farm/herd.head")
+  commit_unsealed("3")
+  expect cows() == ["1", "2", "3"]
+
+  _ = change("farm", "", _ => none)
+  expect cows() == ["1", "2", "3"]
+  io.save("farm/herd.head", head)
+  expect cows() fails StoreError.old_head(_)
+}
+
+test "damage to the last commit or its seal is reported, and isn't written over" {
   create_with_two_cows()
   var log = io.read("farm/herd.log")
-  log[log.size - 9] ^= 1
+  log[log.size - each(21, 9)] ^= 1
   io.save("farm/herd.log", log)
   expect cows() fails StoreError.bad_log(_)
   expect treat("3") fails StoreError.bad_log(_)
@@ -81,13 +101,13 @@ test "a full disk refuses a commit, and the store works once there's room" {
 
 test "a record with a good checksum is still refused if it makes no sense" {
   create_with_two_cows()
-  (herd, head) = load("farm")
+  Stored { herd, head, .. } = load("farm")
   (last, treatment) = (herd.last_recorded, herd.histories[0][0].treatment)
   record: List<u8> = each(
     copy "not a commit".bytes,
     bytes.encode(Commit { recorded: last, change: :revise(1, :amended, treatment) }),
     bytes.encode(Commit { recorded: last + 1h, change: :revise(3, :amended, treatment) }),
   )
-  append("farm", head, record)
+  _ = append("farm", head, record)
   expect cows() fails StoreError.bad_log(head.size)
 }
