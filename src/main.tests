@@ -201,6 +201,25 @@ test "a clock that goes back hides no record and backdates none" with scenarios 
   })
 }
 
+test "a clock that has fallen back doesn't change what was known that morning" with scenarios {
+  with_store(() => {
+    set_clock("03-01T09:00")
+    _ = output("treat 17 {penicillin}")
+    set_clock("03-03T09:00")
+    expect cows("03-02T06:00 --known then") == ["17"]
+
+    set_clock("01-01T00:00")
+    outcome = run_command("farm retract 1")
+    set_clock("03-03T09:05")
+    expect cows("03-02T06:00 --known then") == ["17"]
+
+    expect outcome.exit_code == 1 and outcome.stdout == ""
+    for part in ["2020-01-01T00:00", "2020-03-01T09:00", "--despite-clock"] {
+      expect outcome.stderr.contains(part)
+    }
+  })
+}
+
 // The program can't tell whether the clock is wrong now, or was at the last record.
 test "a clock that's behind is warned about, whichever way it errs" with scenarios {
   (first_clock, second_clock) = each(("03-01T09:00", "01-01T00:00"), ("12-01T00:00", "03-04T09:00"))
