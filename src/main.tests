@@ -460,6 +460,24 @@ type Damage =
   | short_head
   | lost_head
 
+test "nothing is recorded while the clock is over a minute behind" with scenarios {
+  sample = each(Sample.treat, :release, :hold, :amend, :retract)
+  behind = each(59s, 61s, 24h * 365)
+  with_records(() => {
+    last = notation.parse_time(recording_time(output("retract 2")), zone.Zone.new_utc())
+    before = store_files.map(file => read_file_bytes(file))
+    move_clock(last - behind - Clock.now())
+    outcome = run_command(sample.arguments)
+    if behind > 60s {
+      expect outcome.exit_code == 1 and outcome.stdout == ""
+      expect store_files.map(file => read_file_bytes(file)) == before
+    } else {
+      expect outcome.exit_code == 0 and outcome.stderr.contains("the clock is behind")
+      expect notation.parse_time(recording_time(outcome.stdout), zone.Zone.new_utc()) == last + 1us
+    }
+  })
+}
+
 test "every command refuses a damaged store, and leaves it as it is" with scenarios {
   command = each(Sample.all.map(sample => copy sample.arguments) + questions)
   damage = each(Damage.all)

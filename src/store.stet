@@ -90,6 +90,14 @@ pub fn change<E>(folder: Path, note: Str, plan: fn(Herd) -> Change? fails E) -> 
     }
   }
 
+  // No commit is stamped further ahead of the clock than just after a minute.
+  claim before append(_, _, record) {
+    record == seal or any commit: Commit {
+      bytes.spells(record, commit)
+        and any Clock.now() returned now { now <= commit.recorded <= now + 60s + 1us }
+    }
+  }
+
   // The records that it returns are those that it read, and the one commit that it saved, if any.
   claim if succeeds {
     any load(_) returned stored {
