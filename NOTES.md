@@ -1,11 +1,7 @@
 # Notes
 
 ## Open questions
-- **Should a change be refused while the clock is behind the last record?** It's recorded, with a
-  warning, so that a bad clock never stops a treatment from being entered. But if the clock has fallen
-  back, the change counts as known days before it was typed, against rule 4. And after one record
-  with the clock years ahead, `--known then` misses every later record until that date. Refusing
-  would stop most of the first, and make the store read-only in the second.
+None.
 
 ## Rules that must always hold
 1. A cow is withheld exactly when at least one of her periods covers the collection. A period covers
@@ -40,9 +36,12 @@
   time or end of a period that isn't after 0001-01-01 and before 9999-12-30, in UTC.
 - A treatment may be dated in the future, with a warning. A future collection can be asked about,
   but not as known at a time that hasn't come.
-- Recording times only go forward. While the clock is behind the last record, a new one is stamped
-  just after that, and treatments, corrections and questions print a warning. "Known now" still
-  counts every record. Rule 4 trusts the clock in one way: if it's set back, a record can be stamped
+- Recording times only go forward. While the clock is up to 60 seconds behind the last record, or
+  with `--despite-clock`, a new one is stamped just after that. Otherwise the change is refused, with
+  exit 1 and a message that gives both times.
+- While the clock is behind at all, every treatment, correction or question that succeeds prints a
+  warning. "Known now" still counts every record.
+- Rule 4 trusts the clock in one way: if it's set back, a record that isn't refused can be stamped
   before a time that was already asked about, though never before another record.
 - Tags ignore case and spaces at their ends, and are shown in capitals. 017 and 17 are different cows.
 - A tag with a character that can't be seen, such as a byte-order mark or a no-break space inside it,

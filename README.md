@@ -34,8 +34,8 @@ herd farm history --cow 17
 | `list [--cow COW] [--known TIME]` | Lists the treatments. |
 | `history [--cow COW] [--known TIME]` | Lists every version of them, with when it was recorded. |
 
-Treatments and corrections take a `--note`. A TIME is local unless it ends with `Z` or an offset, and
-a LENGTH is written as `96h`, `4d` or `4d12h`.
+Treatments and corrections take `--note` and `--despite-clock`. A TIME is local unless it ends with
+`Z` or an offset, and a LENGTH is written as `96h`, `4d` or `4d12h`.
 
 **Time on hold** stays withheld until a release takes it out, `--reset` discards it or the treatment
 is retracted. Earlier releases only kept the part of a hold that lay outside the dose's own period,
@@ -47,8 +47,15 @@ on record is that treatment, so hers was never recorded apart from the one that 
 **On a boundary,** a collection at the very start of a period is withheld, and one at its very end
 isn't. A record counts as known from the very moment that it's recorded.
 
-The exit code is 1 for a correction that's refused, 2 for a bad argument, and 3 if the store is
-missing or damaged, or a read or a write fails.
+**While the clock is more than 60 seconds behind the last record,** a command that would record
+something is refused. With `--despite-clock` it's recorded anyway, with a warning, and stamped just
+after the last record. That can change what `--known` says of any time since then. There are two
+limits:
+- A clock that's set back, but not behind the last record, goes unnoticed.
+- Records that are forced after one stamped in the future count as known only from then.
+
+The exit code is 1 for a treatment or a correction that's refused, 2 for a bad argument, and 3 if the
+store is missing or damaged, or a read or a write fails.
 
 ## The files
 `herd.log` has a checksummed record for each commit, and `herd.head` says where the committed part
@@ -86,6 +93,8 @@ memory.
 - A commit changes no row of `withheld`, `list` or `history` as known before its recording time. That
   time is the clock's, or just after the last commit's if the clock is behind. So if the clock is
   set back, an answer that was already given can change.
+- Unless it's forced, no commit is made while the clock is more than 60 seconds behind the last one.
+  A forced one is never refused for that, and nor is any within the 60 seconds.
 
 **Treatments and corrections**
 - `treat` plans a treatment, with its whole period, for each dose that isn't already on record in
@@ -98,8 +107,8 @@ memory.
 - Without `--reset`, a new time or length is refused exactly when some time is on hold, or the
   period isn't the dose's own. So it never undoes a release, or the part of an older store's hold
   that was kept.
-- The only other correction that the rules refuse is one to a treatment that doesn't exist or was
-  retracted. Retracting it again is allowed.
+- Apart from the clock, the only other correction that the rules refuse is one to a treatment that
+  doesn't exist or was retracted. Retracting it again is allowed.
 - A retracted treatment withholds nothing and keeps its facts, and no correction restores it.
 - Correcting one treatment changes no other, and never clears a cow that another withholds.
 - No command records any change but those.
@@ -122,6 +131,8 @@ memory.
 - That an old head is still refused after those faults, and that the store is then left as it is.
 - That commands which run at once lose nothing, and that an answer about the past stands while a
   commit is on its way. The proofs don't cover the lock, or a clock that's set back.
+- That only `--despite-clock` forces a commit, and that the clock stops no question, and no command
+  that records nothing.
 - That damage changes a checksum, and that every command then exits with 3. The checksums are checked
   on every run.
 - That old stores stay readable. The tests open the one in src/first_release, which must never be

@@ -13,6 +13,7 @@ import ./store
 import ./treatment { Amendment, Correction, Cow, Dose, Hours }
 
 pub data BadArgument { message: Text }
+pub data BadClock { message: Text }
 
 // The store's folder, and the zone in which times are typed and printed.
 pub data Farm { folder: Path, local: Zone }
@@ -22,10 +23,11 @@ pub fn Farm.init(self) -> Text {
 }
 
 pub data Treat {
-  medicine: Text,   // what she was given
-  given: Text,      // when she was given it
-  withhold: Text,   // how long to keep her milk out, such as 96h or 4d
-  note: Text = "",  // a remark for the history
+  medicine: Text,       // what she was given
+  given: Text,          // when she was given it
+  withhold: Text,       // how long to keep her milk out, such as 96h or 4d
+  note: Text = "",      // a remark for the history
+  despite_clock: Bool,  // record it even if the clock is behind the last record
 }
 
 pub Treat is cli.Cli {
@@ -44,15 +46,17 @@ pub fn Farm.treat(self, cows: [Text], options: Treat) -> Text {
   wanted = Set.of(doses)
   @record(
     options.note,
+    options.despite_clock,
     herd => changes.to_treat(herd, doses),
     entry => wanted.has(entry.treatment.dose) and entry.treatment.is_as_entered(),
   )
 }
 
 pub data Release {
-  start: Text,      // the first moment at which this treatment doesn't withhold
-  end: Text?,       // when the rest of its period resumes. Without this, it doesn't
-  note: Text = "",  // a remark for the history
+  start: Text,          // the first moment at which this treatment doesn't withhold
+  end: Text?,           // when the rest of its period resumes. Without this, it doesn't
+  note: Text = "",      // a remark for the history
+  despite_clock: Bool,  // record it even if the clock is behind the last record
 }
 
 pub Release is cli.Cli {
@@ -62,13 +66,19 @@ pub Release is cli.Cli {
 
 pub fn Farm.release(self, number: Number, options: Release) -> Text {
   end = if options.end is some(text) { @read_time("--until", text) } else { notation.latest }
-  @correct(number, :release(span_of(@read_time("--from", options.start), end)), options.note)
+  @correct(
+    number,
+    :release(span_of(@read_time("--from", options.start), end)),
+    options.note,
+    options.despite_clock,
+  )
 }
 
 pub data Hold {
-  start: Text,      // the first moment to withhold
-  end: Text,        // when the hold ends
-  note: Text = "",  // a remark for the history
+  start: Text,          // the first moment to withhold
+  end: Text,            // when the hold ends
+  note: Text = "",      // a remark for the history
+  despite_clock: Bool,  // record it even if the clock is behind the last record
 }
 
 pub Hold is cli.Cli {
@@ -78,16 +88,17 @@ pub Hold is cli.Cli {
 
 pub fn Farm.hold(self, number: Number, options: Hold) -> Text {
   part = span_of(@read_time("--from", options.start), @read_time("--until", options.end))
-  @correct(number, :hold(part), options.note)
+  @correct(number, :hold(part), options.note, options.despite_clock)
 }
 
 pub data Amend {
-  cow: Text?,       // the cow that was really treated
-  medicine: Text?,  // what she was really given
-  given: Text?,     // when she was really given it
-  withhold: Text?,  // the right length of the period
-  reset: Bool,      // discard earlier releases and holds
-  note: Text = "",  // a remark for the history
+  cow: Text?,           // the cow that was really treated
+  medicine: Text?,      // what she was really given
+  given: Text?,         // when she was really given it
+  withhold: Text?,      // the right length of the period
+  reset: Bool,          // discard earlier releases and holds
+  note: Text = "",      // a remark for the history
+  despite_clock: Bool,  // record it even if the clock is behind the last record
 } where reset or [cow, medicine, given, withhold].any(fact => fact is not none), "say what to amend"
 
 pub Amend is cli.Cli {
@@ -106,20 +117,28 @@ pub fn Farm.amend(self, number: Number, options: Amend) -> Text {
     reset: options.reset,
   }
 
-  @correct(number, :amend(amendment), options.note)
+  @correct(number, :amend(amendment), options.note, options.despite_clock)
 }
 
 pub data Retract is cli.Cli {
-  note: Text = "",  // a remark for the history
+  note: Text = "",      // a remark for the history
+  despite_clock: Bool,  // record it even if the clock is behind the last record
 }
 
 pub fn Farm.retract(self, number: Number, options: Retract) -> Text {
-  @correct(number, :retract, options.note)
+  @correct(number, :retract, options.note, options.despite_clock)
 }
 
-fn Farm.correct(self, number: Number, correction: Correction, note: Str) -> Text {
+fn Farm.correct(
+  self,
+  number: Number,
+  correction: Correction,
+  note: Str,
+  despite_clock: Bool,
+) -> Text {
   @record(
     note,
+    despite_clock,
     herd => {
       change = changes.to_correct(herd, number, correction)
       if change is some(:revise(_, :amended, amended)) {
@@ -259,15 +278,18 @@ fn Farm.open(self, known: Moment?) -> (Herd, Moment) {
 fn Farm.record<E>(
   self,
   note: Str,
+  despite_clock: Bool,
   plan: fn(Herd) -> Change? fails E,
   is_shown: fn(herd.Entry) -> Bool,
 ) -> Text {
   var is_changed = false
-  store.Snapshot { herd, now } = store.change(@folder, note, before => {
+  store.Snapshot { herd, now } = store.change(@folder, note, despite_clock, before => {
     change = plan(before)
     is_changed = change is not none
     change
-  })
+  }) catch store.ClockBehind(e) {
+    fail @bad_clock(e)
+  }
 
   @check_clock(herd, now)
   outcome = if is_changed {
@@ -297,6 +319,14 @@ fn Farm.check_clock(self, herd: Herd, now: Moment) {
   warn(
     "the clock is behind the last record, at {last}, so recording times may be too early or too late"
   )
+}
+
+fn Farm.bad_clock(self, behind: store.ClockBehind) -> BadClock {
+  (now, last) = (format_time(behind.now, @local), format_time(behind.last_recorded, @local))
+  BadClock {
+    message: "the clock, at {now}, is behind the last record, at {last}, so nothing was recorded. "
+      + "Check the clock, or add --despite-clock to record this anyway",
+  }
 }
 
 fn warn(message: Str) { io.print_error("herd: warning: {message}") }

@@ -7,7 +7,9 @@ import io
 import system
 import zone
 import ./changes
-import ./commands { Amend, BadArgument, Farm, Filter, Hold, Question, Release, Retract, Treat }
+import ./commands {
+  Amend, BadArgument, BadClock, Farm, Filter, Hold, Question, Release, Retract, Treat,
+}
 import ./herd { Change, Commit, Herd, Number }
 import ./store { StoreError }
 
@@ -96,6 +98,7 @@ fn main() -> u8 {
   output = run(options) catch failure {
     return match failure {
       changes.Refused(e) => report_error(refused, "treatment {e.number} {e.reason}")
+      BadClock(e) => report_error(refused, e.message)
       BadArgument(e) => report_error(usage_error, e.message)
       zone.UnknownZone(e) => report_error(usage_error, "{e}")
       StoreError(problem) => report_error(storage_error, describe(problem))

@@ -192,7 +192,8 @@ test "a clock that goes back hides no record and backdates none" with scenarios 
   with_store(() => {
     _ = output("treat 17 {penicillin}")
     set_clock("03-02T00:00")
-    expect run_command("farm treat 9 {penicillin}").stderr.contains("the clock is behind")
+    expect run_command("farm treat 9 {penicillin} --despite-clock").stderr
+      .contains("the clock is behind")
     answer = run_command("farm withheld 2020-03-02T06:00")
     expect answer.stdout.starts_with("2 cows") and answer.stderr.contains("the clock is behind")
 
@@ -227,7 +228,7 @@ test "a clock that's behind is warned about, whichever way it errs" with scenari
     set_clock(first_clock)
     _ = output("treat 17 {penicillin}")
     set_clock(second_clock)
-    outcome = run_command("farm retract 1")
+    outcome = run_command("farm retract 1 --despite-clock")
     expect outcome.stdout.starts_with("Recorded at 2020-{first_clock}")
     expect outcome.stderr.ends_with("so recording times may be too early or too late\n")
   })
@@ -460,21 +461,41 @@ type Damage =
   | short_head
   | lost_head
 
-test "nothing is recorded while the clock is over a minute behind" with scenarios {
+test "only a forced change is recorded while the clock is over a minute behind" with scenarios {
   sample = each(Sample.treat, :release, :hold, :amend, :retract)
   behind = each(59s, 61s, 24h * 365)
+  option = each("", "--despite-clock")
   with_records(() => {
     last = notation.parse_time(recording_time(output("retract 2")), zone.Zone.new_utc())
     before = store_files.map(file => read_file_bytes(file))
     move_clock(last - behind - Clock.now())
-    outcome = run_command(sample.arguments)
-    if behind > 60s {
+    outcome = run_command("{sample.arguments} {option}")
+    if behind > 60s and option == "" {
       expect outcome.exit_code == 1 and outcome.stdout == ""
       expect store_files.map(file => read_file_bytes(file)) == before
     } else {
       expect outcome.exit_code == 0 and outcome.stderr.contains("the clock is behind")
       expect notation.parse_time(recording_time(outcome.stdout), zone.Zone.new_utc()) == last + 1us
     }
+  })
+}
+
+test "a clock that's behind doesn't stop a command that records nothing" with scenarios {
+  with_records(() => {
+    set_clock("01-01T00:00")
+    command = each("treat 17 {penicillin}", "release 2 --from 2020-03-02T00:00", "amend 1 --reset")
+    outcome = run_command("farm {command}")
+    expect outcome.exit_code == 0 and outcome.stdout.starts_with("Nothing was recorded")
+    expect outcome.stderr.contains("warning: the clock is behind")
+    expect run_command("farm retract 3") == failure(1, "treatment 3 doesn't exist")
+  })
+}
+
+test "with a good clock, --despite-clock does nothing" with scenarios {
+  with_records(() => {
+    expect output("treat 4 {penicillin} --despite-clock")
+      .starts_with("Recorded at 2020-03-12T12:00")
+    expect run_command("farm amend 1 --despite-clock").exit_code == 2
   })
 }
 

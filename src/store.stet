@@ -22,6 +22,11 @@ pub type StoreError =
   | bad_log(offset: Size)
   | unconfirmed(io.Error)
 
+// A change was refused. Either the clock is wrong, or it was when the last record was made.
+pub data ClockBehind { now: Moment, last_recorded: Moment }
+
+const max_clock_lag = 60s
+
 // `now` is read under the lock, so no commit from before it is still on its way.
 pub data Snapshot { herd: Herd, now: Moment }
 
@@ -73,7 +78,12 @@ pub fn snapshot(folder: Path) -> Snapshot {
 }
 
 // Commits the change that `plan` returns, if any, and returns the records as they then stand.
-pub fn change<E>(folder: Path, note: Str, plan: fn(Herd) -> Change? fails E) -> Snapshot {
+pub fn change<E>(
+  folder: Path,
+  note: Str,
+  despite_clock: Bool,
+  plan: fn(Herd) -> Change? fails E,
+) -> Snapshot {
   // It only adds to a log that it has read and found sound, and what it adds will read back.
   claim load.calls.size <= 1 except [plan]
   claim before append(place, head, record) {
@@ -90,11 +100,18 @@ pub fn change<E>(folder: Path, note: Str, plan: fn(Herd) -> Change? fails E) -> 
     }
   }
 
-  // No commit is stamped further ahead of the clock than just after a minute.
+  // Unless it's forced, no commit is stamped further ahead of the clock than just after a minute.
   claim before append(_, _, record) {
-    record == seal or any commit: Commit {
+    despite_clock or record == seal or any commit: Commit {
       bytes.spells(record, commit)
         and any Clock.now() returned now { now <= commit.recorded <= now + 60s + 1us }
+    }
+  }
+
+  // The clock only stops a change that isn't forced, when it's over a minute behind.
+  claim if fails ClockBehind { .. } {
+    not despite_clock and append never called and any load(_) returned stored {
+      any Clock.now() returned now { stored.herd.last_recorded - now > 60s }
     }
   }
 
@@ -121,6 +138,10 @@ pub fn change<E>(folder: Path, note: Str, plan: fn(Herd) -> Change? fails E) -> 
   var Stored { herd, head, is_sealed } = load(folder)
   now = Clock.now()
   if plan(herd) is some(planned) {
+    if herd.last_recorded - now > max_clock_lag and not despite_clock {
+      fail ClockBehind { now, last_recorded: herd.last_recorded }
+    }
+
     commit = Commit { recorded: herd.next_recorded(now), note, change: planned }
     herd.apply(commit) catch _ {
       panic("a planned change fits the herd that it was planned for")

@@ -1,3 +1,4 @@
+import sim
 import system { FakeDisk }
 import ./treatment { Dose, Treatment }
 
@@ -7,7 +8,7 @@ fn dosing(cow: treatment.Cow) -> Change {
   :add([Treatment.new(Dose { cow, medicine: "penicillin", given: Moment.epoch(), hours: 96 })])
 }
 
-fn treat(cow: treatment.Cow) { _ = change("farm", "", _ => dosing(cow)) }
+fn treat(cow: treatment.Cow) { _ = change("farm", "", false, _ => dosing(cow)) }
 
 // Does what an earlier release's command did, or one that was killed before its seal.
 fn commit_unsealed(cow: treatment.Cow) {
@@ -57,7 +58,7 @@ test "an unsealed commit counts, and the next change seals it even if it records
   commit_unsealed("3")
   expect cows() == ["1", "2", "3"]
 
-  _ = change("farm", "", _ => none)
+  _ = change("farm", "", false, _ => none)
   expect cows() == ["1", "2", "3"]
   io.save("farm/herd.head", head)
   expect cows() fails StoreError.old_head(_)
@@ -87,6 +88,15 @@ test "a lost or emptied head is reported, and isn't replaced" {
   io.remove("farm/herd.head")
   expect cows() fails StoreError.missing_head
   expect create("farm") fails StoreError.missing_head
+}
+
+test "the clock may be exactly a minute behind the last record, and no more" {
+  sim.set_max_delay(0ms)  // The disk takes no time, so the clock stands still.
+  create_with_two_cows()
+  ahead = each(60s, 60s + 1us)
+  commit = Commit { recorded: Clock.now() + ahead, change: dosing("3") }
+  _ = append("farm", load("farm").head, bytes.encode(commit))
+  if ahead == 60s { treat("4") } else { expect treat("4") fails ClockBehind { .. } }
 }
 
 test "a full disk refuses a commit, and the store works once there's room" {
