@@ -5,6 +5,7 @@ import server/scenarios {
   CommandResult, check_all_or_nothing, check_concurrent, move_clock, power_loss, wait,
   read_file_bytes, remove_file, run_command, start_command, write_file,
 }
+import ./layout
 import ./model { Facts, Model, Step, last_hour, typed }
 import ./notation
 
@@ -302,6 +303,33 @@ test "a hold within the period is recorded, and outlasts a shorter length" with 
   })
 }
 
+test "the vet's hold on cow 17 prints just what the owner asked for" with scenarios {
+  with_store(() => {
+    move_clock(24h * 365 * 7)
+    shown = """
+      TREATMENT  COW  MEDICINE    GIVEN                   LENGTH  WITHHELD
+      1          17   penicillin  2027-01-02T08:00+00:00  96h     2027-01-02T08:00+00:00 to 2027-01-06T08:00+00:00
+
+      """
+    for command in [
+      "treat 17 --medicine penicillin --given 2027-01-02T08:00Z --withhold 4d --despite-clock",
+      "hold 1 --from 2027-01-03T08:00Z --until 2027-01-06T08:00Z --note 'vet: residue test pending'",
+    ] {
+      expect output(command).starts_with("Recorded at ")
+    }
+
+    expect output("hold 1 --from 2027-01-04T00:00Z --until 2027-01-06T08:00Z")
+      == "Nothing was recorded, as the store already says so.\n{shown}"
+    refused = run_command("farm amend 1 --withhold 1d")
+    expect refused.exit_code == 1 and refused.stdout == "" and refused.stderr.contains("--reset")
+    expect output("withheld 2027-01-04T06:00Z")
+      == "1 cow withheld at 2027-01-04T06:00+00:00, as known now.\n{shown}"
+    expect output("amend 1 --withhold 1d --reset").starts_with("Recorded at ")
+    expect output("withheld 2027-01-04T06:00Z")
+      == "0 cows withheld at 2027-01-04T06:00+00:00, as known now.\n"
+  })
+}
+
 test "a treatment that's entered again after a correction withholds in full" with scenarios {
   with_store(() => {
     _ = output("treat 17 {penicillin}")
@@ -401,6 +429,28 @@ test "a hold that the first release recorded still needs --reset" with scenarios
     expect cows("03-07T06:00") == ["71", "RÓSA"]
     _ = output("amend 2 --reset")
     expect cows("03-07T06:00") == ["71"]
+  })
+}
+
+test "the first change to an older store is protected from that store's head" with scenarios {
+  scenarios.run(main, autostart: false, () => {
+    write_file("farm/herd.log", first_log)
+    write_file("farm/herd.head", first_head)
+    _ = output("retract 3")
+    check_refused(first_head)
+  })
+}
+
+test "an older store that was left by a kill still lacks the unfinished commit" with scenarios {
+  scenarios.run(main, autostart: false, () => {
+    // This is the head from before the last record, which retracts treatment 4.
+    checksum = first_log.le32(644) else panic("the log has 717 bytes")
+    write_file("farm/herd.log", first_log)
+    write_file("farm/herd.head", layout.Head { size: 648, checksum }.encode())
+    before = versions()
+    expect before.size == 7
+    _ = output("retract 3")
+    expect versions().size == 8 and versions()[..7] == before
   })
 }
 
