@@ -4,7 +4,7 @@
 //   herd.head  the signature, the log's committed size (8), its last checksum (4), a checksum (4)
 //
 // A checksum in the log continues from the one before it, so records can't be dropped, swapped or
-// taken from another store without it showing.
+// taken from another store without it showing. A record is a commit, or is empty (see store.stet).
 import crc
 
 const signature: Str = "herd store 1\n"

@@ -29,7 +29,6 @@ pub fn Period.covers(self, at: Moment) -> Bool { @spans.any(span => span.covers(
 pub fn Period.is_empty(self) -> Bool {
   claim result == every at: Moment { not @covers(at) }
 
-  prove if @spans.first() is some(span) { @covers(span.start) }
   @spans.is_empty()
 }
 
@@ -108,7 +107,7 @@ proof fn same_spans(a: [Span], b: [Span]) {
 
   // No later span can cover a moment up to the end of the first.
   rest_come_later(a)
-  rest_come_later(b)
+  rest_come_later(b)  // The argument is the same for both periods.
 
   if a.size > 0 and b.size > 0 {
     // Both first spans start at the first moment that's covered, and end at the next that isn't.

@@ -293,8 +293,6 @@ proof fn first_commits(records: [[u8]], count: Int) {
     without_seals(records[..count + 1])
       == without_seals(records[..count]) + if next.is_empty() { [] } else { [next] }
   }
-
-  filter_join(records[..count], records[count..], record => not record.is_empty())
 }
 
 fn bad_record(records: [[u8]], index: Size) -> StoreError {
