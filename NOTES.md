@@ -1,22 +1,30 @@
 # Notes
 
 ## Open questions
-None.
+- `settle` "prints them": it prints just the doubts that it has settled, so it prints no table when
+  nothing was open. Should it also show those collections' doubts that were settled before?
+- A settlement is of a collection, a treatment, a cow and a medicine, as the ticket says. So it stands
+  if that treatment's time or length is amended, even though more residue may then have been in the
+  milk. Should such an amendment open the doubt again?
 
 ## Rules that must always hold
 1. A cow is withheld exactly when at least one of her periods covers the collection. A period covers
    its first moment, and not the moment at which it ends.
 2. Correcting one treatment never clears a cow from another.
 3. A correction to part of a period changes that part, and leaves the rest in force.
-4. Nothing that I record later changes what was known earlier.
+4. Nothing that I record later changes what was known earlier. That includes what `doubts` and
+   `collections` say.
 5. If the program is killed or the power fails, what it confirmed is there whole, and what it hadn't
-   finished leaves no trace.
+   finished leaves no trace. That includes collections, settlements and cancellations.
 6. A missing or damaged store is an error, and never an answer that a cow is clear.
 7. Commands that run at the same time lose none of each other's records.
 8. A store that an earlier release wrote still opens, gives the same answers and can be added to.
 9. Time that I've put on hold is cleared only by a release, a reset or a retraction.
 10. A record that was confirmed is never silently ignored or erased while the log still has it.
     README.md gives the one exception, for the last commit by an earlier release.
+11. If my records now withhold a cow at a recorded collection, and she wasn't kept out, `doubts` lists
+    it until I settle that very doubt or cancel the collection. It lists nothing else as open.
+12. No treatment or correction changes which cows were kept out of a recorded collection.
 
 ## Other rules
 - `--known then` means the collection itself: it counts what was recorded up to and including that
@@ -39,7 +47,7 @@ None.
 - Recording times only go forward. While the clock is up to 60 seconds behind the last record, or
   with `--despite-clock`, a new one is stamped just after that. Otherwise the change is refused, with
   exit 1 and a message that gives both times.
-- While the clock is behind at all, every treatment, correction or question that succeeds prints a
+- While the clock is behind at all, every command that succeeds, apart from `init`, prints a
   warning. "Known now" still counts every record.
 - Rule 4 trusts the clock in one way: if it's set back, a record that isn't refused can be stamped
   before a time that was already asked about, though never before another record.
@@ -48,6 +56,17 @@ None.
   is refused. If an old store has one, `withheld` and `list` still show her, but `--cow` doesn't find
   her until `amend --cow` has mended the tag.
 - `history --cow` shows every version of each treatment that was ever hers.
+- Two ways of writing one moment are one collection, and naming a time or a cow twice is the same as
+  naming it once.
+- A time has come once the clock or the last record has passed it, for `collect` as for `--known`.
+- `--out` and `--in` apply to every collection that the command names. A cow in either needn't have
+  had a treatment.
+- A cancelled collection has no open doubts, so settling it, or cancelling it again, records nothing
+  and succeeds.
+- A doubt that has gone isn't listed or counted, even if it was settled. Its settlement stays in
+  `collections --history`.
+- The warning about doubts counts the collections in which that command opened one. A doubt that was
+  open already, or that returns settled, gives no warning. Nor does `collect`, whose rows show them.
 - A damaged store is never repaired or written to, and has to be restored from a backup. If a
   backup is refused because its head was copied before its log, cut the backup's log to the size in
   the message. That discards the later records, so don't do it to the store's own log.
