@@ -1,7 +1,8 @@
 // Turns a request into the change to commit. A request that's already met needs none, so a command
 // whose outcome was lost can simply be run again.
+import ./collection { Event, Occasion }
 import ./herd { Action, Change, Herd, Number }
-import ./treatment { Correction, Dose, Treatment }
+import ./treatment { Correction, Cow, Dose, Treatment }
 
 spec fn is_in_full(treatment: Treatment, dose: Dose) -> Bool {
   treatment.dose == dose and treatment.is_in_full()
@@ -80,7 +81,7 @@ pub fn to_correct(herd: Herd, number: Number, correction: Correction) -> Change?
     herd.treatment(number, herd.last_recorded) is some(current) and match result {
       some(:revise(revised, _, treatment)) =>
         revised == number and treatment == current.corrected(correction) and treatment != current
-      some(:add(_)) => false
+      some(:add(_)) | some(:log(_)) => false
       none => current.corrected(correction) == current
     }
   }
@@ -99,4 +100,33 @@ table action_of(correction: Correction) -> Action {
   :hold(_)    => :held
   :amend(_)   => :amended
   :retract    => :retracted
+}
+
+// `times` are in order, and no cow is in both sets.
+pub fn to_collect(herd: Herd, times: [Moment], kept_out: Set<Cow>, milked_in: Set<Cow>) -> Change? {
+  collections = herd.collections(herd.last_recorded)
+  withheld = herd.withheld_then(times)
+  logging(times.filter_map(time => {
+    if collections.get(time) is some(current) {
+      (added, removed) = (kept_out.difference(current.out), milked_in.intersection(current.out))
+      if added.is_empty() and removed.is_empty() { return none }
+      collecting(time, :corrected, added, removed)
+    } else {
+      cows = withheld.get(time) else Set()
+      collecting(
+        time,
+        :collected,
+        cows.union(kept_out).difference(milked_in),
+        milked_in.intersection(cows),
+      )
+    }
+  }))
+}
+
+fn collecting(time: Moment, occasion: Occasion, kept_out: Set<Cow>, milked_in: Set<Cow>) -> Event {
+  Event { collection: time, update: :collect(occasion, kept_out.keys(), milked_in.keys()) }
+}
+
+fn logging(take events: List<Event>) -> Change? {
+  if events.is_empty() { none } else { Change.log(events) }
 }

@@ -151,6 +151,49 @@ fn Farm.correct(
   )
 }
 
+pub data Collect {
+  kept_out: List<Text>,   // a cow that was kept out too
+  milked_in: List<Text>,  // a cow that was milked in by mistake
+  note: Text = "",        // a remark for the history
+  despite_clock: Bool,    // record it even if the clock is behind the last record
+}
+
+pub Collect is cli.Cli {
+  kept_out as "--out COW"
+  milked_in as "--in COW"
+}
+
+pub fn Farm.collect(self, texts: [Text], options: Collect) -> Text {
+  times = @read_collections(texts)
+  kept_out = Set.of(options.kept_out.map(text => read_cow(text)))
+  milked_in = Set.of(options.milked_in.map(text => read_cow(text)))
+  for cow in kept_out {
+    if milked_in.has(cow) {
+      fail BadArgument { message: "cow {cow} can't be both --out and --in" }
+    }
+  }
+
+  now = Clock.now()
+  (herd, is_changed) = @commit(options.note, options.despite_clock, before => {
+    if times.first_where(time => not before.is_settled(time, now)) is some(time) {
+      fail BadArgument {
+        message: "{format_time(time, @local)} hasn't come yet, so it can't have been collected",
+      }
+    }
+
+    changes.to_collect(before, times, kept_out, milked_in)
+  })
+
+  @outcome(herd, is_changed) + @collection_rows(herd, times)
+}
+
+fn Farm.collection_rows(self, herd: Herd, times: [Moment]) -> Text {
+  named = Set.of(times)
+  var collections = herd.collections(herd.last_recorded)
+  collections.retain((time, _) => named.has(time))
+  report.collections(collections, @local)
+}
+
 pub data Question {
   known: Text = "now",  // answer as known now, then (at the collection) or at a TIME
 }
@@ -244,6 +287,19 @@ pub fn Farm.history(self, options: Filter) -> Text {
   report.history(herd.history(cow, cutoff), @local)
 }
 
+pub data Listing {
+  known: Text = "now",  // answer as known now or at a TIME
+}
+
+pub Listing is cli.Cli { known as "--known WHEN" }
+
+pub fn Farm.collections(self, options: Listing) -> Text {
+  (herd, cutoff) = @open(@read_known(options.known))
+  collections = herd.collections(cutoff)
+  "{collections.size.with_noun("collection", "collections")}.\n"
+    + report.collections(collections, @local)
+}
+
 // Returns the records, and the last recording time that counts. With no `known`, they all count.
 fn Farm.open(self, known: Moment?) -> (Herd, Moment) {
   // It reads this farm's store, and only answers as of a time that can't gain a record unless the
@@ -282,6 +338,18 @@ fn Farm.record<E>(
   plan: fn(Herd) -> Change? fails E,
   is_shown: fn(herd.Entry) -> Bool,
 ) -> Text {
+  (herd, is_changed) = @commit(note, despite_clock, plan)
+  shown = herd.entries(herd.last_recorded, _ => true).filter(is_shown)
+  @outcome(herd, is_changed) + report.treatments(shown, @local)
+}
+
+// Commits what `plan` returns. Returns the records as they then stand, and whether they changed.
+fn Farm.commit<E>(
+  self,
+  note: Str,
+  despite_clock: Bool,
+  plan: fn(Herd) -> Change? fails E,
+) -> (Herd, Bool) {
   var is_changed = false
   store.Snapshot { herd, now } = store.change(@folder, note, despite_clock, before => {
     change = plan(before)
@@ -292,13 +360,15 @@ fn Farm.record<E>(
   }
 
   @check_clock(herd, now)
-  outcome = if is_changed {
+  (herd, is_changed)
+}
+
+fn Farm.outcome(self, herd: Herd, is_changed: Bool) -> Text {
+  if is_changed {
     "Recorded at {format_time(herd.last_recorded, @local)}.\n"
   } else {
     "Nothing was recorded, as the store already says so.\n"
   }
-
-  outcome + report.treatments(herd.entries(herd.last_recorded, _ => true).filter(is_shown), @local)
 }
 
 fn Farm.check_dose(self, given: Moment, hours: Hours) {
@@ -335,6 +405,14 @@ fn Farm.read_time(self, name: Str, text: Str) -> Moment {
   notation.parse_time(text, @local) catch problem {
     fail BadArgument { message: "{name} {problem.message}" }
   }
+}
+
+// Returns the times in order, each once.
+fn Farm.read_collections(self, texts: [Text]) -> List<Moment> {
+  var times = texts.map(text => @read_time("a collection", text))
+  times.sort()
+  times.dedup()
+  times
 }
 
 fn Farm.read_known(self, text: Str) -> Moment? {

@@ -1,5 +1,7 @@
-// Every version of every treatment, and what was known of them at any time.
+// Every version of every treatment, all that was recorded of collections, and what was known of
+// them at any time.
 import bytes { Bytes }
+import ./collection { Collections, Event, Logged }
 import ./treatment { Cow, Treatment }
 
 // Treatments are numbered from 1, in the order that they were recorded.
@@ -9,7 +11,7 @@ pub type Action = treated | released | held | amended | retracted
 
 // A change holds the treatment as it turned out, and not the request. So a later release with other
 // rules for corrections still gives the same answers about the past.
-pub type Change = add(List<Treatment>) | revise(Number, Action, Treatment)
+pub type Change = add(List<Treatment>) | revise(Number, Action, Treatment) | log(List<Event>)
 
 // What one command recorded.
 pub data Commit { recorded: Moment, note: Text = "", change: Change }
@@ -21,9 +23,11 @@ pub data Version { recorded: Moment, note: Text, action: Action, treatment: Trea
 
 pub data Entry { number: Number, treatment: Treatment }
 
-// Treatment n's versions are `histories[n - 1]`, oldest first. `commits` is all that was applied.
+// Treatment n's versions are `histories[n - 1]`, oldest first. `log` has what was done to
+// collections, also oldest first. `commits` is all that was applied.
 pub type Herd {
   pub readonly histories: List<List<Version>> = [],
+  pub readonly log: List<Logged> = [],
   pub readonly last_recorded: Moment = Moment.epoch(),
   pub readonly commits: ProofOnly<List<Commit>> = proof_only([]),
 }
@@ -118,6 +122,7 @@ spec fn records(commit: Commit, count: Int, number: Number, version: Version) ->
       version.action == :treated and treatments.get(number - count - 1) == version.treatment
     :revise(revised, action, treatment) =>
       number == revised and version.action == action and version.treatment == treatment
+    :log(_) => false
   }
 }
 
@@ -211,6 +216,7 @@ pub fn Herd.apply(edit self, commit: Commit) {
       if number > @histories.size { fail InvalidCommit.unknown_treatment }
       @histories[number - 1].push(Version { recorded, note, action, treatment })
     }
+    :log(events) => @log.append(events.map(event => Logged { recorded, note, event }))
   }
 
   @last_recorded = recorded
@@ -385,6 +391,31 @@ pub fn Herd.withheld(self, collection: Moment, known: Moment) -> List<Entry> {
 
   @entries(known, treatment => treatment.withholds(collection))
 }
+
+// The cows that were withheld from each of these collections, as known at the collection itself. It
+// reads the treatments once, where `withheld` would read them all for each collection.
+pub fn Herd.withheld_then(self, times: [Moment]) -> Map<Moment, Set<Cow>> {
+  var found = Map<Moment, Set<Cow>>()
+  for history in @histories {
+    for index, version in history {
+      for time in version.treatment.withheld_among(times) {
+        is_replaced = history.get(index + 1) is some(next) and next.recorded <= time
+        if version.recorded <= time and not is_replaced {
+          found.get_or_insert(time, Set()).add(version.treatment.dose.cow)
+        }
+      }
+    }
+  }
+
+  found
+}
+
+// What had been recorded of collections by that time, oldest first.
+pub fn Herd.logged(self, known: Moment) -> List<Logged> {
+  @log.filter(logged => logged.recorded <= known)
+}
+
+pub fn Herd.collections(self, known: Moment) -> Collections { collection.replay(@logged(known)) }
 
 // Every question has the same answer, row for row, in two herds that knew the same at that time.
 // So with the claims on `apply`, nothing that's recorded later changes an earlier answer.

@@ -55,3 +55,33 @@ test "recording times go forward even if the clock goes back" {
   expect treated_twice().next_recorded(hour(50)) == hour(50)
   expect treated_twice().next_recorded(hour(3)) == hour(48) + 1us
 }
+
+test "a collection is logged without touching the treatments or what was known earlier" {
+  var herd = treated_twice()
+  event = Event { collection: hour(30), update: :collect(:collected, ["17", "4"], []) }
+  mended = Event { ..event, update: :collect(:corrected, ["9"], ["4"]) }
+  herd.apply(Commit { recorded: hour(50), change: :log([event]) })
+  herd.apply(Commit { recorded: hour(60), change: :log([mended]) })
+
+  expect herd.histories == treated_twice().histories
+  expect herd.collections(hour(50) - 1us).is_empty()
+  expect herd.collections(hour(50))[hour(30)].out.keys().sorted() == ["17", "4"]
+  expect herd.collections(hour(60))[hour(30)].out.keys().sorted() == ["17", "9"]
+}
+
+test "many collections at once get the cows that each would get alone" {
+  var herd = treated_twice()
+  split = dosed("42", 0, 96).corrected(:release(Span { start: hour(70), end: hour(80) }))
+  herd.apply(Commit { recorded: hour(60), change: :revise(1, :amended, split) })
+  herd.apply(Commit {
+    recorded: hour(90),
+    change: :revise(1, :retracted, split.corrected(:retract)),
+  })
+
+  times = List.filled_by(100, n => hour(n))
+  found = herd.withheld_then(times)
+  for time in times {
+    expected = Set.of(herd.withheld(time, time).map(entry => copy entry.treatment.dose.cow))
+    expect (found.get(time) else Set()) == expected
+  }
+}

@@ -8,7 +8,8 @@ import system
 import zone
 import ./changes
 import ./commands {
-  Amend, BadArgument, BadClock, Farm, Filter, Hold, Question, Release, Retract, Treat,
+  Amend, BadArgument, BadClock, Collect, Farm, Filter, Hold, Listing, Question, Release, Retract,
+  Treat,
 }
 import ./herd { Change, Commit, Herd, Number }
 import ./store { StoreError }
@@ -17,8 +18,8 @@ import ./store { StoreError }
 claim never uses files except [files.read, io.sync_parent, store.lock, store.create, store.append]
 claim never uses store.append except [store.change]
 
-// Apart from a seal, which is empty, all that's ever recorded is a change that `to_treat` or
-// `to_correct` planned for the records that had just been read. So what's proved of those two is
+// Apart from a seal, which is empty, all that's ever recorded is a change that one of the functions
+// in `was_planned` planned for the records that had just been read. So what's proved of those is
 // true of every command.
 claim before store.append(_, _, record) {
   record.is_empty()
@@ -32,6 +33,9 @@ spec fn was_planned(loaded: Herd, change: Change) -> Bool {
     or any changes.to_correct(herd, _, _) returned plan {
       identical(herd, loaded) and plan == change
     }
+    or (any changes.to_collect(herd, _, _, _) returned plan {
+      identical(herd, loaded) and plan == change
+    })
 }
 
 // Keeps a dairy herd's treatments and withholding periods, with all that was known of them earlier.
@@ -44,6 +48,7 @@ data Options {
 Options is cli.Cli { folder as "STORE", command as "COMMAND" }
 
 type Cows = List<Text> where it.size > 0
+type Times = List<Text> where it.size > 0
 
 type Command =
   | init                                 // create an empty store
@@ -55,6 +60,8 @@ type Command =
   | withheld(time: Text, Question)       // list the cows whose milk is kept out of a collection
   | list(Filter)                         // list the treatments
   | history(Filter)                      // list every record and correction, oldest first
+  | collect(times: Times, Collect)       // record collections, and the cows kept out of them
+  | collections(Listing)                 // list the collections
 
 const refused: u8 = 1
 const usage_error: u8 = 2
@@ -73,6 +80,8 @@ fn run(options: Options) -> Text {
     :withheld(collection, question) => farm.withheld(collection, question)
     :list(filter) => farm.list(filter)
     :history(filter) => farm.history(filter)
+    :collect(times, collect) => farm.collect(times, collect)
+    :collections(listing) => farm.collections(listing)
   }
 }
 

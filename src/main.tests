@@ -469,6 +469,63 @@ test "a reader that goes away ends the command with 141" with scenarios {
   })
 }
 
+test "a collection keeps out the cows that were withheld as known then" with scenarios {
+  with_store(() => {
+    expect output("collections") == "0 collections.\n"
+    set_clock("03-01T09:00")
+    _ = output("treat 17 9 {penicillin}")
+    set_clock("03-02T09:00")
+    _ = output("retract 2")
+    set_clock("03-10T09:00")
+    _ = output("retract 1")
+
+    expect rows("collect 2020-03-03T06:00 2020-03-01T08:30 2020-03-02T06:00 2020-03-02T07:00+01:00")
+      == ["03-01T08:30 none", "03-02T06:00 9, 17", "03-03T06:00 17"]
+    expect output("collections").starts_with("3 collections.\n")
+    expect output("collections --known 2020-03-10T08:00") == "0 collections.\n"
+  })
+}
+
+test "entering a collection again adds or removes just the cows named" with scenarios {
+  with_store(() => {
+    set_clock("03-01T09:00")
+    _ = output("treat 17 9 {penicillin}")
+    set_clock("03-10T09:00")
+    collect = "collect 2020-03-02T06:00"
+    expect rows("{collect} --out uk3 --out 4 --out 4 --in 9") == ["03-02T06:00 4, 17, UK3"]
+    expect rows("{collect} --out 5 --in 4") == ["03-02T06:00 5, 17, UK3"]
+
+    log = read_file_bytes("farm/herd.log")
+    for options in ["", "--out 17", "--in 9 --note again"] {
+      expect output("{collect} {options}").starts_with("Nothing was recorded")
+      expect rows("{collect} {options}") == ["03-02T06:00 5, 17, UK3"]
+    }
+
+    expect read_file_bytes("farm/herd.log") == log
+    expect rows("collect 2020-03-03T06:00") == ["03-03T06:00 9, 17"]
+  })
+}
+
+test "a collection with a bad argument records nothing" with scenarios {
+  with_store(() => {
+    expect run_command("farm collect 2020-03-02T06:00 2020-03-10T12:01")
+      == failure(2, "2020-03-10T12:01+00:00 hasn't come yet, so it can't have been collected")
+    expect run_command("farm collect 2020-03-02T06:00 --out uk3 --in ' UK3'")
+      == failure(2, "cow UK3 can't be both --out and --in")
+    for command in [
+      "collect",
+      "collect 2020-03-02",
+      "collect 2020-03-02T06:00 --out ''",
+      "collections --known then",
+      "collections --known 2020-03-11T00:00",
+    ] {
+      expect run_command("farm {command}").exit_code == 2
+    }
+
+    expect rows("collections").is_empty()
+  })
+}
+
 // Commands that work on the store that `with_records` makes.
 table Sample | arguments: Str {
   init       | "farm init"

@@ -1,9 +1,10 @@
 // The tables that the commands print.
 import unicode
 import zone { Zone }
+import ./collection { Collections }
 import ./herd { Entry, Number, Version }
 import ./notation { format_time }
-import ./treatment { Treatment }
+import ./treatment { Cow, Treatment }
 
 const columns: List<Text> = ["TREATMENT", "COW", "MEDICINE", "GIVEN", "LENGTH", "WITHHELD"]
 
@@ -19,9 +20,7 @@ pub fn treatments(entries: [Entry], local: Zone) -> Text {
 pub fn withheld(entries: [Entry], collection: Moment, known: Moment?, local: Zone) -> Text {
   cows = Set.of(entries.map(entry => copy entry.treatment.dose.cow)).size.with_noun("cow", "cows")
   knowledge = if known is some(time) { "at {format_time(time, local)}" } else { "now" }
-
-  // Shorter tags go first, so that 9 comes before 17.
-  by_cow = entries.sorted_by(entry => (entry.treatment.dose.cow.size, entry.treatment.dose.cow[..]))
+  by_cow = entries.sorted_by(entry => tag_order(entry.treatment.dose.cow))
   "{cows} withheld at {format_time(collection, local)}, as known {knowledge}.\n"
     + treatments(by_cow, local)
 }
@@ -37,6 +36,24 @@ pub fn history(versions: [(Number, Version)], local: Zone) -> Text {
   }
 
   summary + unicode.format_table(rows, [])
+}
+
+pub fn collections(by_time: Collections, local: Zone) -> Text {
+  if by_time.is_empty() { return "" }
+
+  var rows: List<List<Text>> = [["COLLECTION", "OUT"]]
+  for time in by_time.keys().sorted() {
+    rows.push([format_time(time, local), describe_cows(by_time[time].out.keys())])
+  }
+
+  unicode.format_table(rows, [])
+}
+
+// Shorter tags go first, so that 9 comes before 17.
+fn tag_order(cow: Str) -> (Int, Str) { (cow.size, cow) }
+
+fn describe_cows(cows: [Cow]) -> Text {
+  if cows.is_empty() { "none" } else { cows.sorted_by(cow => tag_order(cow)).join(", ") }
 }
 
 fn cells(number: Number, treatment: Treatment, local: Zone) -> List<Text> {

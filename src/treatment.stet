@@ -33,6 +33,18 @@ pub fn Treatment.new(dose: Dose) -> Treatment { Treatment { dose, period: dose.p
 
 pub fn Treatment.withholds(self, at: Moment) -> Bool { not @is_retracted and @period.covers(at) }
 
+// Those of the times at which it withholds. They're in order, so each span is found by a search.
+pub fn Treatment.withheld_among(self, times: [Moment]) -> List<Moment> {
+  var found = List<Moment>()
+  if @is_retracted { return found }
+  for span in @period.spans {
+    rest = times[times.partition_point(time => time < span.start)..]
+    found.extend(rest[..rest.partition_point(time => time < span.end)])
+  }
+
+  found
+}
+
 spec fn Treatment.is_on_hold(self, at: Moment) -> Bool { @held.covers(at) and @withholds(at) }
 
 // Whether it withholds from when the dose was given, for its whole length, and at no other time.

@@ -1,0 +1,41 @@
+// The milk collections that the farmer has recorded, and which cows were kept out of each.
+import bytes { Bytes }
+import ./treatment { Cow }
+
+// Whether `collect` found the collection new or on record.
+pub type Occasion = collected | corrected
+
+// An update names the cows themselves. They're never worked out again from the treatments, so no
+// later treatment or correction can change them.
+pub type Update = collect(Occasion, kept_out: List<Cow>, milked_in: List<Cow>)
+
+// What one command did to one collection.
+pub data Event { collection: Moment, update: Update }
+
+pub Event is Bytes
+
+pub data Logged { recorded: Moment, note: Text, event: Event }
+
+pub data Collection { out: Set<Cow> = Set() }
+
+// Each collection is identified by its moment.
+pub type Collections = Map<Moment, Collection>
+
+// The collections as these events leave them.
+pub fn replay(log: [Logged]) -> Collections {
+  var collections = Map<Moment, Collection>()
+  for logged in log {
+    collections.get_or_insert(logged.event.collection, Collection {}).apply(logged.event.update)
+  }
+
+  collections
+}
+
+fn Collection.apply(edit self, update: Update) {
+  match update {
+    :collect(_, kept_out, milked_in) => {
+      @out.extend(kept_out)
+      for cow in milked_in { @out.swap_remove(cow) }
+    }
+  }
+}
