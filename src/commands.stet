@@ -5,6 +5,7 @@ import system
 import unicode
 import zone { Zone }
 import ./changes
+import ./doubt
 import ./herd { Change, Herd, Number }
 import ./notation { format_time }
 import ./period { Span }
@@ -191,7 +192,11 @@ fn Farm.collection_rows(self, herd: Herd, times: [Moment]) -> Text {
   named = Set.of(times)
   var collections = herd.collections(herd.last_recorded)
   collections.retain((time, _) => named.has(time))
-  report.collections(collections, @local)
+  report.collections(
+    collections,
+    doubt.find(herd.list(none, herd.last_recorded), collections),
+    @local,
+  )
 }
 
 pub data Question {
@@ -287,6 +292,18 @@ pub fn Farm.history(self, options: Filter) -> Text {
   report.history(herd.history(cow, cutoff), @local)
 }
 
+pub data Doubts {
+  known: Text = "now",  // answer as known now or at a TIME
+}
+
+pub Doubts is cli.Cli { known as "--known WHEN" }
+
+pub fn Farm.doubts(self, options: Doubts) -> Text {
+  known = @read_known(options.known)
+  (herd, cutoff) = @open(known)
+  report.in_doubt(herd.doubts(cutoff), known, @local)
+}
+
 pub data Listing {
   known: Text = "now",  // answer as known now or at a TIME
 }
@@ -297,7 +314,7 @@ pub fn Farm.collections(self, options: Listing) -> Text {
   (herd, cutoff) = @open(@read_known(options.known))
   collections = herd.collections(cutoff)
   "{collections.size.with_noun("collection", "collections")}.\n"
-    + report.collections(collections, @local)
+    + report.collections(collections, herd.doubts(cutoff), @local)
 }
 
 // Returns the records, and the last recording time that counts. With no `known`, they all count.

@@ -2,6 +2,7 @@
 // them at any time.
 import bytes { Bytes }
 import ./collection { Collections, Event, Logged }
+import ./doubt { Doubt }
 import ./treatment { Cow, Treatment }
 
 // Treatments are numbered from 1, in the order that they were recorded.
@@ -416,6 +417,10 @@ pub fn Herd.logged(self, known: Moment) -> List<Logged> {
 }
 
 pub fn Herd.collections(self, known: Moment) -> Collections { collection.replay(@logged(known)) }
+
+pub fn Herd.doubts(self, known: Moment) -> List<Doubt> {
+  doubt.find(@list(none, known), @collections(known))
+}
 
 // Every question has the same answer, row for row, in two herds that knew the same at that time.
 // So with the claims on `apply`, nothing that's recorded later changes an earlier answer.

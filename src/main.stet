@@ -8,8 +8,8 @@ import system
 import zone
 import ./changes
 import ./commands {
-  Amend, BadArgument, BadClock, Collect, Farm, Filter, Hold, Listing, Question, Release, Retract,
-  Treat,
+  Amend, BadArgument, BadClock, Collect, Doubts, Farm, Filter, Hold, Listing, Question, Release,
+  Retract, Treat,
 }
 import ./herd { Change, Commit, Herd, Number }
 import ./store { StoreError }
@@ -61,7 +61,8 @@ type Command =
   | list(Filter)                         // list the treatments
   | history(Filter)                      // list every record and correction, oldest first
   | collect(times: Times, Collect)       // record collections, and the cows kept out of them
-  | collections(Listing)                 // list the collections
+  | doubts(Doubts)                       // list the treatments whose milk may have been collected
+  | collections(Listing)                 // list the collections, with counts of their doubts
 
 const refused: u8 = 1
 const usage_error: u8 = 2
@@ -81,6 +82,7 @@ fn run(options: Options) -> Text {
     :list(filter) => farm.list(filter)
     :history(filter) => farm.history(filter)
     :collect(times, collect) => farm.collect(times, collect)
+    :doubts(doubts) => farm.doubts(doubts)
     :collections(listing) => farm.collections(listing)
   }
 }

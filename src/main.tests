@@ -480,7 +480,7 @@ test "a collection keeps out the cows that were withheld as known then" with sce
     _ = output("retract 1")
 
     expect rows("collect 2020-03-03T06:00 2020-03-01T08:30 2020-03-02T06:00 2020-03-02T07:00+01:00")
-      == ["03-01T08:30 none", "03-02T06:00 9, 17", "03-03T06:00 17"]
+      == ["03-01T08:30 none 0", "03-02T06:00 9, 17 0", "03-03T06:00 17 0"]
     expect output("collections").starts_with("3 collections.\n")
     expect output("collections --known 2020-03-10T08:00") == "0 collections.\n"
   })
@@ -492,17 +492,17 @@ test "entering a collection again adds or removes just the cows named" with scen
     _ = output("treat 17 9 {penicillin}")
     set_clock("03-10T09:00")
     collect = "collect 2020-03-02T06:00"
-    expect rows("{collect} --out uk3 --out 4 --out 4 --in 9") == ["03-02T06:00 4, 17, UK3"]
-    expect rows("{collect} --out 5 --in 4") == ["03-02T06:00 5, 17, UK3"]
+    expect rows("{collect} --out uk3 --out 4 --out 4 --in 9") == ["03-02T06:00 4, 17, UK3 1"]
+    expect rows("{collect} --out 5 --in 4") == ["03-02T06:00 5, 17, UK3 1"]
 
     log = read_file_bytes("farm/herd.log")
     for options in ["", "--out 17", "--in 9 --note again"] {
       expect output("{collect} {options}").starts_with("Nothing was recorded")
-      expect rows("{collect} {options}") == ["03-02T06:00 5, 17, UK3"]
+      expect rows("{collect} {options}") == ["03-02T06:00 5, 17, UK3 1"]
     }
 
     expect read_file_bytes("farm/herd.log") == log
-    expect rows("collect 2020-03-03T06:00") == ["03-03T06:00 9, 17"]
+    expect rows("collect 2020-03-03T06:00") == ["03-03T06:00 9, 17 0"]
   })
 }
 
@@ -523,6 +523,62 @@ test "a collection with a bad argument records nothing" with scenarios {
     }
 
     expect rows("collections").is_empty()
+  })
+}
+
+// Each doubt's collection, cow, treatment and state.
+fn doubts(options: Str) -> List<Text> {
+  rows("doubts {options}").map(row => {
+    cells = row.words().list()
+    "{cells[0]} {cells[1]} {cells[2]} {cells[5]}"
+  })
+}
+
+test "a treatment that was entered late puts the collections in its period in doubt"
+    with scenarios {
+  with_store(() => {
+    expect output("doubts") == "0 collections in doubt, as known now.\n"
+    _ = output("treat 17 9 4 17 {penicillin}")
+    _ = output("treat 9 --medicine meloxicam --given 2020-03-01T08:00 --withhold 1h")
+    set_clock("03-11T12:00")
+
+    // These are the two ends of the period, and the moment before each.
+    times = ["05T08:00", "05T07:59:59.999999", "01T08:00", "01T07:59:59.999999"]
+    _ = output("collect {times.map(time => "2020-03-{time}").join(" ")} --out 4")
+    expect doubts("") == [
+      "03-01T08:00 9 2 open",
+      "03-01T08:00 9 4 open",
+      "03-01T08:00 17 1 open",
+      "03-05T07:59:59.999999 9 2 open",
+      "03-05T07:59:59.999999 17 1 open",
+    ]
+    expect output("doubts").starts_with("2 collections in doubt, as known now.\n")
+    expect rows("collections").map(row => row[row.size - 3..]) == ["4 0", "4 3", "4 2", "4 0"]
+    expect output("doubts --known 2020-03-11T00:00")
+      == "0 collections in doubt, as known at 2020-03-11T00:00+00:00.\n"
+  })
+}
+
+test "doubts come and go with corrections, and the cows kept out stay as they were" with scenarios {
+  with_store(() => {
+    set_clock("03-01T09:00")
+    _ = output("treat 17 {penicillin}")
+    set_clock("03-10T09:00")
+    expect rows("collect 2020-03-02T06:00") == ["03-02T06:00 17 0"]
+
+    for (command, is_in_doubt) in [
+      ("amend 1 --cow 71", true),
+      ("release 1 --from 2020-03-02T06:00", false),
+      ("hold 1 --from 2020-03-02T00:00 --until 2020-03-03T00:00", true),
+      ("collect 2020-03-02T06:00 --out 71", false),
+      ("collect 2020-03-02T06:00 --in 71", true),
+      ("retract 1", false),
+    ] {
+      expect run_command("farm {command}").exit_code == 0
+      expect doubts("") == if is_in_doubt { ["03-02T06:00 71 1 open"] } else { [] }
+    }
+
+    expect rows("collections") == ["03-02T06:00 17 0"]
   })
 }
 

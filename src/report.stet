@@ -2,6 +2,7 @@
 import unicode
 import zone { Zone }
 import ./collection { Collections }
+import ./doubt { Doubt }
 import ./herd { Entry, Number, Version }
 import ./notation { format_time }
 import ./treatment { Cow, Treatment }
@@ -17,11 +18,14 @@ pub fn treatments(entries: [Entry], local: Zone) -> Text {
 }
 
 // `known` is none for an answer from all that has been recorded.
+fn as_known(known: Moment?, local: Zone) -> Text {
+  if known is some(time) { "as known at {format_time(time, local)}" } else { "as known now" }
+}
+
 pub fn withheld(entries: [Entry], collection: Moment, known: Moment?, local: Zone) -> Text {
   cows = Set.of(entries.map(entry => copy entry.treatment.dose.cow)).size.with_noun("cow", "cows")
-  knowledge = if known is some(time) { "at {format_time(time, local)}" } else { "now" }
   by_cow = entries.sorted_by(entry => tag_order(entry.treatment.dose.cow))
-  "{cows} withheld at {format_time(collection, local)}, as known {knowledge}.\n"
+  "{cows} withheld at {format_time(collection, local)}, {as_known(known, local)}.\n"
     + treatments(by_cow, local)
 }
 
@@ -38,12 +42,40 @@ pub fn history(versions: [(Number, Version)], local: Zone) -> Text {
   summary + unicode.format_table(rows, [])
 }
 
-pub fn collections(by_time: Collections, local: Zone) -> Text {
+pub fn in_doubt(found: [Doubt], known: Moment?, local: Zone) -> Text {
+  count = Set.of(found.map(doubt => doubt.collection)).size
+  "{count.with_noun("collection", "collections")} in doubt, {as_known(known, local)}.\n"
+    + doubts(found, local)
+}
+
+pub fn doubts(found: [Doubt], local: Zone) -> Text {
+  if found.is_empty() { return "" }
+
+  var rows: List<List<Text>> = [["COLLECTION", "COW", "TREATMENT", "MEDICINE", "GIVEN", "STATE"]]
+  for doubt in found.sorted_by(
+    doubt => (doubt.collection, tag_order(doubt.dose.cow), doubt.number)
+  ) {
+    dose = doubt.dose
+    (collection, given) = (format_time(doubt.collection, local), format_time(dose.given, local))
+    rows.push([collection, dose.cow, "{doubt.number}", dose.medicine, given, "open"])
+  }
+
+  unicode.format_table(rows, [])
+}
+
+pub fn collections(by_time: Collections, found: [Doubt], local: Zone) -> Text {
   if by_time.is_empty() { return "" }
 
-  var rows: List<List<Text>> = [["COLLECTION", "OUT"]]
+  var open = Map<Moment, Int>()
+  for doubt in found { open.increment(doubt.collection) }
+
+  var rows: List<List<Text>> = [["COLLECTION", "OUT", "OPEN"]]
   for time in by_time.keys().sorted() {
-    rows.push([format_time(time, local), describe_cows(by_time[time].out.keys())])
+    rows.push([
+      format_time(time, local),
+      describe_cows(by_time[time].out.keys()),
+      "{open.get(time) else 0}",
+    ])
   }
 
   unicode.format_table(rows, [])

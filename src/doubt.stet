@@ -1,0 +1,23 @@
+// The collections that treated milk may have gone into. Doubts are never saved: they're worked out
+// from the treatments and the collections, so they come and go as either is corrected.
+import ./collection { Collections }
+import ./herd { Entry, Number }
+import ./treatment { Dose }
+
+// A treatment that withholds at a collection, when its cow wasn't kept out.
+pub data Doubt { collection: Moment, number: Number, dose: Dose }
+
+// The doubts that these treatments cast on these collections.
+pub fn find(entries: [Entry], collections: Collections) -> List<Doubt> {
+  times = collections.keys().sorted()
+  var found = List<Doubt>()
+  for entry in entries {
+    dose = entry.treatment.dose
+    for time in entry.treatment.withheld_among(times) {
+      if collections[time].out.has(dose.cow) { continue }
+      found.push(Doubt { collection: time, number: entry.number, dose })
+    }
+  }
+
+  found
+}
