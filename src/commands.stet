@@ -176,7 +176,7 @@ pub fn Farm.collect(self, texts: [Text], options: Collect) -> Text {
 
   now = Clock.now()
   (herd, is_changed) = @commit(options.note, options.despite_clock, before => {
-    if times.first_where(time => not before.is_settled(time, now)) is some(time) {
+    if times.first_where(time => not before.is_final(time, now)) is some(time) {
       fail BadArgument {
         message: "{format_time(time, @local)} hasn't come yet, so it can't have been collected",
       }
@@ -326,7 +326,7 @@ fn Farm.open(self, known: Moment?) -> (Herd, Moment) {
       folder == @folder
         and identical(result.0, seen.herd)
         and result.1 == (known else seen.herd.last_recorded)
-        and seen.herd.is_settled(result.1, seen.now)
+        and seen.herd.is_final(result.1, seen.now)
     }
   }
 
@@ -338,7 +338,7 @@ fn Farm.open(self, known: Moment?) -> (Herd, Moment) {
   store.Snapshot { herd, now } = store.snapshot(@folder)
   @check_clock(herd, now)
   cutoff = known else herd.last_recorded
-  if not herd.is_settled(cutoff, now) {
+  if not herd.is_final(cutoff, now) {
     fail BadArgument {
       message: "{format_time(cutoff, @local)} hasn't come yet, so what's known then may still change",
     }

@@ -105,8 +105,8 @@ pub fn Herd.next_recorded(self, now: Moment) -> Moment {
 }
 
 // Whether nothing more can be added to what was known at that time.
-pub fn Herd.is_settled(self, known: Moment, now: Moment) -> Bool {
-  // Unless the clock goes back, every later commit is recorded after a settled time.
+pub fn Herd.is_final(self, known: Moment, now: Moment) -> Bool {
+  // Unless the clock goes back, every later commit is recorded after a final time.
   claim every later: Moment {
     if result and later >= now and @next_recorded(later) > @last_recorded {
       @next_recorded(later) > known
