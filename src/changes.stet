@@ -1,6 +1,7 @@
 // Turns a request into the change to commit. A request that's already met needs none, so a command
 // whose outcome was lost can simply be run again.
-import ./collection { Event, Occasion }
+import ./collection { Collections, Event, Occasion, Settlement }
+import ./doubt
 import ./herd { Action, Change, Herd, Number }
 import ./treatment { Correction, Cow, Dose, Treatment }
 
@@ -104,7 +105,7 @@ table action_of(correction: Correction) -> Action {
 
 // `times` are in order, and no cow is in both sets.
 pub fn to_collect(herd: Herd, times: [Moment], kept_out: Set<Cow>, milked_in: Set<Cow>) -> Change? {
-  collections = herd.collections(herd.last_recorded)
+  collections = herd.collections_at(times, herd.last_recorded)
   withheld = herd.withheld_then(times)
   logging(times.filter_map(time => {
     if collections.get(time) is some(current) {
@@ -125,6 +126,29 @@ pub fn to_collect(herd: Herd, times: [Moment], kept_out: Set<Cow>, milked_in: Se
 
 fn collecting(time: Moment, occasion: Occasion, kept_out: Set<Cow>, milked_in: Set<Cow>) -> Event {
   Event { collection: time, update: :collect(occasion, kept_out.keys(), milked_in.keys()) }
+}
+
+pub data NeverCollected { time: Moment }
+
+pub fn to_settle(herd: Herd, times: [Moment]) -> Change? {
+  collections = on_record(herd, times)
+  var open = Map<Moment, List<Settlement>>()
+  for found in doubt.find(herd.list(none, herd.last_recorded), collections) {
+    if not found.is_settled {
+      open.get_or_insert(found.collection, []).push(found.settlement())
+    }
+  }
+
+  logging(times.filter_map(time => Event { collection: time, update: :settle(try open.get(time)) }))
+}
+
+fn on_record(herd: Herd, times: [Moment]) -> Collections {
+  collections = herd.collections_at(times, herd.last_recorded)
+  for time in times {
+    if not collections.has(time) { fail NeverCollected { time } }
+  }
+
+  collections
 }
 
 fn logging(take events: List<Event>) -> Change? {

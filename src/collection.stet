@@ -1,13 +1,20 @@
-// The milk collections that the farmer has recorded, and which cows were kept out of each.
+// The milk collections that the farmer has recorded, which cows were kept out of each, and which of
+// their doubts have been dealt with.
 import bytes { Bytes }
+import ./herd { Number }
 import ./treatment { Cow }
+
+// Which of a collection's doubts was dealt with. If any of these changes, it's another doubt.
+pub data Settlement { number: Number, cow: Cow, medicine: Text }
 
 // Whether `collect` found the collection new or on record.
 pub type Occasion = collected | corrected
 
 // An update names the cows themselves. They're never worked out again from the treatments, so no
 // later treatment or correction can change them.
-pub type Update = collect(Occasion, kept_out: List<Cow>, milked_in: List<Cow>)
+pub type Update =
+  | collect(Occasion, kept_out: List<Cow>, milked_in: List<Cow>)
+  | settle(List<Settlement>)
 
 // What one command did to one collection.
 pub data Event { collection: Moment, update: Update }
@@ -16,7 +23,7 @@ pub Event is Bytes
 
 pub data Logged { recorded: Moment, note: Text, event: Event }
 
-pub data Collection { out: Set<Cow> = Set() }
+pub data Collection { out: Set<Cow> = Set(), settled: Set<Settlement> = Set() }
 
 // Each collection is identified by its moment.
 pub type Collections = Map<Moment, Collection>
@@ -37,5 +44,6 @@ fn Collection.apply(edit self, update: Update) {
       @out.extend(kept_out)
       for cow in milked_in { @out.swap_remove(cow) }
     }
+    :settle(settlements) => @settled.extend(settlements)
   }
 }

@@ -5,7 +5,7 @@ import system
 import unicode
 import zone { Zone }
 import ./changes
-import ./doubt
+import ./doubt { Doubt }
 import ./herd { Change, Herd, Number }
 import ./notation { format_time }
 import ./period { Span }
@@ -15,6 +15,7 @@ import ./treatment { Amendment, Correction, Cow, Dose, Hours }
 
 pub data BadArgument { message: Text }
 pub data BadClock { message: Text }
+pub data NoCollection { message: Text }
 
 // The store's folder, and the zone in which times are typed and printed.
 pub data Farm { folder: Path, local: Zone }
@@ -188,15 +189,42 @@ pub fn Farm.collect(self, texts: [Text], options: Collect) -> Text {
   @outcome(herd, is_changed) + @collection_rows(herd, times)
 }
 
+pub data Settle {
+  note: Text,           // what was done about them
+  despite_clock: Bool,  // record it even if the clock is behind the last record
+}
+
+pub Settle is cli.Cli { note as "--note TEXT" }
+
+pub fn Farm.settle(self, texts: [Text], options: Settle) -> Text {
+  times = @read_collections(texts)
+  if unicode.trim(options.note).is_empty() { fail BadArgument { message: "--note can't be blank" } }
+
+  (herd, is_changed) = @commit(
+    options.note,
+    options.despite_clock,
+    before => changes.to_settle(before, times),
+  ) catch changes.NeverCollected(e) {
+    fail @no_collection(e.time)
+  }
+
+  if not is_changed { return @outcome(herd, is_changed) }
+
+  // The doubts that it settled are those that were open just before.
+  open = herd.doubts_at(times, herd.last_recorded - 1us).filter(found => not found.is_settled)
+  @outcome(herd, is_changed)
+    + report.doubts(open.map(found => Doubt { ..found, is_settled: true }), @local)
+}
+
+fn Farm.no_collection(self, time: Moment) -> NoCollection {
+  NoCollection {
+    message: "no collection is on record at {format_time(time, @local)}, so nothing was recorded",
+  }
+}
+
 fn Farm.collection_rows(self, herd: Herd, times: [Moment]) -> Text {
-  named = Set.of(times)
-  var collections = herd.collections(herd.last_recorded)
-  collections.retain((time, _) => named.has(time))
-  report.collections(
-    collections,
-    doubt.find(herd.list(none, herd.last_recorded), collections),
-    @local,
-  )
+  known = herd.last_recorded
+  report.collections(herd.collections_at(times, known), herd.doubts_at(times, known), @local)
 }
 
 pub data Question {
@@ -293,6 +321,7 @@ pub fn Farm.history(self, options: Filter) -> Text {
 }
 
 pub data Doubts {
+  all: Bool,            // list the settled ones too
   known: Text = "now",  // answer as known now or at a TIME
 }
 
@@ -301,7 +330,9 @@ pub Doubts is cli.Cli { known as "--known WHEN" }
 pub fn Farm.doubts(self, options: Doubts) -> Text {
   known = @read_known(options.known)
   (herd, cutoff) = @open(known)
-  report.in_doubt(herd.doubts(cutoff), known, @local)
+  var doubts = herd.doubts(cutoff)
+  doubts.retain(found => options.all or not found.is_settled)
+  report.in_doubt(doubts, known, @local)
 }
 
 pub data Listing {

@@ -1,11 +1,17 @@
 // The collections that treated milk may have gone into. Doubts are never saved: they're worked out
 // from the treatments and the collections, so they come and go as either is corrected.
-import ./collection { Collections }
+import ./collection { Collections, Settlement }
 import ./herd { Entry, Number }
 import ./treatment { Dose }
 
 // A treatment that withholds at a collection, when its cow wasn't kept out.
-pub data Doubt { collection: Moment, number: Number, dose: Dose }
+pub data Doubt { collection: Moment, number: Number, dose: Dose, is_settled: Bool }
+
+pub fn Doubt.settlement(self) -> Settlement { settlement_of(@number, @dose) }
+
+fn settlement_of(number: Number, dose: Dose) -> Settlement {
+  Settlement { number, cow: dose.cow, medicine: dose.medicine }
+}
 
 // The doubts that these treatments cast on these collections.
 pub fn find(entries: [Entry], collections: Collections) -> List<Doubt> {
@@ -13,9 +19,12 @@ pub fn find(entries: [Entry], collections: Collections) -> List<Doubt> {
   var found = List<Doubt>()
   for entry in entries {
     dose = entry.treatment.dose
+    settlement = settlement_of(entry.number, dose)
     for time in entry.treatment.withheld_among(times) {
-      if collections[time].out.has(dose.cow) { continue }
-      found.push(Doubt { collection: time, number: entry.number, dose })
+      collection = collections[time]
+      if collection.out.has(dose.cow) { continue }
+      is_settled = collection.settled.has(settlement)
+      found.push(Doubt { collection: time, number: entry.number, dose, is_settled })
     }
   }
 

@@ -422,6 +422,18 @@ pub fn Herd.doubts(self, known: Moment) -> List<Doubt> {
   doubt.find(@list(none, known), @collections(known))
 }
 
+// Those of the times that had been collected by `known`.
+pub fn Herd.collections_at(self, times: [Moment], known: Moment) -> Collections {
+  named = Set.of(times)
+  collection.replay(
+    @log.filter(logged => logged.recorded <= known and named.has(logged.event.collection))
+  )
+}
+
+pub fn Herd.doubts_at(self, times: [Moment], known: Moment) -> List<Doubt> {
+  doubt.find(@list(none, known), @collections_at(times, known))
+}
+
 // Every question has the same answer, row for row, in two herds that knew the same at that time.
 // So with the claims on `apply`, nothing that's recorded later changes an earlier answer.
 pub proof fn same_answers(a: Herd, b: Herd, known: Moment, cow: Cow?, collection: Moment) {

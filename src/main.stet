@@ -8,8 +8,8 @@ import system
 import zone
 import ./changes
 import ./commands {
-  Amend, BadArgument, BadClock, Collect, Doubts, Farm, Filter, Hold, Listing, Question, Release,
-  Retract, Treat,
+  Amend, BadArgument, BadClock, Collect, Doubts, Farm, Filter, Hold, Listing, NoCollection,
+  Question, Release, Retract, Settle, Treat,
 }
 import ./herd { Change, Commit, Herd, Number }
 import ./store { StoreError }
@@ -36,6 +36,7 @@ spec fn was_planned(loaded: Herd, change: Change) -> Bool {
     or (any changes.to_collect(herd, _, _, _) returned plan {
       identical(herd, loaded) and plan == change
     })
+    or (any changes.to_settle(herd, _) returned plan { identical(herd, loaded) and plan == change })
 }
 
 // Keeps a dairy herd's treatments and withholding periods, with all that was known of them earlier.
@@ -51,18 +52,19 @@ type Cows = List<Text> where it.size > 0
 type Times = List<Text> where it.size > 0
 
 type Command =
-  | init                                 // create an empty store
-  | treat(cows: Cows, Treat)             // record a treatment of one or more cows
+  | init  // create an empty store
+  | treat(cows: Cows, Treat)  // record a treatment of one or more cows
   | release(treatment: Number, Release)  // take part of a treatment's period away
-  | hold(treatment: Number, Hold)        // add time to a treatment's period
-  | amend(treatment: Number, Amend)      // correct a treatment's cow, medicine, time or length
+  | hold(treatment: Number, Hold)  // add time to a treatment's period
+  | amend(treatment: Number, Amend)  // correct a treatment's cow, medicine, time or length
   | retract(treatment: Number, Retract)  // record that a treatment never happened
-  | withheld(time: Text, Question)       // list the cows whose milk is kept out of a collection
-  | list(Filter)                         // list the treatments
-  | history(Filter)                      // list every record and correction, oldest first
-  | collect(times: Times, Collect)       // record collections, and the cows kept out of them
-  | doubts(Doubts)                       // list the treatments whose milk may have been collected
-  | collections(Listing)                 // list the collections, with counts of their doubts
+  | withheld(time: Text, Question)  // list the cows whose milk is kept out of a collection
+  | list(Filter)  // list the treatments
+  | history(Filter)  // list every record and correction, oldest first
+  | collect(times: Times, Collect)  // record collections, and the cows kept out of them
+  | settle(times: Times, Settle)  // record that those collections' open doubts are dealt with
+  | doubts(Doubts)  // list the treatments whose milk may have been collected
+  | collections(Listing)  // list the collections, with counts of their doubts
 
 const refused: u8 = 1
 const usage_error: u8 = 2
@@ -82,6 +84,7 @@ fn run(options: Options) -> Text {
     :list(filter) => farm.list(filter)
     :history(filter) => farm.history(filter)
     :collect(times, collect) => farm.collect(times, collect)
+    :settle(times, settle) => farm.settle(times, settle)
     :doubts(doubts) => farm.doubts(doubts)
     :collections(listing) => farm.collections(listing)
   }
@@ -109,6 +112,7 @@ fn main() -> u8 {
   output = run(options) catch failure {
     return match failure {
       changes.Refused(e) => report_error(refused, "treatment {e.number} {e.reason}")
+      NoCollection(e) => report_error(refused, e.message)
       BadClock(e) => report_error(refused, e.message)
       BadArgument(e) => report_error(usage_error, e.message)
       zone.UnknownZone(e) => report_error(usage_error, "{e}")

@@ -480,7 +480,7 @@ test "a collection keeps out the cows that were withheld as known then" with sce
     _ = output("retract 1")
 
     expect rows("collect 2020-03-03T06:00 2020-03-01T08:30 2020-03-02T06:00 2020-03-02T07:00+01:00")
-      == ["03-01T08:30 none 0", "03-02T06:00 9, 17 0", "03-03T06:00 17 0"]
+      == ["03-01T08:30 none 0 0", "03-02T06:00 9, 17 0 0", "03-03T06:00 17 0 0"]
     expect output("collections").starts_with("3 collections.\n")
     expect output("collections --known 2020-03-10T08:00") == "0 collections.\n"
   })
@@ -492,17 +492,17 @@ test "entering a collection again adds or removes just the cows named" with scen
     _ = output("treat 17 9 {penicillin}")
     set_clock("03-10T09:00")
     collect = "collect 2020-03-02T06:00"
-    expect rows("{collect} --out uk3 --out 4 --out 4 --in 9") == ["03-02T06:00 4, 17, UK3 1"]
-    expect rows("{collect} --out 5 --in 4") == ["03-02T06:00 5, 17, UK3 1"]
+    expect rows("{collect} --out uk3 --out 4 --out 4 --in 9") == ["03-02T06:00 4, 17, UK3 1 0"]
+    expect rows("{collect} --out 5 --in 4") == ["03-02T06:00 5, 17, UK3 1 0"]
 
     log = read_file_bytes("farm/herd.log")
     for options in ["", "--out 17", "--in 9 --note again"] {
       expect output("{collect} {options}").starts_with("Nothing was recorded")
-      expect rows("{collect} {options}") == ["03-02T06:00 5, 17, UK3 1"]
+      expect rows("{collect} {options}") == ["03-02T06:00 5, 17, UK3 1 0"]
     }
 
     expect read_file_bytes("farm/herd.log") == log
-    expect rows("collect 2020-03-03T06:00") == ["03-03T06:00 9, 17 0"]
+    expect rows("collect 2020-03-03T06:00") == ["03-03T06:00 9, 17 0 0"]
   })
 }
 
@@ -553,7 +553,8 @@ test "a treatment that was entered late puts the collections in its period in do
       "03-05T07:59:59.999999 17 1 open",
     ]
     expect output("doubts").starts_with("2 collections in doubt, as known now.\n")
-    expect rows("collections").map(row => row[row.size - 3..]) == ["4 0", "4 3", "4 2", "4 0"]
+    expect rows("collections").map(row => row[row.size - 5..])
+      == ["4 0 0", "4 3 0", "4 2 0", "4 0 0"]
     expect output("doubts --known 2020-03-11T00:00")
       == "0 collections in doubt, as known at 2020-03-11T00:00+00:00.\n"
   })
@@ -564,7 +565,7 @@ test "doubts come and go with corrections, and the cows kept out stay as they we
     set_clock("03-01T09:00")
     _ = output("treat 17 {penicillin}")
     set_clock("03-10T09:00")
-    expect rows("collect 2020-03-02T06:00") == ["03-02T06:00 17 0"]
+    expect rows("collect 2020-03-02T06:00") == ["03-02T06:00 17 0 0"]
 
     for (command, is_in_doubt) in [
       ("amend 1 --cow 71", true),
@@ -578,7 +579,75 @@ test "doubts come and go with corrections, and the cows kept out stay as they we
       expect doubts("") == if is_in_doubt { ["03-02T06:00 71 1 open"] } else { [] }
     }
 
-    expect rows("collections") == ["03-02T06:00 17 0"]
+    expect rows("collections") == ["03-02T06:00 17 0 0"]
+  })
+}
+
+// Cow 17's treatment was entered after two collections, and the first of them has been settled.
+fn with_settled_doubt(scene: fn()) {
+  with_store(() => {
+    _ = output("treat 17 {penicillin}")
+    _ = output("collect 2020-03-02T06:00 2020-03-03T06:00")
+    expect rows("settle 2020-03-02T06:00 --note rang")
+      == ["03-02T06:00 17 1 penicillin 03-01T08:00 settled"]
+    scene()
+  })
+}
+
+// Runs a command that has to succeed, and returns its warnings.
+fn warnings(command: Str) -> Text {
+  outcome = run_command("farm {command}")
+  expect outcome.exit_code == 0
+  outcome.stderr
+}
+
+test "settling deals with just the open doubts of the collections named" with scenarios {
+  with_settled_doubt(() => {
+    expect doubts("") == ["03-03T06:00 17 1 open"]
+    expect doubts("--all") == ["03-02T06:00 17 1 settled", "03-03T06:00 17 1 open"]
+    expect output("doubts --all").starts_with("1 collection in doubt, as known now.\n")
+    expect rows("collections") == ["03-02T06:00 none 0 1", "03-03T06:00 none 1 0"]
+
+    both = "settle 2020-03-03T06:00 2020-03-02T06:00 --note again"
+    expect rows(both) == ["03-03T06:00 17 1 penicillin 03-01T08:00 settled"]
+    expect output(both) == "Nothing was recorded, as the store already says so.\n"
+    expect output("doubts") == "0 collections in doubt, as known now.\n"
+  })
+}
+
+test "a new treatment, cow or medicine is open, and a doubt that returns is settled"
+    with scenarios {
+  with_settled_doubt(() => {
+    for (command, expected) in [
+      ("amend 1 --cow 71", "71 1 open"),
+      ("amend 1 --cow 17", "17 1 settled"),
+      ("amend 1 --medicine meloxicam", "17 1 open"),
+      ("amend 1 --medicine penicillin --given 2020-03-01T09:00", "17 1 settled"),
+      ("amend 1 --withhold 1h", ""),
+      ("amend 1 --withhold 4d", "17 1 settled"),
+      ("collect 2020-03-02T06:00 --out 17", ""),
+      ("collect 2020-03-02T06:00 --in 17", "17 1 settled"),
+      ("retract 1", ""),
+      ("treat 17 {penicillin}", "17 2 open"),
+    ] {
+      _ = warnings(command)
+      expect doubts("--all").filter_map(row => row.strip_prefix("03-02T06:00 ")).join("; ")
+        == expected
+    }
+  })
+}
+
+test "settling needs a note, and collections that are all on record" with scenarios {
+  with_settled_doubt(() => {
+    log = read_file_bytes("farm/herd.log")
+    expect run_command("farm settle 2020-03-03T06:00 2020-03-03T18:00 --note rang")
+      == failure(1, "no collection is on record at 2020-03-03T18:00+00:00, so nothing was recorded")
+    expect run_command("farm settle 2030-01-01T06:00 --note rang").exit_code == 1
+    for note in ["", "--note ''", "--note ' \t\u{a0}'"] {
+      expect run_command("farm settle 2020-03-03T06:00 {note}").exit_code == 2
+    }
+
+    expect read_file_bytes("farm/herd.log") == log
   })
 }
 

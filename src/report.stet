@@ -43,7 +43,8 @@ pub fn history(versions: [(Number, Version)], local: Zone) -> Text {
 }
 
 pub fn in_doubt(found: [Doubt], known: Moment?, local: Zone) -> Text {
-  count = Set.of(found.map(doubt => doubt.collection)).size
+  count =
+    Set.of(found.filter_map(doubt => if doubt.is_settled { none } else { doubt.collection })).size
   "{count.with_noun("collection", "collections")} in doubt, {as_known(known, local)}.\n"
     + doubts(found, local)
 }
@@ -57,7 +58,8 @@ pub fn doubts(found: [Doubt], local: Zone) -> Text {
   ) {
     dose = doubt.dose
     (collection, given) = (format_time(doubt.collection, local), format_time(dose.given, local))
-    rows.push([collection, dose.cow, "{doubt.number}", dose.medicine, given, "open"])
+    state = if doubt.is_settled { "settled" } else { "open" }
+    rows.push([collection, dose.cow, "{doubt.number}", dose.medicine, given, state])
   }
 
   unicode.format_table(rows, [])
@@ -66,15 +68,22 @@ pub fn doubts(found: [Doubt], local: Zone) -> Text {
 pub fn collections(by_time: Collections, found: [Doubt], local: Zone) -> Text {
   if by_time.is_empty() { return "" }
 
-  var open = Map<Moment, Int>()
-  for doubt in found { open.increment(doubt.collection) }
+  var open = Map<Moment, Int>(), settled = Map<Moment, Int>()
+  for doubt in found {
+    if doubt.is_settled {
+      settled.increment(doubt.collection)
+    } else {
+      open.increment(doubt.collection)
+    }
+  }
 
-  var rows: List<List<Text>> = [["COLLECTION", "OUT", "OPEN"]]
+  var rows: List<List<Text>> = [["COLLECTION", "OUT", "OPEN", "SETTLED"]]
   for time in by_time.keys().sorted() {
     rows.push([
       format_time(time, local),
       describe_cows(by_time[time].out.keys()),
       "{open.get(time) else 0}",
+      "{settled.get(time) else 0}",
     ])
   }
 
