@@ -110,6 +110,7 @@ pub fn to_collect(herd: Herd, times: [Moment], kept_out: Set<Cow>, milked_in: Se
   logging(times.filter_map(time => {
     if collections.get(time) is some(current) {
       (added, removed) = (kept_out.difference(current.out), milked_in.intersection(current.out))
+      if current.is_cancelled { return collecting(time, :restored, added, removed) }
       if added.is_empty() and removed.is_empty() { return none }
       collecting(time, :corrected, added, removed)
     } else {
@@ -140,6 +141,12 @@ pub fn to_settle(herd: Herd, times: [Moment]) -> Change? {
   }
 
   logging(times.filter_map(time => Event { collection: time, update: :settle(try open.get(time)) }))
+}
+
+pub fn to_cancel(herd: Herd, times: [Moment]) -> Change? {
+  collections = on_record(herd, times)
+  standing = times.filter(time => not collections[time].is_cancelled)
+  logging(standing.map(time => Event { collection: time, update: :cancel }))
 }
 
 fn on_record(herd: Herd, times: [Moment]) -> Collections {

@@ -7,14 +7,15 @@ import ./treatment { Cow }
 // Which of a collection's doubts was dealt with. If any of these changes, it's another doubt.
 pub data Settlement { number: Number, cow: Cow, medicine: Text }
 
-// Whether `collect` found the collection new or on record.
-pub type Occasion = collected | corrected
+// Whether `collect` found the collection new, on record or cancelled.
+pub type Occasion = collected | corrected | restored
 
 // An update names the cows themselves. They're never worked out again from the treatments, so no
 // later treatment or correction can change them.
 pub type Update =
   | collect(Occasion, kept_out: List<Cow>, milked_in: List<Cow>)
   | settle(List<Settlement>)
+  | cancel
 
 // What one command did to one collection.
 pub data Event { collection: Moment, update: Update }
@@ -23,7 +24,12 @@ pub Event is Bytes
 
 pub data Logged { recorded: Moment, note: Text, event: Event }
 
-pub data Collection { out: Set<Cow> = Set(), settled: Set<Settlement> = Set() }
+// A cancelled collection keeps its cows and its settlements, since `collect` may bring it back.
+pub data Collection {
+  out: Set<Cow> = Set(),
+  settled: Set<Settlement> = Set(),
+  is_cancelled: Bool = false,
+}
 
 // Each collection is identified by its moment.
 pub type Collections = Map<Moment, Collection>
@@ -41,9 +47,11 @@ pub fn replay(log: [Logged]) -> Collections {
 fn Collection.apply(edit self, update: Update) {
   match update {
     :collect(_, kept_out, milked_in) => {
+      @is_cancelled = false
       @out.extend(kept_out)
       for cow in milked_in { @out.swap_remove(cow) }
     }
     :settle(settlements) => @settled.extend(settlements)
+    :cancel => @is_cancelled = true
   }
 }

@@ -216,6 +216,24 @@ pub fn Farm.settle(self, texts: [Text], options: Settle) -> Text {
     + report.doubts(open.map(found => Doubt { ..found, is_settled: true }), @local)
 }
 
+pub data Cancel is cli.Cli {
+  note: Text = "",      // a remark for the history
+  despite_clock: Bool,  // record it even if the clock is behind the last record
+}
+
+pub fn Farm.cancel(self, texts: [Text], options: Cancel) -> Text {
+  times = @read_collections(texts)
+  (herd, is_changed) = @commit(
+    options.note,
+    options.despite_clock,
+    before => changes.to_cancel(before, times),
+  ) catch changes.NeverCollected(e) {
+    fail @no_collection(e.time)
+  }
+
+  @outcome(herd, is_changed) + @collection_rows(herd, times)
+}
+
 fn Farm.no_collection(self, time: Moment) -> NoCollection {
   NoCollection {
     message: "no collection is on record at {format_time(time, @local)}, so nothing was recorded",

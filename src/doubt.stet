@@ -22,7 +22,7 @@ pub fn find(entries: [Entry], collections: Collections) -> List<Doubt> {
     settlement = settlement_of(entry.number, dose)
     for time in entry.treatment.withheld_among(times) {
       collection = collections[time]
-      if collection.out.has(dose.cow) { continue }
+      if collection.is_cancelled or collection.out.has(dose.cow) { continue }
       is_settled = collection.settled.has(settlement)
       found.push(Doubt { collection: time, number: entry.number, dose, is_settled })
     }

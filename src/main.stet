@@ -8,7 +8,7 @@ import system
 import zone
 import ./changes
 import ./commands {
-  Amend, BadArgument, BadClock, Collect, Doubts, Farm, Filter, Hold, Listing, NoCollection,
+  Amend, BadArgument, BadClock, Cancel, Collect, Doubts, Farm, Filter, Hold, Listing, NoCollection,
   Question, Release, Retract, Settle, Treat,
 }
 import ./herd { Change, Commit, Herd, Number }
@@ -37,6 +37,7 @@ spec fn was_planned(loaded: Herd, change: Change) -> Bool {
       identical(herd, loaded) and plan == change
     })
     or (any changes.to_settle(herd, _) returned plan { identical(herd, loaded) and plan == change })
+    or (any changes.to_cancel(herd, _) returned plan { identical(herd, loaded) and plan == change })
 }
 
 // Keeps a dairy herd's treatments and withholding periods, with all that was known of them earlier.
@@ -63,6 +64,7 @@ type Command =
   | history(Filter)  // list every record and correction, oldest first
   | collect(times: Times, Collect)  // record collections, and the cows kept out of them
   | settle(times: Times, Settle)  // record that those collections' open doubts are dealt with
+  | cancel(times: Times, Cancel)  // record that those collections never happened
   | doubts(Doubts)  // list the treatments whose milk may have been collected
   | collections(Listing)  // list the collections, with counts of their doubts
 
@@ -85,6 +87,7 @@ fn run(options: Options) -> Text {
     :history(filter) => farm.history(filter)
     :collect(times, collect) => farm.collect(times, collect)
     :settle(times, settle) => farm.settle(times, settle)
+    :cancel(times, cancel) => farm.cancel(times, cancel)
     :doubts(doubts) => farm.doubts(doubts)
     :collections(listing) => farm.collections(listing)
   }

@@ -651,6 +651,31 @@ test "settling needs a note, and collections that are all on record" with scenar
   })
 }
 
+test "a cancelled collection has no doubts, until it's brought back as it was" with scenarios {
+  with_settled_doubt(() => {
+    _ = warnings("treat 4 9 {penicillin}")
+    expect rows("collect 2020-03-02T06:00 --out 4 --out 5") == ["03-02T06:00 4, 5 1 1"]
+    expect rows("cancel 2020-03-02T06:00") == ["03-02T06:00 cancelled 0 0"]
+    expect doubts("--all").all(row => row.starts_with("03-03T06:00"))
+    expect output("collections").starts_with("2 collections.\n")
+    for command in ["cancel 2020-03-02T06:00", "settle 2020-03-02T06:00 --note rang"] {
+      expect output(command).starts_with("Nothing was recorded")
+    }
+
+    (options, row) = each(("", "4, 5 1 1"), ("--in 5 --out 9", "4, 9 0 1"))
+    expect rows("collect 2020-03-02T06:00 {options}") == ["03-02T06:00 {row}"]
+  })
+}
+
+test "nothing is cancelled if one of the times was never collected" with scenarios {
+  with_settled_doubt(() => {
+    log = read_file_bytes("farm/herd.log")
+    expect run_command("farm cancel 2020-03-03T06:00 2020-03-04T06:00")
+      == failure(1, "no collection is on record at 2020-03-04T06:00+00:00, so nothing was recorded")
+    expect read_file_bytes("farm/herd.log") == log
+  })
+}
+
 // Commands that work on the store that `with_records` makes.
 table Sample | arguments: Str {
   init       | "farm init"

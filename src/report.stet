@@ -79,9 +79,10 @@ pub fn collections(by_time: Collections, found: [Doubt], local: Zone) -> Text {
 
   var rows: List<List<Text>> = [["COLLECTION", "OUT", "OPEN", "SETTLED"]]
   for time in by_time.keys().sorted() {
+    collection = by_time[time]
     rows.push([
       format_time(time, local),
-      describe_cows(by_time[time].out.keys()),
+      if collection.is_cancelled { "cancelled" } else { describe_cows(collection.out.keys()) },
       "{open.get(time) else 0}",
       "{settled.get(time) else 0}",
     ])
