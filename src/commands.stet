@@ -6,7 +6,7 @@ import unicode
 import zone { Zone }
 import ./changes
 import ./doubt { Doubt }
-import ./herd { Change, Herd, Number }
+import ./herd { Change, Entry, Herd, Number }
 import ./notation { format_time }
 import ./period { Span }
 import ./report
@@ -402,10 +402,11 @@ fn Farm.record<E>(
   note: Str,
   despite_clock: Bool,
   plan: fn(Herd) -> Change? fails E,
-  is_shown: fn(herd.Entry) -> Bool,
+  is_shown: fn(Entry) -> Bool,
 ) -> Text {
   (herd, is_changed) = @commit(note, despite_clock, plan)
   shown = herd.entries(herd.last_recorded, _ => true).filter(is_shown)
+  if is_changed { warn_of_doubts(herd, shown) }
   @outcome(herd, is_changed) + report.treatments(shown, @local)
 }
 
@@ -447,6 +448,18 @@ fn Farm.check_dose(self, given: Moment, hours: Hours) {
       "{format_time(given, @local)} hasn't come yet, and this treatment withholds nothing until then"
     )
   }
+}
+
+// `entries` has every treatment that the last commit added or corrected.
+fn warn_of_doubts(herd: Herd, entries: [Entry]) {
+  before = entries.filter_map(entry => Entry {
+    number: entry.number,
+    treatment: try herd.treatment(entry.number, herd.last_recorded - 1us),
+  })
+
+  count = doubt.opened_in(before, entries, herd.collections(herd.last_recorded)).size
+  if count == 0 { return }
+  warn("this puts {count.with_noun("collection", "collections")} in doubt. Run doubts to see which")
 }
 
 fn Farm.check_clock(self, herd: Herd, now: Moment) {

@@ -30,3 +30,16 @@ pub fn find(entries: [Entry], collections: Collections) -> List<Doubt> {
 
   found
 }
+
+// The collections in which changing some treatments from `before` to `after` opens a doubt.
+pub fn opened_in(before: [Entry], after: [Entry], collections: Collections) -> Set<Moment> {
+  existing = Set.of(find(before, collections).map(doubt => (doubt.collection, doubt.settlement())))
+  var opened = Set<Moment>()
+  for doubt in find(after, collections) {
+    if not doubt.is_settled and not existing.has((doubt.collection, doubt.settlement())) {
+      opened.add(doubt.collection)
+    }
+  }
+
+  opened
+}

@@ -676,6 +676,32 @@ test "nothing is cancelled if one of the times was never collected" with scenari
   })
 }
 
+test "a treatment or a correction warns of just the doubts that it opens" with scenarios {
+  with_settled_doubt(() => {
+    for (command, count) in [
+      ("treat 9 4 17 {penicillin}", "2 collections"),
+      ("treat 9 {penicillin}", ""),
+      ("treat 9 --medicine calcium --given 2020-03-02T06:00 --withhold 0h", ""),
+      ("amend 1 --withhold 5d", ""),
+      ("amend 1 --cow 71", "2 collections"),
+      ("amend 1 --cow 17", "1 collection"),  // The other one was settled.
+      ("amend 2 --medicine meloxicam", "2 collections"),
+      ("release 2 --from 2020-03-03T00:00", ""),
+      ("hold 2 --from 2020-03-01T00:00 --until 2020-03-04T00:00", "1 collection"),
+      ("retract 2", ""),
+      ("collect 2020-03-04T06:00", ""),
+    ] {
+      expected = if count == "" {
+        ""
+      } else {
+        "herd: warning: this puts {count} in doubt. Run doubts to see which\n"
+      }
+
+      expect warnings(command) == expected
+    }
+  })
+}
+
 // Commands that work on the store that `with_records` makes.
 table Sample | arguments: Str {
   init       | "farm init"
