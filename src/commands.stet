@@ -354,6 +354,7 @@ pub fn Farm.doubts(self, options: Doubts) -> Text {
 }
 
 pub data Listing {
+  history: Bool,        // list all that collect, settle and cancel recorded, oldest first
   known: Text = "now",  // answer as known now or at a TIME
 }
 
@@ -361,6 +362,8 @@ pub Listing is cli.Cli { known as "--known WHEN" }
 
 pub fn Farm.collections(self, options: Listing) -> Text {
   (herd, cutoff) = @open(@read_known(options.known))
+  if options.history { return report.log(herd.logged(cutoff), @local) }
+
   collections = herd.collections(cutoff)
   "{collections.size.with_noun("collection", "collections")}.\n"
     + report.collections(collections, herd.doubts(cutoff), @local)

@@ -361,9 +361,11 @@ test "a correction that's refused or changes nothing isn't recorded" with scenar
 }
 
 // A history's rows, with their recording times cut to the minute.
-fn history(options: Str) -> List<Text> {
-  rows("history {options}").map(row => "{row[..11]} {row.cut(' ').1 else ""}")
+fn timed_rows(command: Str) -> List<Text> {
+  rows(command).map(row => "{row[..11]} {row.cut(' ').1 else ""}")
 }
+
+fn history(options: Str) -> List<Text> { timed_rows("history {options}") }
 
 test "the history has every version, in the order that they were recorded" with scenarios {
   with_store(() => {
@@ -699,6 +701,43 @@ test "a treatment or a correction warns of just the doubts that it opens" with s
 
       expect warnings(command) == expected
     }
+  })
+}
+
+test "the collections' history says when, what changed and why" with scenarios {
+  with_store(() => {
+    expect output("collections --history") == "0 records.\n"
+    set_clock("03-01T09:00")
+    _ = output("treat 17 9 42 {penicillin}")
+    (first, second) = ("2020-03-01T06:00", "2020-03-02T06:00")
+    commands = [
+      "collect {second} {first} --in 42 --in 9 --note 'new\nhand'",
+      "collect {second} --out 4 --out 17",
+      "settle {second} --note 'rang the dairy'",
+      "settle {second} --note 'nothing is open'",
+      "cancel {first} {second} --note snow",
+      "collect {first}",
+      "collect {second} --in 4",
+    ]
+    for index, command in commands {
+      set_clock("03-1{index}T12:00")
+      _ = output(command)
+    }
+
+    all_rows = timed_rows("collections --history")
+    expect all_rows == [
+      "03-10T12:00 collected 03-01T06:00 new\u{fffd}hand kept out none",
+      "03-10T12:00 collected 03-02T06:00 new\u{fffd}hand kept out 17; milked in 9, 42",
+      "03-11T12:00 corrected 03-02T06:00 kept out 4",
+      "03-12T12:00 settled 03-02T06:00 rang the dairy "
+        + "treatment 2 (cow 9, penicillin), treatment 3 (cow 42, penicillin)",
+      "03-14T12:00 cancelled 03-01T06:00 snow never happened",
+      "03-14T12:00 cancelled 03-02T06:00 snow never happened",
+      "03-15T12:00 restored 03-01T06:00 as it was",
+      "03-16T12:00 restored 03-02T06:00 milked in 4",
+    ]
+    expect timed_rows("collections --history --known 2020-03-12T00:00") == all_rows[..3]
+    expect rows("history").size == 3
   })
 }
 

@@ -1,7 +1,7 @@
 // The tables that the commands print.
 import unicode
 import zone { Zone }
-import ./collection { Collections }
+import ./collection { Collections, Logged, Update }
 import ./doubt { Doubt }
 import ./herd { Entry, Number, Version }
 import ./notation { format_time }
@@ -89,6 +89,45 @@ pub fn collections(by_time: Collections, found: [Doubt], local: Zone) -> Text {
   }
 
   unicode.format_table(rows, [])
+}
+
+// CHANGE comes last, since it can be very long, and the last column isn't padded.
+pub fn log(records: [Logged], local: Zone) -> Text {
+  summary = "{records.size.with_noun("record", "records")}.\n"
+  if records.is_empty() { return summary }
+
+  var rows: List<List<Text>> = [["RECORDED", "ACTION", "COLLECTION", "NOTE", "CHANGE"]]
+  for Logged { recorded, note, event } in records {
+    (action, change) = describe_update(event.update)
+    rows.push([
+      format_time(recorded, local),
+      action,
+      format_time(event.collection, local),
+      note,
+      change,
+    ])
+  }
+
+  summary + unicode.format_table(rows, [])
+}
+
+fn describe_update(update: Update) -> (Text, Text) {
+  match update {
+    :collect(occasion, kept_out, milked_in) => {
+      var parts = List<Text>()
+      if occasion is :collected or not kept_out.is_empty() {
+        parts.push("kept out {describe_cows(kept_out)}")
+      }
+
+      if not milked_in.is_empty() { parts.push("milked in {describe_cows(milked_in)}") }
+      (occasion.name, if parts.is_empty() { "as it was" } else { parts.join("; ") })
+    }
+    :settle(settlements) => {
+      parts = settlements.map(one => "treatment {one.number} (cow {one.cow}, {one.medicine})")
+      ("settled", parts.join(", "))
+    }
+    :cancel => ("cancelled", "never happened")
+  }
 }
 
 // Shorter tags go first, so that 9 comes before 17.
