@@ -5,6 +5,7 @@ import server/scenarios {
   CommandResult, check_all_or_nothing, check_concurrent, move_clock, power_loss, wait,
   read_file_bytes, remove_file, run_command, start_command, write_file,
 }
+import ./doubt_model { Dairy, Move }
 import ./layout
 import ./model { Facts, Model, Step, last_hour, typed }
 import ./notation
@@ -32,8 +33,10 @@ fn output(command: Str) -> Text {
 }
 
 // The rows of a command's table, with one space between cells. Times lose their year and offset.
-fn rows(command: Str) -> List<Text> {
-  lines = output(command).replace("2020-", "").replace("+00:00", "").lines()
+fn rows(command: Str) -> List<Text> { rows_of(output(command)) }
+
+fn rows_of(printed: Str) -> List<Text> {
+  lines = printed.replace("2020-", "").replace("+00:00", "").lines()
   lines[min(2, lines.size)..].map(line => line.words().list().join(" "))
 }
 
@@ -1140,4 +1143,85 @@ const corrections: List<Step> = [
 test "each kind of change after each other matches the model" with scenarios {
   set_time_limit(120s)
   check_against_model([each(corrections), each(corrections)])
+}
+
+fn check_doubts(dairy: Dairy, known: Str) {
+  for option in ["", "--all"] {
+    printed = output("doubts {option} --known {known}")
+    expect printed.starts_with("{dairy.in_doubt()} collection")
+    expect rows_of(printed) == dairy.doubts(all: option != "")
+  }
+
+  printed = output("collections --known {known}")
+  expect printed.starts_with("{dairy.collections().size} collection")
+  expect rows_of(printed) == dairy.collections()
+}
+
+// Checks what each move prints, and then asks about doubts and collections as known after each.
+fn check_against_dairy(moves: [Move]) {
+  with_store(() => {
+    var dairy = Dairy.new(), knowledge = List<(Text, Dairy, Text)>()
+    for index, move in moves {
+      minute = minute_of(index)
+      set_clock(time_at(minute))
+      outcome = run_command("farm {move.command()} --note move{index}")
+      expected = dairy.make(move, minute)
+      expect outcome.exit_code == expected.exit_code
+      expect outcome.stdout.starts_with("Recorded at ") == expected.is_recorded
+      if expected.rows is some(shown) { expect rows_of(outcome.stdout) == shown }
+      expect outcome.stderr.contains("doubts") == (expected.warned > 0)
+      if expected.warned > 0 {
+        expect outcome.stderr.contains(" {expected.warned} collection")
+      }
+
+      log = output("collections --history")
+      expect log.contains("move{index}") == (expected.is_recorded and move is not :step(_))
+      knowledge.push(("2020-{time_at(minute + 1)}", dairy, log))
+    }
+
+    set_clock("04-01T00:00")
+    check_doubts(dairy, "now")
+    for (known, earlier, log) in knowledge {
+      check_doubts(earlier, known)
+      expect output("collections --history --known {known}") == log
+    }
+  })
+}
+
+// Cow 1's treatment is known at 01:00, and cow 2's isn't. Neither is known at 00:00.
+const opening: List<Move> = [
+  :step(:treat(1, [], :m, 0, 4)),
+  :collect([0], none, none),
+  :step(:treat(2, [], :m, 0, 4)),
+]
+
+type Moves = List<Move> where it.size <= 12
+
+test "doubts and collections, as known at every time, match the model" (moves: Moves)
+    with scenarios {
+  set_time_limit(120s)
+  check_against_dairy(opening + moves)
+}
+
+// Generated moves seldom undo each other, which is when a doubt goes and returns.
+const reversals: List<Move> = [
+  :step(:treat(2, [], :m, 0, 4)),
+  :step(:amend(2, Facts { cow: 1 })),
+  :step(:amend(2, Facts { cow: 2, medicine: :n })),
+  :step(:amend(2, Facts { cow: 2, medicine: :m, reset: true })),
+  :step(:release(2, 1, 2)),
+  :step(:retract(2)),
+  :collect([1, 2], none, none),
+  :collect([1, 0], 2, none),
+  :collect([1, 3], 1, 2),
+  :collect([1], none, 1),
+  :settle([1, 0]),
+  :cancel([1]),
+]
+
+test "each kind of move after each other matches the model" with scenarios {
+  set_time_limit(120s)
+  check_against_dairy(
+    opening + [:collect([1], none, none), :settle([1]), each(reversals), each(reversals)]
+  )
 }

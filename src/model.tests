@@ -2,7 +2,7 @@
 // them. For each hour of each treatment, it flags whether that's withheld and whether it's on hold.
 // It keeps every version in one list. The numbers are small, so that periods often meet.
 type Hour = Int where 0 <= it <= 4
-type Tag = Int where 1 <= it <= 2
+pub type Tag = Int where 1 <= it <= 2
 type Which = Int where 1 <= it <= 3
 pub type Medicine = m | n
 
@@ -25,7 +25,7 @@ pub type Step =
   | retract(Which)
 
 // An hour of the day on which everything happens, as main.tests shortens it.
-fn shown(hour: Int) -> Text { "03-01T{hour.zero_pad(2)}:00" }
+pub fn shown(hour: Int) -> Text { "03-01T{hour.zero_pad(2)}:00" }
 
 pub fn typed(hour: Int) -> Text { "2020-{shown(hour)}" }
 
@@ -166,19 +166,31 @@ fn amend(edit treatments: List<Modeled>, n: Int, facts: Facts) -> Int {
   0
 }
 
-// The rows that each question should print.
+pub data Withholding { cow: Int, number: Int, medicine: Text, given: Int }
 
-pub fn Model.withheld(self, hour: Int) -> List<Text> {
-  var rows = List<Text>()
+// The treatments that withhold at that hour, by cow and then by number.
+pub fn Model.withholding(self, hour: Int) -> List<Withholding> {
+  var found = List<Withholding>()
   for cow in 1..=2 {
     for index, one in @treatments {
       if one.cow == cow and one.flags[hour] and not one.is_retracted {
-        rows.push(one.row(index + 1))
+        found.push(Withholding {
+          cow,
+          number: index + 1,
+          medicine: one.medicine.name,
+          given: one.given,
+        })
       }
     }
   }
 
-  rows
+  found
+}
+
+// The rows that each question should print.
+
+pub fn Model.withheld(self, hour: Int) -> List<Text> {
+  @withholding(hour).map(one => @treatments[one.number - 1].row(one.number))
 }
 
 pub fn Model.list(self, cow: Int?) -> List<Text> {
