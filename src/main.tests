@@ -459,6 +459,28 @@ test "an older store that was left by a kill still lacks the unfinished commit" 
   })
 }
 
+// The last release before collections wrote these, with seals and a hold. Never write them afresh.
+const sealed_log: [u8] = embed "sealed_release/herd.log"
+const sealed_head: [u8] = embed "sealed_release/herd.head"
+
+test "an older store takes collections, and its other answers stay as they were" with scenarios {
+  (log, head, count) = each((first_log, first_head, 3), (sealed_log, sealed_head, 2))
+  scenarios.run(main, autostart: false, () => {
+    write_file("farm/herd.log", log)
+    write_file("farm/herd.head", head)
+    move_clock(24h)
+    before = ["list", "history", "withheld 2020-03-04T06:00"].map(
+      question => (copy question, output(question))
+    )
+    expect output("collections") == "0 collections.\n"
+    expect rows("collect 2020-03-04T06:00") == ["03-04T06:00 none {count} 0"]
+    expect rows("settle 2020-03-04T06:00 --note rang").size == count
+    expect rows("collections") == ["03-04T06:00 none 0 {count}"]
+    for (question, answer) in before { expect output(question) == answer }
+    check_refused(head)
+  })
+}
+
 test "a note can't forge a row" with scenarios {
   with_store(() => {
     _ = output("treat 17 {penicillin} --note 'one\ntwo'")
@@ -744,6 +766,44 @@ test "the collections' history says when, what changed and why" with scenarios {
   })
 }
 
+test "the late penicillin and the wrong tag print just what the owner asked for" with scenarios {
+  with_store(() => {
+    move_clock(24h * 365 * 7)
+    times = "2027-01-05T06:00Z 2027-01-02T06:00Z 2027-01-03T07:00+01:00 2027-01-04T06:00Z"
+    for (command, is_warned) in [
+      ("collect {times} --out 17 --out uk3", false),
+      ("treat 17 42 --medicine penicillin --given 2027-01-02T08:00Z --withhold 70h", true),
+      ("settle 2027-01-03T06:00Z --note 'rang the dairy, tank tested clear'", false),
+      ("amend 1 --cow 9", true),
+    ] {
+      outcome = run_command("farm {command}")
+      expect outcome.exit_code == 0 and outcome.stdout.starts_with("Recorded at ")
+      expect outcome.stderr.contains("doubts") == is_warned
+    }
+
+    refused = run_command("farm settle 2027-01-04T06:00Z 2027-01-04T18:00Z --note 'rang again'")
+    expect refused.exit_code == 1 and refused.stdout == ""
+    expect output("doubts --all") == """
+      2 collections in doubt, as known now.
+      COLLECTION              COW  TREATMENT  MEDICINE    GIVEN                   STATE
+      2027-01-03T06:00+00:00  9    1          penicillin  2027-01-02T08:00+00:00  open
+      2027-01-03T06:00+00:00  42   2          penicillin  2027-01-02T08:00+00:00  settled
+      2027-01-04T06:00+00:00  9    1          penicillin  2027-01-02T08:00+00:00  open
+      2027-01-04T06:00+00:00  42   2          penicillin  2027-01-02T08:00+00:00  open
+
+      """
+    expect output("collections") == """
+      4 collections.
+      COLLECTION              OUT      OPEN  SETTLED
+      2027-01-02T06:00+00:00  17, UK3  0     0
+      2027-01-03T06:00+00:00  17, UK3  1     1
+      2027-01-04T06:00+00:00  17, UK3  2     0
+      2027-01-05T06:00+00:00  17, UK3  0     0
+
+      """
+  })
+}
+
 // Commands that work on the store that `with_records` makes.
 table Sample | arguments: Str {
   init       | "farm init"
@@ -774,6 +834,36 @@ const questions: List<Text> = [
   "farm history --known 2020-03-11T12:00",
   "farm withheld 2020-03-02T06:00 --known 2020-03-11T12:00",
 ]
+
+// Commands that work on the store that `with_collections` makes.
+table CollectionSample | arguments: Str {
+  collect              | "farm collect 2020-03-02T06:00 2020-03-04T06:00 --out 4"
+  settle               | "farm settle 2020-03-02T06:00 2020-03-03T06:00 --note rang"
+  cancel               | "farm cancel 2020-03-02T06:00 2020-03-03T06:00"
+}
+
+// Cow 17 is in doubt at both collections, which are recorded on the day before the scene begins.
+fn with_collections(scene: fn()) {
+  with_records(() => {
+    _ = output("collect 2020-03-02T06:00 2020-03-03T06:00")
+    set_clock("03-13T12:00")
+    scene()
+  })
+}
+
+const collection_questions: List<Text> = [
+  "farm doubts --all",
+  "farm collections",
+  "farm collections --history",
+  "farm doubts --all --known 2020-03-13T00:00",
+]
+
+fn every_command() -> List<Text> {
+  Sample.all.map(sample => copy sample.arguments)
+    + CollectionSample.all.map(sample => copy sample.arguments)
+    + questions
+    + collection_questions
+}
 
 const store_files: List<Text> = ["farm/herd.log", "farm/herd.head"]
 
@@ -825,7 +915,7 @@ test "with a good clock, --despite-clock does nothing" with scenarios {
 }
 
 test "every command refuses a damaged store, and leaves it as it is" with scenarios {
-  command = each(Sample.all.map(sample => copy sample.arguments) + questions)
+  command = each(every_command())
   damage = each(Damage.all)
   with_records(() => {
     path = if damage is :flipped_log | :flipped_seal | :short_log | :lost_log {
@@ -852,7 +942,7 @@ test "every command refuses a damaged store, and leaves it as it is" with scenar
 }
 
 test "a head from a backup doesn't hide or erase the records made since" with scenarios {
-  command = each(Sample.all.map(sample => copy sample.arguments) + questions)
+  command = each(every_command())
   with_records(() => {
     backup = read_file_bytes("farm/herd.head") else panic("the store has a head")
     _ = output("treat 30 {penicillin}")
@@ -975,6 +1065,49 @@ test "two commands at once act as if one ran after the other" with scenarios {
   set_time_limit(120s)
   (first, second) = (each(Sample.all), each(Sample.all))
   with_records(() => check_concurrent(first.arguments, second.arguments, reads: questions))
+}
+
+test "whatever fails, a change to collections is made whole or not at all" with scenarios {
+  set_time_limit(120s)
+  command = each(CollectionSample.all).arguments
+  with_collections(
+    () => check_all_or_nothing(command, reads: collection_questions, ignored_files: store_files)
+  )
+}
+
+test "a change to collections and another at once act as if one ran after the other"
+    with scenarios {
+  set_time_limit(120s)
+  first = each(CollectionSample.all).arguments
+  second =
+    each(CollectionSample.all.map(sample => copy sample.arguments) + [Sample.amend.arguments])
+  with_collections(() => check_concurrent(first, second, reads: collection_questions))
+}
+
+test "a head from just before a change to collections doesn't hide or erase it" with scenarios {
+  with_collections(() => {
+    head = saved_head()
+    expect run_command(each(CollectionSample.all).arguments).stdout.starts_with("Recorded at ")
+    check_refused(head)
+  })
+}
+
+test "a change to collections has to be forced while the clock is far behind" with scenarios {
+  command = each(CollectionSample.all).arguments
+  with_collections(() => {
+    set_clock("01-01T00:00")
+    before = store_files.map(file => read_file_bytes(file))
+    refused = run_command(command)
+    expect refused.exit_code == 1
+      and refused.stdout == ""
+      and refused.stderr.contains("--despite-clock")
+    expect store_files.map(file => read_file_bytes(file)) == before
+
+    forced = run_command("{command} --despite-clock")
+    expect forced.stdout.starts_with("Recorded at 2020-03-12T12:00")
+    expect forced.stderr.contains("the clock is behind")
+    expect run_command("farm collect 2020-03-13T06:00 --despite-clock").exit_code == 2
+  })
 }
 
 // The answers to `withheld`, `list` and `history`, as known at that time.
