@@ -1,7 +1,6 @@
 // Turns a request into the change to commit. A request that's already met needs none, so a command
 // whose outcome was lost can simply be run again.
 import ./collection { Collections, Event, Occasion, Settlement }
-import ./doubt
 import ./herd { Action, Change, Herd, Number }
 import ./treatment { Correction, Cow, Dose, Treatment }
 
@@ -134,7 +133,7 @@ pub data NeverCollected { time: Moment }
 pub fn to_settle(herd: Herd, times: [Moment]) -> Change? {
   collections = on_record(herd, times)
   var open = Map<Moment, List<Settlement>>()
-  for found in doubt.find(herd.list(none, herd.last_recorded), collections) {
+  for found in herd.doubts_in(collections, herd.last_recorded) {
     if not found.is_settled {
       open.get_or_insert(found.collection, []).push(found.settlement())
     }

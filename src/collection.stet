@@ -34,11 +34,14 @@ pub data Collection {
 // Each collection is identified by its moment.
 pub type Collections = Map<Moment, Collection>
 
-// The collections as these events leave them.
-pub fn replay(log: [Logged]) -> Collections {
+// The collections whose times `keep` accepts, as these events leave them.
+pub fn replay(log: [Logged], keep: fn(Moment) -> Bool) -> Collections {
   var collections = Map<Moment, Collection>()
   for logged in log {
-    collections.get_or_insert(logged.event.collection, Collection {}).apply(logged.event.update)
+    time = logged.event.collection
+    if keep(time) {
+      collections.get_or_insert(time, Collection {}).apply(logged.event.update)
+    }
   }
 
   collections

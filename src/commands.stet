@@ -5,7 +5,7 @@ import system
 import unicode
 import zone { Zone }
 import ./changes
-import ./doubt { Doubt }
+import ./doubt
 import ./herd { Change, Entry, Herd, Number }
 import ./notation { format_time }
 import ./period { Span }
@@ -211,9 +211,11 @@ pub fn Farm.settle(self, texts: [Text], options: Settle) -> Text {
   if not is_changed { return @outcome(herd, is_changed) }
 
   // The doubts that it settled are those that were open just before.
-  open = herd.doubts_at(times, herd.last_recorded - 1us).filter(found => not found.is_settled)
-  @outcome(herd, is_changed)
-    + report.doubts(open.map(found => Doubt { ..found, is_settled: true }), @local)
+  earlier = herd.last_recorded - 1us
+  var doubts = herd.doubts_in(herd.collections_at(times, earlier), earlier)
+  doubts.retain(found => not found.is_settled)
+  for edit found in doubts { found.is_settled = true }
+  @outcome(herd, is_changed) + report.doubts(doubts, @local)
 }
 
 pub data Cancel is cli.Cli {
@@ -241,8 +243,8 @@ fn Farm.no_collection(self, time: Moment) -> NoCollection {
 }
 
 fn Farm.collection_rows(self, herd: Herd, times: [Moment]) -> Text {
-  known = herd.last_recorded
-  report.collections(herd.collections_at(times, known), herd.doubts_at(times, known), @local)
+  collections = herd.collections_at(times, herd.last_recorded)
+  report.collections(collections, herd.doubts_in(collections, herd.last_recorded), @local)
 }
 
 pub data Question {
@@ -366,7 +368,7 @@ pub fn Farm.collections(self, options: Listing) -> Text {
 
   collections = herd.collections(cutoff)
   "{collections.size.with_noun("collection", "collections")}.\n"
-    + report.collections(collections, herd.doubts(cutoff), @local)
+    + report.collections(collections, herd.doubts_in(collections, cutoff), @local)
 }
 
 // Returns the records, and the last recording time that counts. With no `known`, they all count.

@@ -412,26 +412,25 @@ pub fn Herd.withheld_then(self, times: [Moment]) -> Map<Moment, Set<Cow>> {
 }
 
 // What had been recorded of collections by that time, oldest first.
-pub fn Herd.logged(self, known: Moment) -> List<Logged> {
-  @log.filter(logged => logged.recorded <= known)
+pub fn Herd.logged(self, known: Moment) -> [Logged] {
+  @log[..@log.partition_point(logged => logged.recorded <= known)]
 }
 
-pub fn Herd.collections(self, known: Moment) -> Collections { collection.replay(@logged(known)) }
-
-pub fn Herd.doubts(self, known: Moment) -> List<Doubt> {
-  doubt.find(@list(none, known), @collections(known))
+pub fn Herd.collections(self, known: Moment) -> Collections {
+  collection.replay(@logged(known), _ => true)
 }
+
+// The doubts about these collections, from the treatments as they were known at that time.
+pub fn Herd.doubts_in(self, collections: Collections, known: Moment) -> List<Doubt> {
+  doubt.find(@list(none, known), collections)
+}
+
+pub fn Herd.doubts(self, known: Moment) -> List<Doubt> { @doubts_in(@collections(known), known) }
 
 // Those of the times that had been collected by `known`.
 pub fn Herd.collections_at(self, times: [Moment], known: Moment) -> Collections {
   named = Set.of(times)
-  collection.replay(
-    @log.filter(logged => logged.recorded <= known and named.has(logged.event.collection))
-  )
-}
-
-pub fn Herd.doubts_at(self, times: [Moment], known: Moment) -> List<Doubt> {
-  doubt.find(@list(none, known), @collections_at(times, known))
+  collection.replay(@logged(known), time => named.has(time))
 }
 
 // Every question has the same answer, row for row, in two herds that knew the same at that time.

@@ -53,13 +53,17 @@ pub fn doubts(found: [Doubt], local: Zone) -> Text {
   if found.is_empty() { return "" }
 
   var rows: List<List<Text>> = [["COLLECTION", "COW", "TREATMENT", "MEDICINE", "GIVEN", "STATE"]]
-  for doubt in found.sorted_by(
-    doubt => (doubt.collection, tag_order(doubt.dose.cow), doubt.number)
-  ) {
-    dose = doubt.dose
-    (collection, given) = (format_time(doubt.collection, local), format_time(dose.given, local))
-    state = if doubt.is_settled { "settled" } else { "open" }
-    rows.push([collection, dose.cow, "{doubt.number}", dose.medicine, given, state])
+  var times = Map<Moment, Text>()  // Each is in many rows, and is slow to format.
+  var by_collection = found.group_by(doubt => doubt.collection).into_list()
+  by_collection.sort_by(((time, _)) => time)
+  for (time, group) in take by_collection {
+    collection = format_time(time, local)
+    for doubt in group.sorted_by(doubt => (tag_order(doubt.dose.cow), doubt.number)) {
+      dose = doubt.dose
+      given = times.get_or_insert_by(dose.given, () => format_time(dose.given, local))
+      state = if doubt.is_settled { "settled" } else { "open" }
+      rows.push([collection, dose.cow, "{doubt.number}", dose.medicine, given, state])
+    }
   }
 
   unicode.format_table(rows, [])

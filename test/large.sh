@@ -1,5 +1,5 @@
 #!/bin/sh
-# Runs each command on 200,000 treatments: one a year for 10,000 cows, over 20 years.
+# Runs each command on 200,000 treatments, one a year for 10,000 cows, and 20 years of collections.
 set -eu
 export TZ=UTC
 cows=$(seq 10000)
@@ -29,3 +29,20 @@ expect '1 cow ' withheld 2020-03-06T06:00
 expect '200,000 treatments' list
 expect '200,004 records' history
 expect '21 records' history --cow 10000
+
+# Every day's collection is entered after the treatments, so there are about 800,000 doubts.
+days=$(seq 0 7304 | sed 's/.*/2001-01-01 + & days/' | date -f - +%FT06:00)
+expect Recorded collect $days --out 1
+expect '80 collections in doubt' doubts
+test "$(wc -l < out)" = 799913
+expect Recorded settle $days --note 'rang the dairy'
+expect '0 collections in doubt' doubts --all
+test "$(wc -l < out)" = 799913
+expect Recorded amend 2 --withhold 8000d 2> warning
+grep -q ' 7,241 collections in doubt' warning
+expect Recorded cancel $days
+expect '0 collections in doubt' doubts
+expect Recorded collect $days
+expect '7,241 collections in doubt' doubts
+expect '7,305 collections' collections
+expect '21,995 records' collections --history
