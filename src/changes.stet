@@ -102,8 +102,9 @@ table action_of(correction: Correction) -> Action {
   :retract    => :retracted
 }
 
-// `times` are in order, and no cow is in both sets.
 pub fn to_collect(herd: Herd, times: [Moment], kept_out: Set<Cow>, milked_in: Set<Cow>) -> Change? {
+  require times.is_sorted()
+
   collections = herd.collections_at(times, herd.last_recorded)
   withheld = herd.withheld_then(times)
   logging(times.filter_map(time => {

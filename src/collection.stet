@@ -34,10 +34,70 @@ pub data Collection {
 // Each collection is identified by its moment.
 pub type Collections = Map<Moment, Collection>
 
+// What a log of events, oldest first, says of the collection at `time`.
+
+pub spec fn was_collected(log: [Logged], time: Moment) -> Bool {
+  any logged in log { logged.event.collection == time }
+}
+
+// No later event undoes a settlement.
+pub spec fn was_settled(log: [Logged], time: Moment, settlement: Settlement) -> Bool {
+  any logged in log {
+    logged.event.collection == time
+      and logged.event.update is :settle(settlements)
+      and settlements.has(settlement)
+  }
+}
+
+// The last `collect` that names the cow decides.
+pub spec fn was_kept_out(log: [Logged], time: Moment, cow: Cow) -> Bool {
+  claim if result { was_collected(log, time) }
+
+  last = log.last() else return false
+  if last.event.collection == time and last.event.update is :collect(_, kept_out, milked_in) {
+    if milked_in.has(cow) { return false }
+    if kept_out.has(cow) { return true }
+  }
+
+  was_kept_out(log[..log.size - 1], time, cow)
+}
+
+// The last `collect` or `cancel` decides.
+pub spec fn was_cancelled(log: [Logged], time: Moment) -> Bool {
+  claim if result { was_collected(log, time) }
+
+  last = log.last() else return false
+  if last.event.collection == time and last.event.update is not :settle(_) {
+    return last.event.update is :cancel
+  }
+
+  was_cancelled(log[..log.size - 1], time)
+}
+
+pub spec fn Collection.agrees_with(self, log: [Logged], time: Moment) -> Bool {
+  @is_cancelled == was_cancelled(log, time)
+    and (every cow: Cow { @out.has(cow) == was_kept_out(log, time, cow) })
+    and every settlement: Settlement {
+      @settled.has(settlement) == was_settled(log, time, settlement)
+    }
+}
+
 // The collections whose times `keep` accepts, as these events leave them.
 pub fn replay(log: [Logged], keep: fn(Moment) -> Bool) -> Collections {
+  claim every time: Moment {
+    result.has(time) == (keep(time) and was_collected(log, time))
+  }
+
+  claim every time, collection in result { collection.agrees_with(log, time) }
+
   var collections = Map<Moment, Collection>()
-  for logged in log {
+  for index, logged in log {
+    invariant every other: Moment {
+      collections.has(other) == (keep(other) and was_collected(log[..index], other))
+    }
+
+    invariant every other, collection in collections { collection.agrees_with(log[..index], other) }
+
     time = logged.event.collection
     if keep(time) {
       collections.get_or_insert(time, Collection {}).apply(logged.event.update)
@@ -48,6 +108,22 @@ pub fn replay(log: [Logged], keep: fn(Moment) -> Bool) -> Collections {
 }
 
 fn Collection.apply(edit self, update: Update) {
+  claim @is_cancelled == if update is :settle(_) { old @is_cancelled } else { update is :cancel }
+  claim every cow: Cow {
+    @out.has(cow)
+      == if update is :collect(_, kept_out, milked_in) {
+        ((old @out).has(cow) or kept_out.has(cow)) and not milked_in.has(cow)
+      } else {
+        (old @out).has(cow)
+      }
+  }
+
+  claim every settlement: Settlement {
+    @settled.has(settlement)
+      == ((old @settled).has(settlement)
+        or (update is :settle(settlements) and settlements.has(settlement)))
+  }
+
   match update {
     :collect(_, kept_out, milked_in) => {
       @is_cancelled = false

@@ -348,6 +348,17 @@ pub data Doubts {
 pub Doubts is cli.Cli { known as "--known WHEN" }
 
 pub fn Farm.doubts(self, options: Doubts) -> Text {
+  // It reports every open doubt, and the settled ones only if asked, as known now or at the time
+  // given.
+  claim if succeeds {
+    any report.in_doubt(shown, _, _) returned _ {
+      any Farm.open(_, _) returned (herd, cutoff) {
+        @is_cutoff(cutoff, options.known, herd)
+          and shown == herd.doubts(cutoff).filter(found => options.all or not found.is_settled)
+      }
+    }
+  }
+
   known = @read_known(options.known)
   (herd, cutoff) = @open(known)
   var doubts = herd.doubts(cutoff)
@@ -363,6 +374,21 @@ pub data Listing {
 pub Listing is cli.Cli { known as "--known WHEN" }
 
 pub fn Farm.collections(self, options: Listing) -> Text {
+  // It reports the collections and their doubts, or their history, as known now or at the time
+  // given.
+  claim if succeeds {
+    any Farm.open(_, _) returned (herd, cutoff) {
+      @is_cutoff(cutoff, options.known, herd)
+        and if options.history {
+          any report.log(records, _) returned _ { records == herd.logged(cutoff) }
+        } else {
+          any report.collections(shown, doubts, _) returned _ {
+            identical(shown, herd.collections(cutoff)) and doubts == herd.doubts(cutoff)
+          }
+        }
+    }
+  }
+
   (herd, cutoff) = @open(@read_known(options.known))
   if options.history { return report.log(herd.logged(cutoff), @local) }
 

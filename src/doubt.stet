@@ -13,14 +13,40 @@ fn settlement_of(number: Number, dose: Dose) -> Settlement {
   Settlement { number, cow: dose.cow, medicine: dose.medicine }
 }
 
+spec fn casts(entry: Entry, collections: Collections, doubt: Doubt) -> Bool {
+  doubt.number == entry.number
+    and doubt.dose == entry.treatment.dose
+    and entry.treatment.withholds(doubt.collection)
+    and collections.get(doubt.collection) is some(collection)
+    and not collection.is_cancelled
+    and not collection.out.has(doubt.dose.cow)
+    and doubt.is_settled == collection.settled.has(doubt.settlement())
+}
+
 // The doubts that these treatments cast on these collections.
 pub fn find(entries: [Entry], collections: Collections) -> List<Doubt> {
+  claim every doubt: Doubt {
+    result.has(doubt) == any entry in entries { casts(entry, collections, doubt) }
+  }
+
   times = collections.keys().sorted()
   var found = List<Doubt>()
-  for entry in entries {
+  for index, entry in entries {
+    invariant every doubt: Doubt {
+      found.has(doubt) == any seen in entries[..index] { casts(seen, collections, doubt) }
+    }
+
     dose = entry.treatment.dose
     settlement = settlement_of(entry.number, dose)
-    for time in entry.treatment.withheld_among(times) {
+    withheld = entry.treatment.withheld_among(times)
+    spec earlier = found
+    for at, time in withheld {
+      invariant every doubt: Doubt {
+        found.has(doubt)
+          == (earlier.has(doubt)
+            or (withheld[..at].has(doubt.collection) and casts(entry, collections, doubt)))
+      }
+
       collection = collections[time]
       if collection.is_cancelled or collection.out.has(dose.cow) { continue }
       is_settled = collection.settled.has(settlement)

@@ -1,7 +1,7 @@
 // Every version of every treatment, all that was recorded of collections, and what was known of
 // them at any time.
 import bytes { Bytes }
-import ./collection { Collections, Event, Logged }
+import ./collection { Collections, Event, Logged, Settlement }
 import ./doubt { Doubt }
 import ./treatment { Cow, Treatment }
 
@@ -47,10 +47,19 @@ pub type Herd {
 
   claim every history in @histories { is_oldest_first(history) }
 
+  // The log has just the events that its commits record, in the same order.
+  claim @log == log_of(@commits)
+  claim every logged in @log { logged.recorded <= @last_recorded }
+  claim every j in 0..@log.size {
+    every i in 0..j { @log[i].recorded <= @log[j].recorded }
+  }
+
   // No method changes what was known at or before the last recording time.
   claim every method {
     every known: Moment {
-      if known <= old @last_recorded { knew_the_same(old self, self, known) }
+      if known <= old @last_recorded {
+        knew_the_same(old self, self, known) and @logged(known) == (old self).logged(known)
+      }
     }
   }
 
@@ -139,6 +148,16 @@ spec fn has_version(commits: [Commit], number: Number, version: Version) -> Bool
   has_version(earlier, number, version) or records(last, count_treatments(earlier), number, version)
 }
 
+spec fn logged_by(commit: Commit) -> [Logged] {
+  :log(events) = commit.change else return []
+  events.map(event => Logged { recorded: commit.recorded, note: commit.note, event })
+}
+
+spec fn log_of(commits: [Commit]) -> [Logged] {
+  last = commits.last() else return []
+  log_of(commits[..commits.size - 1]) + logged_by(last)
+}
+
 spec fn can_follow(earlier: [Commit], commit: Commit) -> Bool {
   commit.recorded > last_time(earlier)
     and if commit.change is :revise(number, _, _) { number <= count_treatments(earlier) }
@@ -167,6 +186,14 @@ pub fn Herd.apply(edit self, commit: Commit) {
   claim every known: Moment {
     if known < commit.recorded { knew_the_same(old self, self, known) }
   }
+
+  claim every known: Moment {
+    if known < commit.recorded { @logged(known) == (old self).logged(known) }
+  }
+
+  // Treatments and corrections leave the collections alone, and the other way round.
+  claim if succeeds { @log == old @log + logged_by(commit) }
+  claim if commit.change is :log(_) { @histories == old @histories }
 
   // The history gains the commit's versions, with its time and its note, and loses none.
   claim if succeeds {
@@ -396,6 +423,8 @@ pub fn Herd.withheld(self, collection: Moment, known: Moment) -> List<Entry> {
 // The cows that were withheld from each of these collections, as known at the collection itself. It
 // reads the treatments once, where `withheld` would read them all for each collection.
 pub fn Herd.withheld_then(self, times: [Moment]) -> Map<Moment, Set<Cow>> {
+  proved require times.is_sorted()
+
   var found = Map<Moment, Set<Cow>>()
   for history in @histories {
     for index, version in history {
@@ -413,6 +442,9 @@ pub fn Herd.withheld_then(self, times: [Moment]) -> Map<Moment, Set<Cow>> {
 
 // What had been recorded of collections by that time, oldest first.
 pub fn Herd.logged(self, known: Moment) -> [Logged] {
+  claim result.is_prefix_of(@log)
+  claim every i, logged in @log { (i < result.size) == (logged.recorded <= known) }
+
   @log[..@log.partition_point(logged => logged.recorded <= known)]
 }
 
@@ -425,7 +457,29 @@ pub fn Herd.doubts_in(self, collections: Collections, known: Moment) -> List<Dou
   doubt.find(@list(none, known), collections)
 }
 
-pub fn Herd.doubts(self, known: Moment) -> List<Doubt> { @doubts_in(@collections(known), known) }
+// Whether the records at that time withheld the cow at a collection that she wasn't kept out of.
+pub spec fn Herd.is_doubt(self, doubt: Doubt, known: Moment) -> Bool {
+  log = @logged(known)
+  settlement = Settlement {
+    number: doubt.number,
+    cow: doubt.dose.cow,
+    medicine: doubt.dose.medicine,
+  }
+
+  @treatment(doubt.number, known) is some(treatment)
+    and treatment.dose == doubt.dose
+    and treatment.withholds(doubt.collection)
+    and collection.was_collected(log, doubt.collection)
+    and not collection.was_cancelled(log, doubt.collection)
+    and not collection.was_kept_out(log, doubt.collection, doubt.dose.cow)
+    and doubt.is_settled == collection.was_settled(log, doubt.collection, settlement)
+}
+
+pub fn Herd.doubts(self, known: Moment) -> List<Doubt> {
+  claim every doubt: Doubt { result.has(doubt) == @is_doubt(doubt, known) }
+
+  @doubts_in(@collections(known), known)
+}
 
 // Those of the times that had been collected by `known`.
 pub fn Herd.collections_at(self, times: [Moment], known: Moment) -> Collections {
@@ -452,6 +506,15 @@ pub proof fn same_answers(a: Herd, b: Herd, known: Moment, cow: Cow?, collection
   }
 
   same_rows(a.history(cow, known), b.history(cow, known))
+}
+
+// The same goes for collections and doubts, if the two herds had also logged the same.
+pub proof fn same_doubts(a: Herd, b: Herd, known: Moment) {
+  require knew_the_same(a, b, known), a.logged(known) == b.logged(known)
+  claim identical(a.collections(known), b.collections(known))
+  claim a.doubts(known) == b.doubts(known)
+
+  same_answers(a, b, known, none, known)
 }
 
 proof fn same_treatment(a: Herd, b: Herd, number: Number, known: Moment) {

@@ -35,9 +35,16 @@ pub fn Treatment.withholds(self, at: Moment) -> Bool { not @is_retracted and @pe
 
 // Those of the times at which it withholds. They're in order, so each span is found by a search.
 pub fn Treatment.withheld_among(self, times: [Moment]) -> List<Moment> {
+  proved require times.is_sorted()
+  claim every time: Moment { result.has(time) == (times.has(time) and @withholds(time)) }
+
   var found = List<Moment>()
   if @is_retracted { return found }
-  for span in @period.spans {
+  for index, span in @period.spans {
+    invariant every time: Moment {
+      found.has(time) == (times.has(time) and @period.spans[..index].any(seen => seen.covers(time)))
+    }
+
     rest = times[times.partition_point(time => time < span.start)..]
     found.extend(rest[..rest.partition_point(time => time < span.end)])
   }
