@@ -211,9 +211,7 @@ pub fn Farm.settle(self, texts: [Text], options: Settle) -> Text {
   if not is_changed { return @outcome(herd, is_changed) }
 
   // The doubts that it settled are those that were open just before.
-  earlier = herd.last_recorded - 1us
-  var doubts = herd.doubts_in(herd.collections_at(times, earlier), earlier)
-  doubts.retain(found => not found.is_settled)
+  var doubts = herd.open_doubts(times, herd.last_recorded - 1us)
   for edit found in doubts { found.is_settled = true }
   @outcome(herd, is_changed) + report.doubts(doubts, @local)
 }

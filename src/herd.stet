@@ -420,15 +420,56 @@ pub fn Herd.withheld(self, collection: Moment, known: Moment) -> List<Entry> {
   @entries(known, treatment => treatment.withholds(collection))
 }
 
+pub spec fn Herd.was_withheld_then(self, time: Moment, cow: Cow) -> Bool {
+  any history in @histories { kept_out_then(history, history.size, time, cow) }
+}
+
+// Whether one of the first `count` versions was the newest at the collection, and withheld the cow.
+spec fn kept_out_then(history: [Version], count: Int, time: Moment, cow: Cow) -> Bool {
+  any index, version in history {
+    index < count and is_current(history, index, time) and keeps_out(version, cow, time)
+  }
+}
+
+pub spec fn has_cow(found: Map<Moment, Set<Cow>>, time: Moment, cow: Cow) -> Bool {
+  found.get(time) is some(cows) and cows.has(cow)
+}
+
 // The cows that were withheld from each of these collections, as known at the collection itself. It
 // reads the treatments once, where `withheld` would read them all for each collection.
 pub fn Herd.withheld_then(self, times: [Moment]) -> Map<Moment, Set<Cow>> {
   proved require times.is_sorted()
+  claim every time: Moment, cow: Cow {
+    has_cow(result, time, cow) == (times.has(time) and @was_withheld_then(time, cow))
+  }
 
   var found = Map<Moment, Set<Cow>>()
-  for history in @histories {
+  for done, history in @histories {
+    invariant every time: Moment, cow: Cow {
+      has_cow(found, time, cow)
+        == (times.has(time)
+          and any seen in @histories[..done] { kept_out_then(seen, seen.size, time, cow) })
+    }
+
+    spec before_history = found
     for index, version in history {
-      for time in version.treatment.withheld_among(times) {
+      invariant every time: Moment, cow: Cow {
+        has_cow(found, time, cow)
+          == (has_cow(before_history, time, cow)
+            or (times.has(time) and kept_out_then(history, index, time, cow)))
+      }
+
+      spec before_version = found
+      withheld = version.treatment.withheld_among(times)
+      for at, time in withheld {
+        invariant every other: Moment, cow: Cow {
+          has_cow(found, other, cow)
+            == (has_cow(before_version, other, cow)
+              or (withheld[..at].has(other)
+                and is_current(history, index, other)
+                and cow == version.treatment.dose.cow))
+        }
+
         is_replaced = history.get(index + 1) is some(next) and next.recorded <= time
         if version.recorded <= time and not is_replaced {
           found.get_or_insert(time, Set()).add(version.treatment.dose.cow)
@@ -483,8 +524,45 @@ pub fn Herd.doubts(self, known: Moment) -> List<Doubt> {
 
 // Those of the times that had been collected by `known`.
 pub fn Herd.collections_at(self, times: [Moment], known: Moment) -> Collections {
+  claim every time: Moment {
+    result.has(time) == (times.has(time) and collection.was_collected(@logged(known), time))
+  }
+
+  claim every time, found in result { found.agrees_with(@logged(known), time) }
+
   named = Set.of(times)
   collection.replay(@logged(known), time => named.has(time))
+}
+
+// The doubts that were open at those collections.
+pub fn Herd.open_doubts(self, times: [Moment], known: Moment) -> List<Doubt> {
+  claim every doubt: Doubt {
+    result.has(doubt)
+      == (times.has(doubt.collection) and @is_doubt(doubt, known) and not doubt.is_settled)
+  }
+
+  var found = @doubts_in(@collections_at(times, known), known)
+  found.retain(one => not one.is_settled)
+  found
+}
+
+// What the farmer used to check by hand: treated milk never reaches a collection unnoticed. Each
+// row of `withheld` is of a cow that `collections` shows as out, or has its row in `doubts --all`.
+pub proof fn no_treatment_is_missed(herd: Herd, time: Moment, known: Moment, entry: Entry) {
+  require herd.withheld(time, known).has(entry)
+  claim if herd.collections(known).get(time) is some(shown) and not shown.is_cancelled {
+    herd.doubts(known).any(doubt => doubt.collection == time and doubt.number == entry.number)
+      or shown.out.has(entry.treatment.dose.cow)
+  }
+
+  dose = entry.treatment.dose
+  settlement = Settlement { number: entry.number, cow: dose.cow, medicine: dose.medicine }
+  is_settled = collection.was_settled(herd.logged(known), time, settlement)
+  prove if herd.collections(known).get(time) is some(shown)
+      and not shown.is_cancelled
+      and not shown.out.has(dose.cow) {
+    herd.is_doubt(Doubt { collection: time, number: entry.number, dose, is_settled }, known)
+  }
 }
 
 // Every question has the same answer, row for row, in two herds that knew the same at that time.
