@@ -33,9 +33,14 @@ herd farm history --cow 17
 | `withheld TIME [--known now\|then\|TIME]` | Lists the cows withheld from that collection, with a row for each treatment that's the reason. |
 | `list [--cow COW] [--known TIME]` | Lists the treatments. |
 | `history [--cow COW] [--known TIME]` | Lists every version of them, with when it was recorded. |
+| `collect TIME... [--out COW]... [--in COW]...` | Records those collections, and the cows kept out of each. |
+| `settle TIME... --note TEXT` | Records that their open doubts are dealt with, and prints those doubts. |
+| `cancel TIME...` | Records that they never happened. |
+| `doubts [--all] [--known TIME]` | Lists the open doubts, and with `--all` the settled ones too. |
+| `collections [--history] [--known TIME]` | Lists the collections, with counts of their doubts. `--history` lists all that those three commands recorded instead. |
 
-Treatments and corrections take `--note` and `--despite-clock`. A TIME is local unless it ends with
-`Z` or an offset, and a LENGTH is written as `96h`, `4d` or `4d12h`.
+Every command that records something is one commit, and takes `--note` and `--despite-clock`. A TIME
+is local unless it ends with `Z` or an offset, and a LENGTH is written as `96h`, `4d` or `4d12h`.
 
 **Time on hold** stays withheld until a release takes it out, `--reset` discards it or the treatment
 is retracted. Earlier releases only kept the part of a hold that lay outside the dose's own period,
@@ -54,29 +59,61 @@ limits:
 - A clock that's set back, but not behind the last record, goes unnoticed.
 - Records that are forced after one stamped in the future count as known only from then.
 
-The exit code is 1 for a treatment or a correction that's refused, 2 for a bad argument, and 3 if the
-store is missing or damaged, or a read or a write fails.
+The exit code is 1 for a change that's refused, as when `settle` or `cancel` names a time that was
+never collected. It's 2 for a bad argument, and 3 if the store is missing or damaged, or a read or a
+write fails.
+
+## Collections and doubts
+```sh
+herd farm collect 2027-01-03T06:00 2027-01-04T06:00 --out 17
+herd farm treat 9 --medicine penicillin --given 2027-01-02T08:00 --withhold 4d  # entered late, so it warns
+herd farm doubts
+herd farm settle 2027-01-03T06:00 --note "rang the dairy, tank tested clear"
+```
+
+**A collection is one moment,** so a tank that's filled over several milkings needs each of them
+recorded. A cow whose period ended between her milking and the tanker's visit isn't in doubt at the
+visit.
+
+**The cows kept out** are those withheld from it as known then, plus each `--out`, less each `--in`
+(milked in by mistake). Later treatments and corrections never change them. Entering the collection
+again adds or removes just the cows named. If it was cancelled, that first brings it back as it was,
+with its settlements.
+
+**A doubt** is a treatment that withholds at a recorded collection, when its cow wasn't kept out.
+Doubts come and go as treatments and collections are corrected. A treatment or correction that opens
+any warns on standard error. Running it again doesn't repeat the warning, so run `doubts` after one
+that was interrupted.
+
+**A settlement** is of just that collection, treatment, cow and medicine, even if the doubt goes and
+returns. So a new treatment, cow or medicine is open, and a new time or length isn't.
+
+**In `collections --history`,** each row is what one command did to one collection. Its ACTION is
+`collected`, `corrected`, `restored`, `settled` or `cancelled`, and its CHANGE names the cows that
+were kept out or milked in, or the doubts that were settled.
 
 ## The files
 `herd.log` has a checksummed record for each commit, and `herd.head` says where the committed part
 ends. A commit is added to the log and synced, and takes effect when a rename replaces the head.
 src/layout.stet describes the bytes.
 
-Before a treatment or correction is confirmed, a *seal* is committed after it, which is an empty
-record. That's how a head from before a confirmed change is told from a command that was killed.
+Before a change is confirmed, a *seal* is committed after it, which is an empty record. That's how a
+head from before a confirmed change is told from a command that was killed.
 **A store with such a head is refused as damaged** (exit 3), and no command writes to it.
 
 Earlier releases wrote no seals, so **the last commit that one of them made isn't protected.** With
 the head from just before it, it looks unfinished, and is ignored and then cut off. So is a commit
-whose command was stopped before its seal, and so never confirmed it. The next treatment or correction
-that succeeds protects either, even if it records nothing. After that, earlier releases can't open
-the store.
+whose command was stopped before its seal, and so never confirmed it. The next change that succeeds
+protects either, even if it records nothing. After that, releases from before seals can't open the
+store. Once it has a collection, nor can any release from before collections.
 
 Back up a store while no command is writing to it, as `flock -s farm cp -r farm backup` does, and
 restore both files together. A backup that was copied without the lock may be refused.
 
 There's no index on disk. Each command checks the whole log, and indexes its versions by treatment in
 memory. With 200,000 treatments (a 13 MB log), `withheld` or a correction takes about 0.1 s and 85 MB.
+With 20 years of daily collections too, each command takes under a second and 300 MB. If nearly every
+treatment is in doubt, listing or settling all 800,000 doubts takes up to 1.5 s and 500 MB.
 
 ## What's proved
 These hold for any records and times. They say nothing of a run that panics, is killed or runs out of
@@ -113,11 +150,28 @@ memory.
 - Correcting one treatment changes no other, and never clears a cow that another withholds.
 - No command records any change but those.
 
+**Collections and doubts**
+- `doubts` finds a treatment at a collection exactly when, as known at the time asked about, it
+  withholds then, the collection is recorded and not cancelled, and its cow wasn't kept out. The doubt
+  is open unless that collection, treatment, cow and medicine had been settled. Only `--all` shows
+  one that's settled.
+- So at a collection that isn't cancelled, each row of `withheld` is of a cow that was kept out, or
+  is among the doubts.
+- `collect` plans to keep out the cows withheld as known then, or those already on record if it's
+  entered again, plus and less the cows named. It plans to bring back one that was cancelled.
+- `settle` plans to settle all the open doubts of the collections named, and no others. `cancel` plans
+  to cancel just those named that aren't cancelled yet. Apart from the clock, the rules refuse either
+  exactly when a time was never collected.
+- Only `collect` changes the cows kept out, and nothing undoes a settlement. None of the three
+  commands changes a treatment.
+- A commit changes none of the doubts, the collections or their history as known before its recording
+  time, with the same limit as above if the clock is set back.
+
 **The files**
 - The bytes that a commit writes read back as the earlier commits and then that one, whatever an
-  unfinished commit leaves after them. The records in memory are just the versions that those
-  commits record.
-- No treatment or correction succeeds unless the log ends with a seal. Even with an old head, a
+  unfinished commit leaves after them. The records in memory are just the versions, and the changes
+  to collections, that those commits record.
+- No change succeeds unless the log ends with a seal. Even with an old head, a
   command reads every commit that has a whole record after it, such as its seal, or fails.
 - There's no answer and no commit unless the head is sound, and the log has all that the head commits
   with the right checksums. `init` only writes where it found neither file.
@@ -128,6 +182,7 @@ memory.
 - That the disk keeps what was written, so that commits survive whole or leave no trace. A simulation
   tries kills, power cuts and disk errors at the file operations of each command that writes, and a
   script kills the real program. Both check the history and earlier answers as well as today's list.
+  Another script does the same to `collect` and `settle`, and checks their history and the doubts.
 - That an old head is still refused after those faults, and that the store is then left as it is.
 - That commands which run at once lose nothing, and that an answer about the past stands while a
   commit is on its way. The proofs don't cover the lock, or a clock that's set back.
@@ -135,11 +190,16 @@ memory.
   that records nothing.
 - That damage changes a checksum, and that every command then exits with 3. The checksums are checked
   on every run.
-- That old stores stay readable. The tests open the one in src/first_release, which must never be
-  written afresh.
+- That old stores stay readable. The tests open those in src/first_release and src/sealed_release,
+  which must never be written afresh.
 - That a hold records nothing when earlier holds cover all of it, and nor does a release outside the
   period.
 - Reading arguments, times and tags, turning them into a dose or a correction, committing every
   change that was planned, the word in the history's ACTION column, and printing. A model of the spec,
   in src/model.tests, checks `withheld`, `list` and `history` from end to end, after every kind of
   change and as known at each step.
+- The warning about doubts, the order and the counts in `doubts` and `collections`, that no doubt is
+  listed twice, and the rows that `collect`, `settle` and `cancel` print. So is that `collect` refuses
+  a time that hasn't come, and records nothing if nothing would change. A second model, in
+  src/doubt_model.tests, checks these from end to end. The wording of `collections --history` has a
+  test of its own.

@@ -41,6 +41,7 @@ spec fn was_planned(loaded: Herd, change: Change) -> Bool {
 }
 
 // Keeps a dairy herd's treatments and withholding periods, with all that was known of them earlier.
+// It also keeps the milk collections, and says which are in doubt.
 // A TIME looks like 2027-01-06T06:00, and is local unless it ends with Z or an offset.
 data Options {
   folder: cli.File,  // the store's folder
