@@ -148,7 +148,7 @@ memory.
   doesn't exist or was retracted. Retracting it again is allowed.
 - A retracted treatment withholds nothing and keeps its facts, and no correction restores it.
 - Correcting one treatment changes no other, and never clears a cow that another withholds.
-- No command records any change but those.
+- No command records any change but those, and the ones to collections below.
 
 **Collections and doubts**
 - `doubts` finds a treatment at a collection exactly when, as known at the time asked about, it
