@@ -1,11 +1,11 @@
 # Notes
 
 ## Open questions
-- `settle` "prints them": it prints just the doubts that it has settled, so it prints no table when
-  nothing was open. Should it also show those collections' doubts that were settled before?
-- A settlement is of a collection, a treatment, a cow and a medicine, as the ticket says. So it stands
-  if that treatment's time or length is amended, even though more residue may then have been in the
-  milk. Should such an amendment open the doubt again?
+- After `relabel`, the ticket has each treatment withhold "until that length has passed". That would
+  clear any time on hold outside the new period, which rule 9 forbids. So it gets the new length, and
+  its holds stay in force too. Should `relabel` have a `--reset` that discards them?
+- By the same words, a treatment that gets a new length withholds for all of it, even a part that had
+  been released. `amend` would ask for `--reset` first. Should `relabel` keep those releases instead?
 
 ## Rules that must always hold
 1. A cow is withheld exactly when at least one of her periods covers the collection. A period covers
@@ -19,17 +19,27 @@
 6. A missing or damaged store is an error, and never an answer that a cow is clear.
 7. Commands that run at the same time lose none of each other's records.
 8. A store that an earlier release wrote still opens, gives the same answers and can be added to.
-9. Time that I've put on hold is cleared only by a release, a reset or a retraction.
+9. Time that I've put on hold is cleared only by a release, a reset or a retraction. `relabel` is none
+   of those.
 10. A record that was confirmed is never silently ignored or erased while the log still has it.
     README.md gives the one exception, for the last commit by an earlier release.
 11. If my records now withhold a cow at a recorded collection, and she wasn't kept out, `doubts` lists
     it until I settle that very doubt or cancel the collection. It lists nothing else as open.
 12. No treatment or correction changes which cows were kept out of a recorded collection.
+13. Either all the treatments that `relabel` selects end up with the new length, or nothing changes,
+    even if the program is killed.
+14. A treatment that `relabel` doesn't select never changes.
 
 ## Other rules
 - `--known then` means the collection itself: it counts what was recorded up to and including that
   moment. Any other time of that morning can be given instead.
-- A new time or length needs `--reset` to discard corrections, even if it's the same as the old one.
+- With `amend`, a new time or length needs `--reset` to discard corrections, even if it's the same as
+  the old one.
+- `relabel` selects by each treatment's medicine and time as they stand now, after any amendments.
+  An accented letter matches whether it was typed as one character or two.
+- A treatment that `relabel` leaves alone, as it already has that length, keeps its releases too.
+- If `relabel` would make any period end too late, that's a bad argument, and nothing is recorded. It
+  doesn't repeat the warning about a treatment that's dated in the future.
 - Recording times come only from the clock. Old paper records count as known from the day that
   they're typed in.
 - A command that would change nothing records nothing, not even its note, and succeeds. So one whose
@@ -63,6 +73,8 @@
   had a treatment.
 - A cancelled collection has no open doubts, so settling it, or cancelling it again, records nothing
   and succeeds.
+- `settle` prints only the doubts that it has just settled, so it prints no table if none was open.
+- A settlement stands when its treatment gets a new time or length, from `amend` or `relabel`.
 - A doubt that has gone isn't listed or counted, even if it was settled. Its settlement stays in
   `collections --history`.
 - The warning about doubts counts the collections in which that command opened one. A doubt that was
