@@ -78,6 +78,22 @@ pub fn Period.including(self, extra: Span) -> Period {
   Period { spans }
 }
 
+pub fn Period.union(self, other: Period) -> Period {
+  claim every at: Moment { result.covers(at) == (@covers(at) or other.covers(at)) }
+
+  var both = self
+  for span in other.spans { both = both.including(span) }
+  both
+}
+
+pub fn Period.difference(self, other: Period) -> Period {
+  claim every at: Moment { result.covers(at) == (@covers(at) and not other.covers(at)) }
+
+  var rest = self
+  for span in other.spans { rest = rest.without(span) }
+  rest
+}
+
 // So `==` tells whether two periods withhold the same milk.
 pub proof fn one_way_to_write(a: Period, b: Period) {
   claim (a == b) == every at: Moment { a.covers(at) == b.covers(at) }

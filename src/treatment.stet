@@ -197,3 +197,12 @@ fn Treatment.amended(self, amendment: Amendment) -> Treatment {
   if not @is_as_entered() or not @held.is_empty() { fail Refusal.needs_reset }
   Treatment.new(dose)
 }
+
+// Gives it another length, and restates its period. Nobody has asked to end a hold, so those stay.
+pub fn Treatment.relabeled(self, hours: Hours) -> Treatment {
+  // An older store's hold only shows as time outside the dose's period. It has to be marked now, or
+  // a longer length would hide it, and a shorter one after that would clear it.
+  held = @held.union(@period.difference(@dose.period()))
+  dose = Dose { ..@dose, hours }
+  Treatment { ..self, dose, period: dose.period().union(held), held }
+}

@@ -52,8 +52,32 @@ test "a retracted treatment withholds nothing, and can't be corrected" {
   expect retracted.corrected(:amend(Amendment { reset: true })) fails :retracted
 }
 
+test "a relabeled treatment withholds for all of its new length, even a part that was released" {
+  hours = each(0, 30, 120)
+  expect penicillin().relabeled(hours) == penicillin(hours: hours)
+  expect penicillin().corrected(:release(span(24, 48))).relabeled(hours) == penicillin(hours: hours)
+}
+
+test "a relabeled treatment keeps its holds, inside the old period or outside it" {
+  held = penicillin().corrected(:hold(span(48, 72))).corrected(:hold(span(100, 110)))
+  expect held.relabeled(24).period.spans == [span(0, 24), span(48, 72), span(100, 110)]
+  expect held.relabeled(120).period.spans == [span(0, 120)]
+  expect held.relabeled(120).relabeled(96) == held
+}
+
+test "an older store's hold outlasts a length that covers it, and then a shorter one" {
+  held = Treatment { ..penicillin(), period: penicillin().period.including(span(100, 110)) }
+  expect held.relabeled(120).relabeled(24).period.spans == [span(0, 24), span(100, 110)]
+  expect held.relabeled(120).corrected(:amend(Amendment { hours: 24 })) fails :needs_reset
+}
+
 type Hour = Int where 0 <= it < 6
-type Step = hold(Hour, Hour) | release(Hour, Hour) | amend(Cow?, Hour?, Hour?, reset: Bool)
+
+type Step =
+  | hold(Hour, Hour)
+  | release(Hour, Hour)
+  | amend(Cow?, Hour?, Hour?, reset: Bool)
+  | relabel(Hour)
 
 fn hours_of(a: Hour, b: Hour) -> Span { span(min(a, b), max(a, b) + 1) }
 
@@ -74,6 +98,7 @@ test "an hour on hold is withheld until it's released or reset" (length: Hour, s
         treatment = treatment.corrected(:amend(facts)) catch :needs_reset { continue }
         if reset { on_hold = Set() }
       }
+      :relabel(hours) => treatment = treatment.relabeled(hours)
     }
 
     for at in on_hold { expect treatment.withholds(at) }
