@@ -85,7 +85,7 @@ pub fn to_correct(herd: Herd, number: Number, correction: Correction) -> Change?
     herd.treatment(number, herd.last_recorded) is some(current) and match result {
       some(:revise(revised, _, treatment)) =>
         revised == number and treatment == current.corrected(correction) and treatment != current
-      some(:add(_)) | some(:log(_)) => false
+      some(:add(_)) | some(:log(_)) | some(:amend_all(_)) => false
       none => current.corrected(correction) == current
     }
   }

@@ -12,7 +12,11 @@ pub type Action = treated | released | held | amended | retracted
 
 // A change holds the treatment as it turned out, and not the request. So a later release with other
 // rules for corrections still gives the same answers about the past.
-pub type Change = add(List<Treatment>) | revise(Number, Action, Treatment) | log(List<Event>)
+pub type Change =
+  | add(List<Treatment>)
+  | revise(Number, Action, Treatment)
+  | log(List<Event>)
+  | amend_all(List<Entry>)
 
 // What one command recorded.
 pub data Commit { recorded: Moment, note: Text = "", change: Change }
@@ -63,7 +67,7 @@ pub type Herd {
     }
   }
 
-pub type InvalidCommit = out_of_order | unknown_treatment
+pub type InvalidCommit = out_of_order | unknown_treatment | bad_numbers
 
 pub fn Herd.new() -> Herd {
   claim result.commits.is_empty()
@@ -133,6 +137,8 @@ spec fn records(commit: Commit, count: Int, number: Number, version: Version) ->
     :revise(revised, action, treatment) =>
       number == revised and version.action == action and version.treatment == treatment
     :log(_) => false
+    :amend_all(entries) =>
+      version.action == :amended and entries.has(Entry { number, treatment: version.treatment })
   }
 }
 
@@ -158,12 +164,29 @@ spec fn log_of(commits: [Commit]) -> [Logged] {
   log_of(commits[..commits.size - 1]) + logged_by(last)
 }
 
-spec fn can_follow(earlier: [Commit], commit: Commit) -> Bool {
-  commit.recorded > last_time(earlier)
-    and if commit.change is :revise(number, _, _) { number <= count_treatments(earlier) }
+// Whether the change only corrects treatments that exist, each once and in order of number.
+spec fn fits(change: Change, count: Int) -> Bool {
+  match change {
+    :revise(number, _, _) => number <= count
+    :amend_all(entries) => (every entry in entries { entry.number <= count })
+      and every i in 1..entries.size { entries[i - 1].number < entries[i].number }
+    :add(_) | :log(_) => true
+  }
 }
 
-// Whether each commit is later than the one before, and only revises a treatment that exists.
+spec fn corrects(change: Change, number: Number) -> Bool {
+  match change {
+    :revise(revised, _, _) => revised == number
+    :amend_all(entries) => any entry in entries { entry.number == number }
+    :add(_) | :log(_) => false
+  }
+}
+
+spec fn can_follow(earlier: [Commit], commit: Commit) -> Bool {
+  commit.recorded > last_time(earlier) and fits(commit.change, count_treatments(earlier))
+}
+
+// Whether each commit is later than the one before, and only revises treatments that exist.
 pub spec fn is_sound(commits: [Commit]) -> Bool {
   every i, commit in commits { can_follow(commits[..i], commit) }
 }
@@ -172,8 +195,7 @@ pub fn Herd.apply(edit self, commit: Commit) {
   claim succeeds == is_sound(old @commits + [commit])
   claim if succeeds { @commits == old @commits + [commit] }
   claim fails
-    == (commit.recorded <= old @last_recorded
-      or (commit.change is :revise(number, _, _) and number > old @histories.size))
+    == (commit.recorded <= old @last_recorded or not fits(commit.change, old @histories.size))
   claim if fails { identical(self, old self) } else { @last_recorded == commit.recorded }
 
   // What was known earlier stays as it was.
@@ -218,7 +240,7 @@ pub fn Herd.apply(edit self, commit: Commit) {
 
   // A cow that another treatment withholds stays withheld, whatever is done to this one.
   claim every number: Number, collection: Moment, known: Moment {
-    if not (commit.change is :revise(revised, _, _) and revised == number) {
+    if not corrects(commit.change, number) {
       if (old self).treatment(number, known) is some(other) and other.withholds(collection) {
         @withheld(collection, known).any(entry => entry.treatment.dose.cow == other.dose.cow)
       }
@@ -245,10 +267,24 @@ pub fn Herd.apply(edit self, commit: Commit) {
       @histories[number - 1].push(Version { recorded, note, action, treatment })
     }
     :log(events) => @log.append(events.map(event => Logged { recorded, note, event }))
+    :amend_all(entries) => {
+      check_numbers(entries, @histories.size)
+      for Entry { number, treatment } in entries {
+        @histories[number - 1].push(Version { recorded, note, action: :amended, treatment })
+      }
+    }
   }
 
   @last_recorded = recorded
   @commits = proof_only(@commits + [commit])
+}
+
+// They have to rise, so that no treatment gets two versions with one recording time.
+fn check_numbers(entries: [Entry], count: Int) {
+  for index, entry in entries {
+    if entry.number > count { fail InvalidCommit.unknown_treatment }
+    if index > 0 and entries[index - 1].number >= entry.number { fail InvalidCommit.bad_numbers }
+  }
 }
 
 // The treatments that `keep` accepts, each as it was known at that time, in order of number.

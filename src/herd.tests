@@ -51,6 +51,31 @@ test "a commit can't be backdated, or revise a treatment that isn't there" {
   }) fails :unknown_treatment
 }
 
+fn clearing(numbers: [Number]) -> Commit {
+  entries = numbers.map(number => Entry { number, treatment: dosed("17", 0, 0) })
+  Commit { recorded: hour(100), note: "misread", change: :amend_all(entries) }
+}
+
+test "one commit amends several treatments, and leaves the others and the past alone" {
+  var herd = treated_twice()
+  herd.apply(clearing([1, 3]))
+
+  expect herd.numbers(48, known: 99) == [1, 2, 3]
+  expect herd.numbers(48, known: 100) == [2]
+  expect herd.histories[1] == treated_twice().histories[1]
+  for history in [herd.histories[0], herd.histories[2]] {
+    expect history.size == 2 and history[1].action == :amended and history[1].note == "misread"
+  }
+}
+
+test "a commit that names a missing treatment, or one twice, amends none" {
+  var herd = treated_twice()
+  expect herd.apply(clearing([1, 4])) fails :unknown_treatment
+  expect herd.apply(clearing([1, 1])) fails :bad_numbers
+  expect herd.apply(clearing([1, 2, 1])) fails :bad_numbers
+  expect herd.histories == treated_twice().histories
+}
+
 test "recording times go forward even if the clock goes back" {
   expect treated_twice().next_recorded(hour(50)) == hour(50)
   expect treated_twice().next_recorded(hour(3)) == hour(48) + 1us
