@@ -1,12 +1,13 @@
 // Turns a request into the change to commit. A request that's already met needs none, so a command
 // whose outcome was lost can simply be run again.
+import unicode
 import ./collection {
   Collection, Collections, Event, Occasion, Settlement, Update, was_cancelled, was_collected,
   was_kept_out,
 }
 import ./doubt { Doubt }
-import ./herd { Action, Change, Herd, Number }
-import ./treatment { Correction, Cow, Dose, Treatment }
+import ./herd { Action, Change, Entry, Herd, Number }
+import ./treatment { Correction, Cow, Dose, Hours, Treatment }
 
 spec fn is_in_full(treatment: Treatment, dose: Dose) -> Bool {
   treatment.dose == dose and treatment.is_in_full()
@@ -104,6 +105,30 @@ table action_of(correction: Correction) -> Action {
   :hold(_)    => :held
   :amend(_)   => :amended
   :retract    => :retracted
+}
+
+// One medicine's treatments that aren't retracted. With `start`, only those given from then on.
+pub data Selection { medicine: Text, start: Moment? }
+
+pub fn Selection.has(self, treatment: Treatment) -> Bool {
+  not treatment.is_retracted
+    and not (@start is some(start) and treatment.dose.given < start)
+    and unicode.name_key(treatment.dose.medicine) == unicode.name_key(@medicine)
+}
+
+pub data NoneSelected {}
+
+pub fn to_relabel(herd: Herd, selection: Selection, hours: Hours) -> Change? {
+  selected = herd.entries(herd.last_recorded, treatment => selection.has(treatment))
+  if selected.is_empty() { fail NoneSelected {} }
+
+  var amended = List<Entry>()
+  for Entry { number, treatment } in selected {
+    if treatment.dose.hours == hours { continue }
+    amended.push(Entry { number, treatment: treatment.relabeled(hours) })
+  }
+
+  if amended.is_empty() { none } else { Change.amend_all(amended) }
 }
 
 spec fn events_of(plan: Change?) -> [Event] {

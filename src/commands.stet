@@ -153,6 +153,42 @@ fn Farm.correct(
   )
 }
 
+pub data Relabel {
+  medicine: Text,       // the medicine whose treatments to change
+  withhold: Text,       // the right length of their periods
+  start: Text?,         // only those given at or after this time
+  note: Text = "",      // a remark for the history
+  despite_clock: Bool,  // record it even if the clock is behind the last record
+}
+
+pub Relabel is cli.Cli {
+  medicine as "--medicine NAME"
+  withhold as "--withhold LENGTH"
+  start as "--from TIME"
+}
+
+pub fn Farm.relabel(self, options: Relabel) -> Text {
+  selection = changes.Selection {
+    medicine: read_medicine(options.medicine),
+    start: options.start.map(text => @read_time("--from", text)),
+  }
+
+  hours = read_hours(options.withhold)
+  @record(
+    options.note,
+    options.despite_clock,
+    herd => {
+      change = changes.to_relabel(herd, selection, hours)
+      if change is some(:amend_all(entries)) {
+        for entry in entries { check_end(entry.treatment.dose.given, hours) }
+      }
+
+      change
+    },
+    entry => selection.has(entry.treatment),
+  )
+}
+
 pub data Collect {
   kept_out: List<Text>,   // a cow that was kept out too
   milked_in: List<Text>,  // a cow that was milked in by mistake
@@ -467,11 +503,14 @@ fn Farm.outcome(self, herd: Herd, is_changed: Bool) -> Text {
   }
 }
 
-fn Farm.check_dose(self, given: Moment, hours: Hours) {
+fn check_end(given: Moment, hours: Hours) {
   if given + 1h * hours >= notation.latest {
     fail BadArgument { message: "the period has to end before 9999-12-30" }
   }
+}
 
+fn Farm.check_dose(self, given: Moment, hours: Hours) {
+  check_end(given, hours)
   if given > Clock.now() {
     warn(
       "{format_time(given, @local)} hasn't come yet, and this treatment withholds nothing until then"

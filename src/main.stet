@@ -9,7 +9,7 @@ import zone
 import ./changes
 import ./commands {
   Amend, BadArgument, BadClock, Cancel, Collect, Doubts, Farm, Filter, Hold, Listing, NoCollection,
-  Question, Release, Retract, Settle, Treat,
+  Question, Relabel, Release, Retract, Settle, Treat,
 }
 import ./herd { Change, Commit, Herd, Number }
 import ./store { StoreError }
@@ -33,6 +33,9 @@ spec fn was_planned(loaded: Herd, change: Change) -> Bool {
     or any changes.to_correct(herd, _, _) returned plan {
       identical(herd, loaded) and plan == change
     }
+    or (any changes.to_relabel(herd, _, _) returned plan {
+      identical(herd, loaded) and plan == change
+    })
     or (any changes.to_collect(herd, _, _, _) returned plan {
       identical(herd, loaded) and plan == change
     })
@@ -60,6 +63,7 @@ type Command =
   | hold(treatment: Number, Hold)  // add time to a treatment's period
   | amend(treatment: Number, Amend)  // correct a treatment's cow, medicine, time or length
   | retract(treatment: Number, Retract)  // record that a treatment never happened
+  | relabel(Relabel)  // change the length of every treatment of one medicine, keeping any holds
   | withheld(time: Text, Question)  // list the cows whose milk is kept out of a collection
   | list(Filter)  // list the treatments
   | history(Filter)  // list every record and correction, oldest first
@@ -83,6 +87,7 @@ fn run(options: Options) -> Text {
     :hold(number, hold) => farm.hold(number, hold)
     :amend(number, amend) => farm.amend(number, amend)
     :retract(number, retract) => farm.retract(number, retract)
+    :relabel(relabel) => farm.relabel(relabel)
     :withheld(collection, question) => farm.withheld(collection, question)
     :list(filter) => farm.list(filter)
     :history(filter) => farm.history(filter)
@@ -116,6 +121,8 @@ fn main() -> u8 {
   output = run(options) catch failure {
     return match failure {
       changes.Refused(e) => report_error(refused, "treatment {e.number} {e.reason}")
+      changes.NoneSelected(_) =>
+        report_error(refused, "no treatment matches, so nothing was recorded")
       NoCollection(e) => report_error(refused, e.message)
       BadClock(e) => report_error(refused, e.message)
       BadArgument(e) => report_error(usage_error, e.message)
