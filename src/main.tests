@@ -951,6 +951,7 @@ table Sample | arguments: Str {
   hold       | "farm hold 1 --from 2020-03-02T12:00 --until 2020-03-09T00:00"
   amend      | "farm amend 1 --cow 71 --withhold 7d --reset"
   retract    | "farm retract 1"
+  relabel    | "farm relabel --medicine penicillin --withhold 2d"
   withheld   | "farm withheld 2020-03-02T06:00"
 }
 
@@ -1016,7 +1017,7 @@ type Damage =
   | lost_head
 
 test "only a forced change is recorded while the clock is over a minute behind" with scenarios {
-  sample = each(Sample.treat, :release, :hold, :amend, :retract)
+  sample = each(Sample.treat, :release, :hold, :amend, :retract, :relabel)
   behind = each(59s, 61s, 24h * 365)
   option = each("", "--despite-clock")
   with_records(() => {
@@ -1037,7 +1038,12 @@ test "only a forced change is recorded while the clock is over a minute behind" 
 test "a clock that's behind doesn't stop a command that records nothing" with scenarios {
   with_records(() => {
     set_clock("01-01T00:00")
-    command = each("treat 17 {penicillin}", "release 2 --from 2020-03-02T00:00", "amend 1 --reset")
+    command = each(
+      "treat 17 {penicillin}",
+      "release 2 --from 2020-03-02T00:00",
+      "amend 1 --reset",
+      "relabel --medicine penicillin --withhold 4d",
+    )
     outcome = run_command("farm {command}")
     expect outcome.exit_code == 0 and outcome.stdout.starts_with("Nothing was recorded")
     expect outcome.stderr.contains("warning: the clock is behind")
@@ -1180,7 +1186,7 @@ test "a disk that fails during a question gives the right answer or none" with s
 
 test "whatever fails, a change is made whole or not at all" with scenarios {
   set_time_limit(120s)
-  sample = each(Sample.treat, :release, :hold, :amend, :retract)
+  sample = each(Sample.treat, :release, :hold, :amend, :retract, :relabel)
   with_records(
     () => check_all_or_nothing(sample.arguments, reads: questions, ignored_files: store_files)
   )
@@ -1218,8 +1224,10 @@ test "a change to collections and another at once act as if one ran after the ot
     with scenarios {
   set_time_limit(120s)
   first = each(CollectionSample.all).arguments
-  second =
-    each(CollectionSample.all.map(sample => copy sample.arguments) + [Sample.amend.arguments])
+  second = each(
+    CollectionSample.all.map(sample => copy sample.arguments)
+      + [Sample.amend.arguments, Sample.relabel.arguments]
+  )
   with_collections(() => check_concurrent(first, second, reads: collection_questions))
 }
 
@@ -1282,6 +1290,25 @@ test "whatever fails, the past stands and the history gains the change once" wit
     expect versions() == seen
     expect run_command(sample.arguments).exit_code == 0
     expect versions() == before + added and known_at(last_recorded) == past
+  })
+}
+
+test "whatever fails, a relabel changes all that it selects or none, and no others" with scenarios {
+  set_time_limit(120s)
+  with_records(() => {
+    _ = output(Sample.treat.arguments.trim_prefix("farm "))
+    before = rows("list")
+    after = ["1 17", "2 9"].map(
+      start => "{start} penicillin 03-01T08:00 48h 03-01T08:00 to 03-03T08:00"
+    ) + before[2..]
+
+    outcome = simulate(() => run_command(Sample.relabel.arguments))
+    power_loss()
+    set_clock("12-01T00:00")
+    seen = rows("list")
+    expect seen == after or (seen == before and outcome.exit_code != 0)
+    expect run_command(Sample.relabel.arguments).exit_code == 0
+    expect rows("list") == after and versions().count(row => row.starts_with("amended")) == 2
   })
 }
 
@@ -1410,6 +1437,9 @@ const corrections: List<Step> = [
   :amend(1, Facts { given: 1, length: 1, reset: true }),
   :amend(1, Facts { reset: true }),
   :retract(1),
+  :relabel(:m, 1, none),
+  :relabel(:m, 4, none),
+  :relabel(:m, 3, 2),
 ]
 
 test "each kind of change after each other matches the model" with scenarios {
@@ -1483,6 +1513,8 @@ const reversals: List<Move> = [
   :step(:amend(2, Facts { cow: 2, medicine: :m, reset: true })),
   :step(:release(2, 1, 2)),
   :step(:retract(2)),
+  :step(:relabel(:m, 1, none)),
+  :step(:relabel(:m, 3, none)),
   :collect([1, 2], none, none),
   :collect([1, 0], 2, none),
   :collect([1, 3], 1, 2),

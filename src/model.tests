@@ -23,6 +23,7 @@ pub type Step =
   | hold(Which, Hour, until: Hour)
   | amend(Which, Facts)
   | retract(Which)
+  | relabel(Medicine, length: Hour, start: Hour?)
 
 // An hour of the day on which everything happens, as main.tests shortens it.
 pub fn shown(hour: Int) -> Text { "03-01T{hour.zero_pad(2)}:00" }
@@ -48,6 +49,10 @@ pub fn Step.command(self) -> Text {
       command
     }
     :retract(n) => "retract {n}"
+    :relabel(medicine, length, start) => {
+      command = "relabel --medicine {medicine.name.upper_ascii()} --withhold {length}h"
+      if start is some(hour) { "{command} --from {typed(hour)}" } else { command }
+    }
   }
 }
 
@@ -100,7 +105,7 @@ pub fn Model.take_step(edit self, step: Step, recorded: Str, note: Str) -> Int {
     :treat(_, _, _, _, _) => "treated"
     :release(_, _, _) => "released"
     :hold(_, _, _) => "held"
-    :amend(_, _) => "amended"
+    :amend(_, _) | :relabel(_, _, _) => "amended"
     :retract(_) => "retracted"
   }
 
@@ -129,6 +134,8 @@ fn change(edit treatments: List<Modeled>, step: Step) -> Int {
       if n > treatments.size { return 1 }
       treatments[n - 1].is_retracted = true
     }
+    :relabel(medicine, length, start) =>
+      return relabel(edit treatments, medicine, length, start else 0)
   }
 
   0
@@ -164,6 +171,21 @@ fn amend(edit treatments: List<Modeled>, n: Int, facts: Facts) -> Int {
 
   treatments[n - 1] = now
   0
+}
+
+fn relabel(edit treatments: List<Modeled>, medicine: Medicine, length: Int, start: Int) -> Int {
+  var exit_code = 1
+  for edit one in treatments {
+    if one.is_retracted or one.medicine != medicine or one.given < start { continue }
+    exit_code = 0
+    if one.length == length { continue }
+    one.length = length
+    for hour in 0..=last_hour {
+      one.flags[hour] = one.given <= hour < one.given + length or one.holds[hour]
+    }
+  }
+
+  exit_code
 }
 
 pub data Withholding { cow: Int, number: Int, medicine: Text, given: Int }
