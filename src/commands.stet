@@ -520,12 +520,11 @@ fn Farm.check_dose(self, given: Moment, hours: Hours) {
 
 // `entries` has every treatment that the last commit added or corrected.
 fn warn_of_doubts(herd: Herd, entries: [Entry]) {
-  before = entries.filter_map(entry => Entry {
-    number: entry.number,
-    treatment: try herd.treatment(entry.number, herd.last_recorded - 1us),
-  })
-
-  count = doubt.opened_in(before, entries, herd.collections(herd.last_recorded)).size
+  count = doubt.opened_in(
+    entries,
+    herd.collections(herd.last_recorded),
+    number => herd.treatment(number, herd.last_recorded - 1us),
+  ).size
   if count == 0 { return }
   warn("this puts {count.with_noun("collection", "collections")} in doubt. Run doubts to see which")
 }

@@ -2,7 +2,7 @@
 // from the treatments and the collections, so they come and go as either is corrected.
 import ./collection { Collections, Settlement }
 import ./herd { Entry, Number }
-import ./treatment { Dose }
+import ./treatment { Dose, Treatment }
 
 // A treatment that withholds at a collection, when its cow wasn't kept out.
 pub data Doubt { collection: Moment, number: Number, dose: Dose, is_settled: Bool }
@@ -57,13 +57,29 @@ pub fn find(entries: [Entry], collections: Collections) -> List<Doubt> {
   found
 }
 
-// The collections in which changing some treatments from `before` to `after` opens a doubt.
-pub fn opened_in(before: [Entry], after: [Entry], collections: Collections) -> Set<Moment> {
-  existing = Set.of(find(before, collections).map(doubt => (doubt.collection, doubt.settlement())))
-  var opened = Set<Moment>()
-  for doubt in find(after, collections) {
-    if not doubt.is_settled and not existing.has((doubt.collection, doubt.settlement())) {
-      opened.add(doubt.collection)
+// The collections in which these treatments open a doubt. `before` gives each as it was, unless
+// it's new. A relabel can open millions of doubts, so this stops at each collection's first.
+pub fn opened_in(
+  entries: [Entry],
+  collections: Collections,
+  before: fn(Number) -> Treatment?,
+) -> List<Moment> {
+  var remaining = collections.keys().filter(time => not collections[time].is_cancelled).sorted()
+  var opened = List<Moment>()
+  for Entry { number, treatment } in entries {
+    settlement = settlement_of(number, treatment.dose)
+    period = if before(number) is some(was)
+        and not was.is_retracted
+        and settlement_of(number, was.dose) == settlement {
+      treatment.period.difference(was.period)  // Any doubt in the rest was there already.
+    } else {
+      treatment.period
+    }
+
+    for time in Treatment { ..treatment, period }.withheld_among(remaining) {
+      collection = collections[time]
+      if collection.out.has(settlement.cow) or collection.settled.has(settlement) { continue }
+      opened.push(remaining.remove(remaining.partition_point(other => other < time)))
     }
   }
 

@@ -46,3 +46,14 @@ expect Recorded collect $days
 expect '7,241 collections in doubt' doubts
 expect '7,305 collections' collections
 expect '21,995 records' collections --history
+
+# At this length there are about 700 million doubts, so the warning can't afford to find them all.
+expect Recorded relabel --medicine PENICILLIN --withhold 8001d 2> warning
+test "$(wc -l < out)" = 200001
+test "$(grep -c ' 192024h ' out)" = 199999
+test "$(wc -l < warning)" = 1
+grep -q ' 7,241 collections in doubt' warning
+expect Nothing relabel --medicine penicillin --withhold 8001d
+expect Recorded relabel --medicine penicillin --withhold 1d 2> warning
+test ! -s warning
+expect '1 cow ' withheld 2020-03-06T06:00
