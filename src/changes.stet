@@ -6,7 +6,7 @@ import ./collection {
   was_kept_out,
 }
 import ./doubt { Doubt }
-import ./herd { Action, Change, Entry, Herd, Number }
+import ./herd { Action, Change, Entry, Herd, Number, are_in_order, fits }
 import ./treatment { Correction, Cow, Dose, Hours, Treatment }
 
 spec fn is_in_full(treatment: Treatment, dose: Dose) -> Bool {
@@ -118,16 +118,67 @@ pub fn Selection.has(self, treatment: Treatment) -> Bool {
 
 pub data NoneSelected {}
 
-pub fn to_relabel(herd: Herd, selection: Selection, hours: Hours) -> Change? {
-  selected = herd.entries(herd.last_recorded, treatment => selection.has(treatment))
-  if selected.is_empty() { fail NoneSelected {} }
+spec fn is_selected(herd: Herd, number: Number, selection: Selection) -> Bool {
+  herd.treatment(number, herd.last_recorded) is some(current)
+    and not current.is_retracted
+    and unicode.name_key(current.dose.medicine) == unicode.name_key(selection.medicine)
+    and if selection.start is some(start) { start <= current.dose.given }
+}
 
-  var amended = List<Entry>()
-  for Entry { number, treatment } in selected {
+spec fn is_relabeled(herd: Herd, entry: Entry, selection: Selection, hours: Hours) -> Bool {
+  is_selected(herd, entry.number, selection)
+    and herd.treatment(entry.number, herd.last_recorded) is some(current)
+    and current.dose.hours != hours
+    and entry.treatment == current.relabeled(hours)
+}
+
+spec fn amended_by(plan: Change?) -> [Entry] {
+  if plan is some(:amend_all(entries)) { entries } else { [] }
+}
+
+pub fn to_relabel(herd: Herd, selection: Selection, hours: Hours) -> Change? {
+  claim succeeds == any number: Number { is_selected(herd, number, selection) }
+
+  // It's one change that the herd will accept, or none if it would amend nothing.
+  claim if succeeds {
+    (result is none) == amended_by(result).is_empty()
+      and if result is some(change) { fits(change, herd.histories.size) }
+  }
+
+  // It relabels each selected treatment that has another length, and no other.
+  claim if succeeds {
+    every entry in amended_by(result) { is_relabeled(herd, entry, selection, hours) }
+  }
+
+  claim if succeeds {
+    every number: Number {
+      if is_selected(herd, number, selection) {
+        herd.treatment(number, herd.last_recorded)?.dose.hours == hours
+          or any entry in amended_by(result) { entry.number == number }
+      }
+    }
+  }
+
+  entries = herd.list(none, herd.last_recorded)
+  var amended = List<Entry>(), has_selected = false
+  for index, Entry { number, treatment } in entries {
+    invariant has_selected
+      == any seen in entries[..index] { is_selected(herd, seen.number, selection) }
+    invariant are_in_order(amended, if index == 0 { 0 } else { entries[index - 1].number })
+    invariant every entry in amended { is_relabeled(herd, entry, selection, hours) }
+    invariant every seen in entries[..index] {
+      if is_selected(herd, seen.number, selection) and seen.treatment.dose.hours != hours {
+        any entry in amended { entry.number == seen.number }
+      }
+    }
+
+    if not selection.has(treatment) { continue }
+    has_selected = true
     if treatment.dose.hours == hours { continue }
     amended.push(Entry { number, treatment: treatment.relabeled(hours) })
   }
 
+  if not has_selected { fail NoneSelected {} }
   if amended.is_empty() { none } else { Change.amend_all(amended) }
 }
 

@@ -164,8 +164,14 @@ spec fn log_of(commits: [Commit]) -> [Logged] {
   log_of(commits[..commits.size - 1]) + logged_by(last)
 }
 
+pub spec fn are_in_order(entries: [Entry], count: Int) -> Bool {
+  every j in 0..entries.size {
+    entries[j].number <= count and every i in 0..j { entries[i].number < entries[j].number }
+  }
+}
+
 // Whether the change only corrects treatments that exist, each once and in order of number.
-spec fn fits(change: Change, count: Int) -> Bool {
+pub spec fn fits(change: Change, count: Int) -> Bool {
   match change {
     :revise(number, _, _) => number <= count
     :amend_all(entries) => (every entry in entries { entry.number <= count })
@@ -238,6 +244,18 @@ pub fn Herd.apply(edit self, commit: Commit) {
     }
   }
 
+  // Several amendments all take effect at once.
+  claim if succeeds and commit.change is :amend_all(entries) {
+    every entry in entries { @treatment(entry.number, commit.recorded) == entry.treatment }
+  }
+
+  // A treatment that the commit doesn't name never changes.
+  claim every number: Number, known: Moment {
+    if number <= old @histories.size and not corrects(commit.change, number) {
+      @treatment(number, known) == (old self).treatment(number, known)
+    }
+  }
+
   // A cow that another treatment withholds stays withheld, whatever is done to this one.
   claim every number: Number, collection: Moment, known: Moment {
     if not corrects(commit.change, number) {
@@ -269,9 +287,7 @@ pub fn Herd.apply(edit self, commit: Commit) {
     :log(events) => @log.append(events.map(event => Logged { recorded, note, event }))
     :amend_all(entries) => {
       check_numbers(entries, @histories.size)
-      for Entry { number, treatment } in entries {
-        @histories[number - 1].push(Version { recorded, note, action: :amended, treatment })
-      }
+      add_amendments(edit @histories, entries, recorded, note)
     }
   }
 
@@ -281,9 +297,45 @@ pub fn Herd.apply(edit self, commit: Commit) {
 
 // They have to rise, so that no treatment gets two versions with one recording time.
 fn check_numbers(entries: [Entry], count: Int) {
+  claim succeeds == are_in_order(entries, count)
+
   for index, entry in entries {
     if entry.number > count { fail InvalidCommit.unknown_treatment }
     if index > 0 and entries[index - 1].number >= entry.number { fail InvalidCommit.bad_numbers }
+  }
+}
+
+// Whether each entry's history has gained its amendment, and the others are as they were.
+spec fn has_gained(
+  before: [List<Version>],
+  after: [List<Version>],
+  entries: [Entry],
+  recorded: Moment,
+  note: Text,
+) -> Bool {
+  after.size == before.size and every index in 0..before.size {
+    after[index]
+      == if entries.first_where(entry => entry.number == index + 1) is some(entry) {
+        before[index] + [Version { recorded, note, action: :amended, treatment: entry.treatment }]
+      } else {
+        before[index]
+      }
+  }
+}
+
+fn add_amendments(
+  edit histories: List<List<Version>>,
+  entries: [Entry],
+  recorded: Moment,
+  note: Text,
+) {
+  proved require are_in_order(entries, histories.size)
+  claim has_gained(old histories, histories, entries, recorded, note)
+
+  for done, Entry { number, treatment } in entries {
+    invariant has_gained(old histories, histories, entries[..done], recorded, note)
+
+    histories[number - 1].push(Version { recorded, note, action: :amended, treatment })
   }
 }
 

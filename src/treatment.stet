@@ -198,8 +198,34 @@ fn Treatment.amended(self, amendment: Amendment) -> Treatment {
   Treatment.new(dose)
 }
 
+// Whether its record shows a hold on that moment, as this release or an earlier one saved it.
+spec fn Treatment.shows_hold(self, at: Moment) -> Bool {
+  @held.covers(at)
+    or (@period.covers(at) and not @dose.given <= at < @dose.given + 1h * @dose.hours)
+}
+
 // Gives it another length, and restates its period. Nobody has asked to end a hold, so those stay.
 pub fn Treatment.relabeled(self, hours: Hours) -> Treatment {
+  // Of its facts, only the length changes.
+  claim result.dose == Dose { ..@dose, hours } and result.is_retracted == @is_retracted
+
+  // It withholds from when it was given until that length has passed, and otherwise only on hold.
+  claim every at: Moment {
+    result.period.covers(at) == (@dose.given <= at < @dose.given + 1h * hours or @shows_hold(at))
+  }
+
+  // No hold is lost or made up, so each is still there for the next correction to keep.
+  claim every at: Moment {
+    result.is_on_hold(at) == (@shows_hold(at) and not @is_retracted)
+  }
+
+  // A longer length never lets milk into the tank.
+  claim if hours >= @dose.hours {
+    every at: Moment {
+      if @withholds(at) { result.withholds(at) }
+    }
+  }
+
   // An older store's hold only shows as time outside the dose's period. It has to be marked now, or
   // a longer length would hide it, and a shorter one after that would clear it.
   held = @held.union(@period.difference(@dose.period()))
