@@ -30,6 +30,7 @@ herd farm history --cow 17
 | `hold N --from TIME --until TIME` | Puts that time on hold, and adds it to the period if it isn't there already. |
 | `amend N [--cow] [--medicine] [--given] [--withhold] [--reset]` | Replaces those facts. A new time or length restates the period, which needs `--reset` if a release or a hold is in force. `--reset` alone discards them too. |
 | `retract N` | Records that it never happened. |
+| `relabel --medicine NAME --withhold LENGTH [--from TIME]` | Gives that length to all of the medicine's treatments that aren't retracted, or to those given at or after that time. |
 | `withheld TIME [--known now\|then\|TIME]` | Lists the cows withheld from that collection, with a row for each treatment that's the reason. |
 | `list [--cow COW] [--known TIME]` | Lists the treatments. |
 | `history [--cow COW] [--known TIME]` | Lists every version of them, with when it was recorded. |
@@ -46,6 +47,12 @@ is local unless it ends with `Z` or an offset, and a LENGTH is written as `96h`,
 is retracted. Earlier releases only kept the part of a hold that lay outside the dose's own period,
 and that's still protected. To protect the rest of such a hold, enter it again.
 
+**`relabel` mends a misread label.** It matches the whole name, ignoring case and spaces at its ends,
+and prints every treatment that it selects. One that already has the length is left alone. Each of
+the others is `amended` in the history, and then withholds for all of the new length, **even a part
+that had been released.** Its time on hold stays withheld too, so its period may run past the new
+length. Treatments that are entered later have whatever length they're given.
+
 **After `amend --cow`,** enter the first cow's dose again if she had one too. A dose that matches one
 on record is that treatment, so hers was never recorded apart from the one that has moved.
 
@@ -60,8 +67,8 @@ limits:
 - Records that are forced after one stamped in the future count as known only from then.
 
 The exit code is 1 for a change that's refused, as when `settle` or `cancel` names a time that was
-never collected. It's 2 for a bad argument, and 3 if the store is missing or damaged, or a read or a
-write fails.
+never collected, or `relabel` selects nothing. It's 2 for a bad argument, and 3 if the store is
+missing or damaged, or a read or a write fails.
 
 ## Collections and doubts
 ```sh
@@ -105,7 +112,8 @@ Earlier releases wrote no seals, so **the last commit that one of them made isn'
 the head from just before it, it looks unfinished, and is ignored and then cut off. So is a commit
 whose command was stopped before its seal, and so never confirmed it. The next change that succeeds
 protects either, even if it records nothing. After that, releases from before seals can't open the
-store. Once it has a collection, nor can any release from before collections.
+store. Once it has a collection, nor can any release from before collections, and the same goes for
+a `relabel`.
 
 Back up a store while no command is writing to it, as `flock -s farm cp -r farm backup` does, and
 restore both files together. A backup that was copied without the lock may be refused.
@@ -114,6 +122,8 @@ There's no index on disk. Each command checks the whole log, and indexes its ver
 memory. With 200,000 treatments (a 13 MB log), `withheld` or a correction takes about 0.1 s and 85 MB.
 With 20 years of daily collections too, each command takes under a second and 300 MB. If nearly every
 treatment is in doubt, listing or settling all 800,000 doubts takes up to 1.5 s and 500 MB.
+Relabeling all 200,000 takes 0.5 to 1 s and 180 to 400 MB, however many doubts it opens. It adds as
+many versions to the log, so later commands have more to read.
 
 ## What's proved
 These hold for any records and times. They say nothing of a run that panics, is killed or runs out of
@@ -141,13 +151,20 @@ memory.
   time or length, or `--reset`, gives just the period of the amended dose.
 - A hold puts all of its time on hold, even where the dose covers it. The treatment withholds that
   time until a release of it, a reset or a retraction. A new cow takes the hold with the treatment.
-- Without `--reset`, a new time or length is refused exactly when some time is on hold, or the
+- Without `--reset`, `amend` refuses a new time or length exactly when some time is on hold, or the
   period isn't the dose's own. So it never undoes a release, or the part of an older store's hold
   that was kept.
-- Apart from the clock, the only other correction that the rules refuse is one to a treatment that
-  doesn't exist or was retracted. Retracting it again is allowed.
+- Apart from the clock, the only other correction of one treatment that the rules refuse is to one
+  that doesn't exist or was retracted. Retracting it again is allowed.
 - A retracted treatment withholds nothing and keeps its facts, and no correction restores it.
 - Correcting one treatment changes no other, and never clears a cow that another withholds.
+- `relabel` plans one change, which amends each selected treatment that has another length, and no
+  other treatment. It plans none if they all have the length, and fails to plan exactly when it
+  selects nothing. Which spellings count as one name is only tested.
+- That change's amendments are all known from the same moment, and it changes no other treatment.
+- A relabeled treatment keeps its other facts. It withholds for its new length and its time on hold,
+  and at no other time. That time stays on hold, as does the part of an older store's hold that was
+  kept. A longer length clears no milk.
 - No command records any change but those, and the ones to collections below.
 
 **Collections and doubts**
@@ -182,7 +199,8 @@ memory.
 - That the disk keeps what was written, so that commits survive whole or leave no trace. A simulation
   tries kills, power cuts and disk errors at the file operations of each command that writes, and a
   script kills the real program. Both check the history and earlier answers as well as today's list.
-  Another script does the same to `collect` and `settle`, and checks their history and the doubts.
+  Another script does the same to `collect` and `settle`, and checks their history and the doubts. A
+  third kills `relabel`, and checks that each one changed all of its treatments or none.
 - That an old head is still refused after those faults, and that the store is then left as it is.
 - That commands which run at once lose nothing, and that an answer about the past stands while a
   commit is on its way. The proofs don't cover the lock, or a clock that's set back.
@@ -194,10 +212,10 @@ memory.
   which must never be written afresh.
 - That a hold records nothing when earlier holds cover all of it, and nor does a release outside the
   period.
-- Reading arguments, times and tags, turning them into a dose or a correction, committing every
-  change that was planned, the word in the history's ACTION column, and printing. A model of the spec,
-  in src/model.tests, checks `withheld`, `list` and `history` from end to end, after every kind of
-  change and as known at each step.
+- Reading arguments, times and tags, turning them into a dose, a correction or a selection, refusing a
+  period that ends too late, committing every change that was planned, the word in the history's
+  ACTION column, and printing. A model of the spec, in src/model.tests, checks `withheld`, `list` and
+  `history` from end to end, after every kind of change and as known at each step.
 - The warning about doubts, the order and the counts in `doubts` and `collections`, that no doubt is
   listed twice, and the rows that `collect`, `settle` and `cancel` print. So is that `collect` refuses
   a time that hasn't come, and records nothing if nothing would change. A second model, in
