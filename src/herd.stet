@@ -332,9 +332,7 @@ fn add_amendments(
   proved require are_in_order(entries, histories.size)
   claim has_gained(old histories, histories, entries, recorded, note)
 
-  for done, Entry { number, treatment } in entries {
-    invariant has_gained(old histories, histories, entries[..done], recorded, note)
-
+  for Entry { number, treatment } in entries {
     histories[number - 1].push(Version { recorded, note, action: :amended, treatment })
   }
 }
