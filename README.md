@@ -129,6 +129,11 @@ many versions to the log, so later commands have more to read.
 These hold for any records and times. They say nothing of a run that panics, is killed or runs out of
 memory.
 
+They cover the rows that a question *finds*, and the change that a command *plans* to record. Reading
+what you typed, saving every change that was planned and printing the answer are only tested. So is
+the lock that keeps two commands apart. Where a rule says when a change is refused, that's apart from
+bad arguments, the clock and trouble with the store.
+
 **Questions**
 - A cow is found to be withheld exactly when one of her periods, as it was then known, covers the
   collection.
@@ -141,7 +146,7 @@ memory.
   time is the clock's, or just after the last commit's if the clock is behind. So if the clock is
   set back, an answer that was already given can change.
 - Unless it's forced, no commit is made while the clock is more than 60 seconds behind the last one.
-  A forced one is never refused for that, and nor is any within the 60 seconds.
+  The clock stops no other commit.
 
 **Treatments and corrections**
 - `treat` plans a treatment, with its whole period, for each dose that isn't already on record in
@@ -152,33 +157,35 @@ memory.
 - A hold puts all of its time on hold, even where the dose covers it. The treatment withholds that
   time until a release of it, a reset or a retraction. A new cow takes the hold with the treatment.
 - Without `--reset`, `amend` refuses a new time or length exactly when some time is on hold, or the
-  period isn't the dose's own. So it never undoes a release, or the part of an older store's hold
-  that was kept.
-- Apart from the clock, the only other correction of one treatment that the rules refuse is to one
-  that doesn't exist or was retracted. Retracting it again is allowed.
+  period has been corrected to differ from the dose's own. So it never undoes a release or a hold.
+- `release`, `hold`, `amend` and `retract` are otherwise refused only if the treatment doesn't exist
+  or was retracted. Retracting it again is allowed.
 - A retracted treatment withholds nothing and keeps its facts, and no correction restores it.
 - Correcting one treatment changes no other, and never clears a cow that another withholds.
-- `relabel` plans one change, which amends each selected treatment that has another length, and no
-  other treatment. It plans none if they all have the length, and fails to plan exactly when it
-  selects nothing. Which spellings count as one name is only tested.
-- That change's amendments are all known from the same moment, and it changes no other treatment.
-- A relabeled treatment keeps its other facts. It withholds for its new length and its time on hold,
-  and at no other time. That time stays on hold, as does the part of an older store's hold that was
-  kept. A longer length clears no milk.
+- `relabel` selects the treatments with that name, apart from any retracted or given before `--from`.
+  It's refused exactly when there are none. Which spellings count as one name is only tested, and
+  **two names that look the same may not match** (bug 1 in REVIEWS.md).
+- It plans to amend each of those that has another length, and nothing else. The amendments are one
+  change, and are all known from the same moment.
+- A relabeled treatment keeps its other facts and its holds. It withholds for its new length and its
+  time on hold, and at no other time. A longer length clears no milk.
 - No command records any change but those, and the ones to collections below.
+
+Early releases saved only the part of a hold that lay outside the dose's own period. These rules
+protect just that part of such a hold, and a shorter length can clear the rest with no warning.
 
 **Collections and doubts**
 - `doubts` finds a treatment at a collection exactly when, as known at the time asked about, it
   withholds then, the collection is recorded and not cancelled, and its cow wasn't kept out. The doubt
   is open unless that collection, treatment, cow and medicine had been settled. Only `--all` shows
   one that's settled.
-- So at a collection that isn't cancelled, each row of `withheld` is of a cow that was kept out, or
-  is among the doubts.
+- So at a collection that's recorded and not cancelled, each row of `withheld` is of a cow that's on
+  record as kept out, or is in `doubts --all`.
 - `collect` plans to keep out the cows withheld as known then, or those already on record if it's
-  entered again, plus and less the cows named. It plans to bring back one that was cancelled.
+  entered again, plus each `--out` and less each `--in`. It plans to bring back a cancelled one.
 - `settle` plans to settle all the open doubts of the collections named, and no others. `cancel` plans
-  to cancel just those named that aren't cancelled yet. Apart from the clock, the rules refuse either
-  exactly when a time was never collected.
+  to cancel just those named that aren't cancelled yet. Either is refused exactly when a time was
+  never collected.
 - Only `collect` changes the cows kept out, and nothing undoes a settlement. None of the three
   commands changes a treatment.
 - A commit changes none of the doubts, the collections or their history as known before its recording
@@ -188,8 +195,10 @@ memory.
 - The bytes that a commit writes read back as the earlier commits and then that one, whatever an
   unfinished commit leaves after them. The records in memory are just the versions, and the changes
   to collections, that those commits record.
-- No change succeeds unless the log ends with a seal. Even with an old head, a
-  command reads every commit that has a whole record after it, such as its seal, or fails.
+- No change succeeds unless the log ends with a seal.
+- If the head is old and the log is undamaged, reading the log finds every sealed commit, or fails.
+  That each command reads the file to its end is only tested. **If the log is damaged too, past where
+  the old head ends, confirmed commits can be ignored and then erased** (bug 2 in REVIEWS.md).
 - There's no answer and no commit unless the head is sound, and the log has all that the head commits
   with the right checksums. `init` only writes where it found neither file.
 - A commit cuts off only bytes that the head doesn't count, and saves the head only after it has
@@ -206,8 +215,8 @@ memory.
   commit is on its way. The proofs don't cover the lock, or a clock that's set back.
 - That only `--despite-clock` forces a commit, and that the clock stops no question, and no command
   that records nothing.
-- That damage changes a checksum, and that every command then exits with 3. The checksums are checked
-  on every run.
+- That damage to the head, or to the part of the log that it commits, changes a checksum, and that
+  every command then exits with 3. The checksums are checked on every run.
 - That old stores stay readable. The tests open those in src/first_release and src/sealed_release,
   which must never be written afresh.
 - That a hold records nothing when earlier holds cover all of it, and nor does a release outside the
