@@ -78,3 +78,61 @@ These follow README.md or NOTES.md, or break no rule, but could hurt. The likeli
 10. **Millions of doubts need gigabytes.** After relabeling those 200,000 treatments to 30d, `doubts`
     took 11 s and 5 GB. After `96d` in place of `96h`, `collections` took 4 GB, and I stopped `doubts`
     at 10 GB. Relabeling back still took a second.
+
+## 2027-01-06, of bb8b27e
+A second look at the same code, so bugs 1 and 2 stand. It found one more, which is minor. Everything
+below was seen on the built program.
+
+**Tried, with nothing wrong:**
+- 60 stores, each begun by one of four earlier releases and upgraded one at a time, with 3,270 random
+  changes. All 9,360 earlier answers were the same after the upgrades.
+- 9,244 local times at the edges of clock changes, in 599 zones from 1968 to 2100, against Python.
+- 9,300 tags with cased, accented or combining characters, each typed again as printed, in other
+  cases and decomposed. Medicines and notes with control characters and bytes that aren't UTF-8.
+- Options with their value left out, other ISO 8601 forms, and odd treatment numbers.
+- 1,500 treatments sent SIGINT, SIGTERM or SIGHUP, too few open files, and standard error closed or full.
+- Relabeling 200,000 treatments in Berlin time, with names in six scripts (0.6 to 1.7 s), and with
+  800,000 settlements on record (0.9 s). One period split 1,000 times.
+
+### Bug 3: a tag with a blank Braille character is filed as another cow
+U+2800 is drawn as a space. It's rare, and would have to be pasted.
+```sh
+herd farm init
+herd farm treat $'42\u2800' --medicine pen --given 2027-01-02T08:00Z --withhold 4d
+herd farm list --cow 42
+```
+**Right:** `treat` exits with 2. By NOTES.md, a tag with a character that can't be seen is refused.
+
+**Seen:** it's recorded, and the table shows what looks like cow 42. `list --cow 42` says
+"0 treatments", and `history --cow 42` says "0 records". `withheld` does still show her.
+
+### For the owner to decide
+These follow README.md or NOTES.md, or break no rule, but could hurt. The likeliest are first.
+
+11. **README.md's backup command only works once.** Run again, `flock -s farm cp -r farm backup` puts
+    the new copy in backup/farm, and leaves the first in backup. Treat cow 1, back up, treat 2 and 3,
+    back up, and restore backup's two files: `withheld` says "1 cow withheld", with exit 0.
+12. **A tag typed in place of a treatment's number corrects another cow.** After `treat 2 1`,
+    `retract 1` clears cow 2, and can't be undone. Only the printed row shows it.
+13. **Last year's date gets no warning,** though a future one does. On 2027-01-06, a dose entered as
+    `--given 2026-01-05T08:00Z` leaves her clear today. It would warn only if it put a collection of
+    last January in doubt.
+14. **A mistyped `--in` is called done.** With 17 and 42 kept out, `collect TIME --in 17,42` says
+    "the store already says so". Both stay out, so their milk is never in doubt.
+    `--in 017` gets the same answer.
+15. **`collect A --out 17 B --out 42` keeps both cows out of both,** which hid two doubts.
+16. **`settle` also settles a doubt that you haven't seen,** if a treatment was entered since you ran
+    `doubts`. It prints it, but "tested clear for pen" then covers another medicine for good: not even
+    `cancel` and `collect` reopen it.
+17. **No command shows which time is on hold** inside the dose's own period. `history` says `held`,
+    with the same period as before. So you can't see what `--reset` would discard, or what `relabel`
+    would keep.
+18. **A backup made with hard links** (`cp -al`) is refused after the next treatment, with the message
+    about an old head. Cutting its log, as NOTES.md advises for that message, cuts the store's own
+    log too, and that treatment is gone.
+19. **Questions that overlap keep a treatment waiting.** On 200,000 treatments, with `withheld` running
+    in three or four loops, `treat` waited 1 to 11 s. With six it waited 68 s, until they stopped.
+20. **A long note on a large `relabel` costs memory for good.** With 200,000 treatments and a 5 KB
+    note, later commands took 1.1 GB in place of 160 MB. With 20 KB they took 4 GB.
+21. **One collection with the whole herd out widens every row of `collections`.** With 10,000 cows
+    out of one, 20 years of rows came to 430 MB, nearly all of it spaces.
