@@ -1,11 +1,7 @@
 # Notes
 
 ## Open questions
-- After `relabel`, the ticket has each treatment withhold "until that length has passed". That would
-  clear any time on hold outside the new period, which rule 9 forbids. So it gets the new length, and
-  its holds stay in force too. Should `relabel` have a `--reset` that discards them?
-- By the same words, a treatment that gets a new length withholds for all of it, even a part that had
-  been released. `amend` would ask for `--reset` first. Should `relabel` keep those releases instead?
+None.
 
 ## Rules that must always hold
 1. A cow is withheld exactly when at least one of her periods covers the collection. A period covers
@@ -37,6 +33,7 @@
   the old one.
 - `relabel` selects by each treatment's medicine and time as they stand now, after any amendments.
   An accented letter matches whether it was typed as one character or two.
+- `relabel` has no `--reset`. To discard a treatment's holds, use `amend --reset`.
 - A treatment that `relabel` leaves alone, as it already has that length, keeps its releases too.
 - If `relabel` would make any period end too late, that's a bad argument, and nothing is recorded. It
   doesn't repeat the warning about a treatment that's dated in the future.
@@ -48,6 +45,7 @@
   of it. A release outside the period records nothing.
 - A dose that matches one on record is that treatment, so long as its period is just the dose's own.
   That's so even if some of the period is on hold.
+- Two treatments that a correction makes identical stay two.
 - A retracted treatment stays in the list and the history, and can't be corrected or restored.
 - A day is 24 hours, even when the clocks change. A length may be 0h, and up to 10,000,000h.
 - A date with no time of day is refused. So is a local time that the clocks skip or repeat, and any
