@@ -97,6 +97,32 @@ test "a tag that only looks like 17 doesn't become another cow" with scenarios {
   })
 }
 
+// Runs a command that has to be refused as a bad argument and write nothing. Returns its message.
+fn usage_message(command: Str) -> Text {
+  before = store_files.map(file => read_file_bytes(file))
+  outcome = run_command("farm {command}")
+  expect outcome.exit_code == 2 and outcome.stdout == ""
+  expect store_files.map(file => read_file_bytes(file)) == before
+  outcome.stderr
+}
+
+test "two tags with a comma between them don't become one cow" with scenarios {
+  with_store(() => {
+    expect usage_message("treat 17,42 {penicillin}").contains("comma")
+  })
+}
+
+test "the second word of a length, a time or a name doesn't become a cow" with scenarios {
+  (options, word) = each(
+    ("--medicine 'Pen Strep' --given 2020-03-01T08:00Z --withhold 4d 12h", "12h"),
+    ("--medicine 'Pen Strep' --given 2020-03-01T08:00 pm --withhold 4d", "pm"),
+    ("--medicine Pen Strep --given 2020-03-01T08:00Z --withhold 4d", "Strep"),
+  )
+  with_store(() => {
+    expect usage_message("treat 7 {options}").contains("\"{word}\"")
+  })
+}
+
 test "four days are 96 hours, even when the clocks change" with scenarios {
   with_store(() => {
     command = "treat 17 --medicine penicillin --given 2020-03-27T08:00 --withhold 4d"
