@@ -123,6 +123,80 @@ test "the second word of a length, a time or a name doesn't become a cow" with s
   })
 }
 
+// A word may be the same as a cow, a value or the command, or begin with a dash.
+table Word | typed: Str {
+  tag      | "17"
+  spaced   | "UK 9"
+  length   | "4d"
+  command  | "treat"
+  negative | "-3"
+}
+
+// `is_joined` types it as --name=value. Options are typed in order of `place`.
+data Placing { place: u8, is_joined: Bool, words_after: List<Word> }
+
+fn quoted(words: [Word]) -> Text { words.map(word => "'{word.typed}'").join(" ") }
+
+test "treat records just the cows before its options, and refuses any later word" (
+  first: Word,
+  others: List<Word>,
+  placings: [Placing; 5],
+  has_later_words: Bool,
+) with scenarios {
+  options = [
+    "--medicine m",
+    "--given 2020-03-01T08:00",
+    "--withhold 4d",
+    "--note 17",
+    "--despite-clock",
+  ]
+  named = [first] + others
+  var command = "treat {quoted(named)}", later = List<Word>()
+  for index in List.filled_by(5, i => i).sorted_by(i => placings[i].place) {
+    Placing { is_joined, words_after, .. } = placings[index]
+    command += " " + options[index].replace(" ", if is_joined { "=" } else { " " })
+    if not has_later_words { continue }
+    command += " " + quoted(words_after)
+    later.extend(words_after)
+  }
+
+  with_store(() => {
+    if later.first() is some(word) {
+      expect usage_message(command).contains("\"{word.typed}\"")
+    } else {
+      _ = output(command)
+      tags = Set.of(named.map(word => word.typed.upper_ascii())).keys()
+      expect rows("list") == List.filled_by(
+        tags.size,
+        i => "{i + 1} {tags[i]} m 03-01T08:00 96h 03-01T08:00 to 03-05T08:00",
+      )
+    }
+  })
+}
+
+// Every way to name a cow, with TAG in her place.
+const namings: List<Text> = [
+  "treat 9 TAG --medicine m --given 2020-03-01T08:00 --withhold 4d",
+  "amend 1 --cow TAG",
+  "list --cow TAG",
+  "history --cow TAG",
+  "collect 2020-03-02T06:00 --out TAG",
+  "collect 2020-03-02T06:00 --in TAG",
+]
+
+test "wherever a cow is named, her tag may have a space but no comma" with scenarios {
+  naming = each(namings)
+  with_records(() => {
+    for comma in [",", "，", "、", "،"] {
+      for tag in ["17{comma}42", "17{comma} 42", "17{comma}", "{comma}42", "{comma}"] {
+        expect usage_message(naming.replace("TAG", "'{tag}'")).contains("comma")
+      }
+    }
+
+    _ = output(naming.replace("TAG", "'17 42'"))
+  })
+}
+
 test "four days are 96 hours, even when the clocks change" with scenarios {
   with_store(() => {
     command = "treat 17 --medicine penicillin --given 2020-03-27T08:00 --withhold 4d"
