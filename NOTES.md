@@ -25,6 +25,7 @@ None.
 13. Either all the treatments that `relabel` selects end up with the new length, or nothing changes,
     even if the program is killed.
 14. A treatment that `relabel` doesn't select never changes.
+15. A command that's refused records nothing.
 
 ## Other rules
 - `--known then` means the collection itself: it counts what was recorded up to and including that
@@ -63,6 +64,11 @@ None.
 - A tag with a character that can't be seen, such as a byte-order mark or a no-break space inside it,
   is refused. If an old store has one, `withheld` and `list` still show her, but `--cow` doesn't find
   her until `amend --cow` has mended the tag.
+- The commas of other scripts (， 、 ،) count as commas in a tag. An old store's tag with a comma is
+  shown and mended like one with a character that can't be seen. A collection that has her on record
+  as kept out keeps that tag, since `--in` can't name it.
+- `--` doesn't let `treat` take a cow after its options. To treat a cow whose tag looks like an
+  option, put a space before it, as in `' -X'`.
 - `history --cow` shows every version of each treatment that was ever hers.
 - Two ways of writing one moment are one collection, and naming a time or a cow twice is the same as
   naming it once.

@@ -43,6 +43,10 @@ herd farm history --cow 17
 Every command that records something is one commit, and takes `--note` and `--despite-clock`. A TIME
 is local unless it ends with `Z` or an offset, and a LENGTH is written as `96h`, `4d` or `4d12h`.
 
+**`treat`'s cows come before its options,** with spaces between them. Any later word that's neither an
+option nor its value is refused, so write `4d12h` and `'Pen Strep'`. A tag may have spaces inside it,
+as in `'UK 9'`, but no command takes one with a comma.
+
 **Time on hold** stays withheld until a release takes it out, `--reset` discards it or the treatment
 is retracted. Earlier releases only kept the part of a hold that lay outside the dose's own period,
 and that's still protected. To protect the rest of such a hold, enter it again.

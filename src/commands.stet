@@ -585,7 +585,11 @@ fn read_hours(text: Str) -> Hours {
 
 fn read_cow(text: Str) -> Cow {
   notation.parse_cow(text) else fail BadArgument {
-    message: "a cow's tag can't be blank or have control or invisible characters",
+    message: if notation.has_comma(text) {
+      "a cow's tag can't have a comma. Name each cow separately"
+    } else {
+      "a cow's tag can't be blank or have control or invisible characters"
+    },
   }
 }
 

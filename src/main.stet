@@ -78,11 +78,25 @@ const usage_error: u8 = 2
 const storage_error: u8 = 3
 const closed_pipe: u8 = 141
 
+// cli takes an operand from anywhere, so the 12h of `--withhold 4d 12h` would be one of the cows.
+fn check_cows_come_first(cows: [Text]) {
+  words = Env.args()[2..]  // These follow the store and the command.
+  first_option = words.find_where(word => word.starts_with("--")) else panic("treat needs options")
+  stray = cows.get(first_option) else return
+  fail BadArgument {
+    message: "\"{stray}\" isn't an option or its value, so nothing was recorded. "
+      + "Put the cows before the options, and quotes around a value that has a space",
+  }
+}
+
 fn run(options: Options) -> Text {
   farm = Farm { folder: options.folder.path(), local: zone.local(system.time_zone()) }
   match options.command {
     :init => farm.init()
-    :treat(cows, treat) => farm.treat(cows, treat)
+    :treat(cows, treat) => {
+      check_cows_come_first(cows)
+      farm.treat(cows, treat)
+    }
     :release(number, release) => farm.release(number, release)
     :hold(number, hold) => farm.hold(number, hold)
     :amend(number, amend) => farm.amend(number, amend)

@@ -54,12 +54,15 @@ fn count_of_hours(text: Str) -> Hours? {
 }
 
 // "uk17" and " UK17" are the same cow. A tag with a character that can't be seen is refused, since
-// it would look like one cow's and be filed under another.
+// it would look like one cow's and be filed under another. So is "17,42", which looks like two.
 pub fn parse_cow(text: Str) -> Cow? {
-  if text.chars.any(char => char.is_unsafe_to_print()) { return none }
+  if has_comma(text) or text.chars.any(char => char.is_unsafe_to_print()) { return none }
   tag = unicode.upper(unicode.name_key(text))
   if tag.chars.all(char => is_visible(char)) { Cow.of(tag) } else { none }
 }
+
+// The others are what Chinese, Japanese and Arabic keyboards type for a comma.
+pub fn has_comma(text: Str) -> Bool { text.chars.any(char => char is ',' | '，' | '、' | '،') }
 
 // Of the spaces, only the plain one counts.
 fn is_visible(char: Char) -> Bool {
