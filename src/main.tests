@@ -978,6 +978,33 @@ test "a relabel matches the whole name, in any case and script" with scenarios {
   })
 }
 
+test "a relabel finds pasted names that look the same, and each keeps its spelling" with scenarios {
+  names = ["Pen Strep", "Pen\u{a0}Strep", "\u{feff}Pen Strep", "Pen Strep\u{200e}"]
+  with_store(() => {
+    for index, name in names {
+      _ = output("treat {index + 1} --medicine '{name}' --given 2020-03-01T08:00 --withhold 2d")
+    }
+
+    _ = output("relabel --medicine 'Pen Strep' --withhold 4d")
+    expect cows("03-04T06:00") == ["1", "2", "3", "4"]
+    log = read_file_bytes("farm/herd.log")
+    for index, name in names {
+      _ = output("treat {index + 1} --medicine '{name}' --given 2020-03-01T08:00 --withhold 4d")
+    }
+
+    expect read_file_bytes("farm/herd.log") == log
+  })
+}
+
+test "a medicine with nothing visible is blank" with scenarios {
+  command =
+    each("treat 4 --given 2020-03-01T08:00 --withhold 4d", "amend 1", "relabel --withhold 4d")
+  name = each("\u{feff}", "\u{2800}", "\u{200b} \u{200e}\t\u{a0}", "\u{7f}")
+  with_records(() => {
+    expect usage_message("{command} --medicine '{name}'") == "herd: --medicine can't be blank\n"
+  })
+}
+
 test "a relabel clears no time on hold, and no other treatment's period" with scenarios {
   with_store(() => {
     _ = output("treat 17 9 4 {penicillin}")
