@@ -50,7 +50,8 @@ pub fn Step.command(self) -> Text {
     }
     :retract(n) => "retract {n}"
     :relabel(medicine, length, start) => {
-      command = "relabel --medicine {medicine.name.upper_ascii()} --withhold {length}h"
+      pasted = "\u{feff}{medicine.name.upper_ascii()}\u{2800}"  // It reads the same.
+      command = "relabel --medicine {pasted} --withhold {length}h"
       if start is some(hour) { "{command} --from {typed(hour)}" } else { command }
     }
   }
