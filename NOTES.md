@@ -26,6 +26,7 @@ None.
     even if the program is killed.
 14. A treatment that `relabel` doesn't select never changes.
 15. A command that's refused records nothing.
+16. Blanks and unseen characters in a name never make `relabel` miss a treatment.
 
 ## Other rules
 - `--known then` means the collection itself: it counts what was recorded up to and including that
@@ -34,6 +35,12 @@ None.
   the old one.
 - `relabel` selects by each treatment's medicine and time as they stand now, after any amendments.
   An accented letter matches whether it was typed as one character or two.
+- In a medicine's name, line breaks are blanks, and so are the Hangul fillers that leave a gap. Other
+  control characters take no room. Nor does a zero-width space, so it doesn't part two words.
+- Only `relabel` matches names that look the same. For `treat` and for a settlement, another spelling
+  is another medicine.
+- If an old store has a medicine with nothing visible, `relabel` can't name it until
+  `amend --medicine` has mended it.
 - `relabel` has no `--reset`. To discard a treatment's holds, use `amend --reset`.
 - A treatment that `relabel` leaves alone, as it already has that length, keeps its releases too.
 - If `relabel` would make any period end too late, that's a bad argument, and nothing is recorded. It

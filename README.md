@@ -51,11 +51,17 @@ as in `'UK 9'`, but no command takes one with a comma.
 is retracted. Earlier releases only kept the part of a hold that lay outside the dose's own period,
 and that's still protected. To protect the rest of such a hold, enter it again.
 
-**`relabel` mends a misread label.** It matches the whole name, ignoring case and spaces at its ends,
-and prints every treatment that it selects. One that already has the length is left alone. Each of
-the others is `amended` in the history, and then withholds for all of the new length, **even a part
-that had been released.** Its time on hold stays withheld too, so its period may run past the new
-length. Treatments that are entered later have whatever length they're given.
+**`relabel` mends a misread label.** It prints every treatment that it selects. One that already has
+the length is left alone. Each of the others is `amended` in the history, and then withholds for all
+of the new length, **even a part that had been released.** Its time on hold stays withheld too, so its
+period may run past the new length. Treatments that are entered later have whatever length they're
+given.
+
+It matches the whole name, ignoring case and characters that take no room, such as a byte-order mark.
+Any run of blanks, such as tabs and no-break spaces, counts as one space, or as none at either end.
+Each treatment keeps its own spelling. **Other spellings are other medicines:** `Pen Strep` doesn't
+match `Pen-Strep`, `PenStrep`, `Pén Strep`, or a name with a look-alike letter from another alphabet.
+So look in `list` for those, and relabel each. No command takes a `--medicine` with nothing visible.
 
 **After `amend --cow`,** enter the first cow's dose again if she had one too. A dose that matches one
 on record is that treatment, so hers was never recorded apart from the one that has moved.
@@ -167,8 +173,8 @@ bad arguments, the clock and trouble with the store.
 - A retracted treatment withholds nothing and keeps its facts, and no correction restores it.
 - Correcting one treatment changes no other, and never clears a cow that another withholds.
 - `relabel` selects the treatments with that name, apart from any retracted or given before `--from`.
-  It's refused exactly when there are none. Which spellings count as one name is only tested, and
-  **two names that look the same may not match** (bug 1 in REVIEWS.md).
+  It's refused exactly when there are none. Which spellings count as one name is only tested, with
+  every blank and unseen character.
 - It plans to amend each of those that has another length, and nothing else. The amendments are one
   change, and are all known from the same moment.
 - A relabeled treatment keeps its other facts and its holds. It withholds for its new length and its

@@ -1,12 +1,12 @@
 // Turns a request into the change to commit. A request that's already met needs none, so a command
 // whose outcome was lost can simply be run again.
-import unicode
 import ./collection {
   Collection, Collections, Event, Occasion, Settlement, Update, was_cancelled, was_collected,
   was_kept_out,
 }
 import ./doubt { Doubt }
 import ./herd { Action, Change, Entry, Herd, Number, are_in_order, fits }
+import ./spelling
 import ./treatment { Correction, Cow, Dose, Hours, Treatment }
 
 spec fn is_in_full(treatment: Treatment, dose: Dose) -> Bool {
@@ -108,12 +108,12 @@ table action_of(correction: Correction) -> Action {
 }
 
 // One medicine's treatments that aren't retracted. With `start`, only those given from then on.
-pub data Selection { medicine: Text, start: Moment? }
+pub data Selection { medicine: spelling.Key, start: Moment? }
 
 pub fn Selection.has(self, treatment: Treatment) -> Bool {
   not treatment.is_retracted
     and not (@start is some(start) and treatment.dose.given < start)
-    and unicode.name_key(treatment.dose.medicine) == unicode.name_key(@medicine)
+    and spelling.key(treatment.dose.medicine) == @medicine
 }
 
 pub data NoneSelected {}
@@ -121,7 +121,7 @@ pub data NoneSelected {}
 spec fn is_selected(herd: Herd, number: Number, selection: Selection) -> Bool {
   herd.treatment(number, herd.last_recorded) is some(current)
     and not current.is_retracted
-    and unicode.name_key(current.dose.medicine) == unicode.name_key(selection.medicine)
+    and spelling.key(current.dose.medicine) == selection.medicine
     and if selection.start is some(start) { start <= current.dose.given }
 }
 

@@ -4,7 +4,7 @@ import unicode
 // Whether a relabel of the typed name changes a treatment that was recorded with the other.
 fn is_relabeled_by(recorded: Str, typed: Str) -> Bool {
   dose = Dose { cow: "17", medicine: recorded, given: Moment.epoch(), hours: 48 }
-  Selection { medicine: typed, start: none }.has(Treatment.new(dose))
+  Selection { medicine: spelling.key(typed), start: none }.has(Treatment.new(dose))
 }
 
 // The letters that a reader sees. Each has several ways to be typed.

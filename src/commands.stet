@@ -10,6 +10,7 @@ import ./herd { Change, Entry, Herd, Number }
 import ./notation { format_time }
 import ./period { Span }
 import ./report
+import ./spelling
 import ./store
 import ./treatment { Amendment, Correction, Cow, Dose, Hours }
 
@@ -169,7 +170,7 @@ pub Relabel is cli.Cli {
 
 pub fn Farm.relabel(self, options: Relabel) -> Text {
   selection = changes.Selection {
-    medicine: read_medicine(options.medicine),
+    medicine: spelling.key(read_medicine(options.medicine)),
     start: options.start.map(text => @read_time("--from", text)),
   }
 
@@ -600,7 +601,6 @@ fn read_chosen_cow(option: Text?) -> Cow? {
 }
 
 fn read_medicine(text: Str) -> Text {
-  name = unicode.trim(text)
-  if name.is_empty() { fail BadArgument { message: "--medicine can't be blank" } }
-  name
+  if spelling.is_blank(text) { fail BadArgument { message: "--medicine can't be blank" } }
+  unicode.trim(text)
 }
