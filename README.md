@@ -125,15 +125,26 @@ protects either, even if it records nothing. After that, releases from before se
 store. Once it has a collection, nor can any release from before collections, and the same goes for
 a `relabel`.
 
-Back up a store while no command is writing to it, as `flock -s farm cp -r farm backup` does, and
-restore both files together. A backup that was copied without the lock may be refused.
-
 There's no index on disk. Each command checks the whole log, and indexes its versions by treatment in
 memory. With 200,000 treatments (a 13 MB log), `withheld` or a correction takes about 0.1 s and 85 MB.
 With 20 years of daily collections too, each command takes under a second and 300 MB. If nearly every
 treatment is in doubt, listing or settling all 800,000 doubts takes up to 1.5 s and 500 MB.
 Relabeling all 200,000 takes 0.5 to 1 s and 180 to 400 MB, however many doubts it opens. It adds as
 many versions to the log, so later commands have more to read.
+
+## Backups
+Back up a store while no command is writing to it. A backup that was copied without the lock may be
+refused.
+```sh
+# Back up
+flock -s farm cp -r farm backup
+```
+
+Restore both files together.
+```sh
+# Restore
+cp backup/herd.log backup/herd.head farm
+```
 
 ## What's proved
 These hold for any records and times. They say nothing of a run that panics, is killed or runs out of
