@@ -133,18 +133,34 @@ Relabeling all 200,000 takes 0.5 to 1 s and 180 to 400 MB, however many doubts i
 many versions to the log, so later commands have more to read.
 
 ## Backups
-Back up a store while no command is writing to it. A backup that was copied without the lock may be
-refused.
+Run these from the folder that holds `farm`. The first saves the store as `backup.tar`, and is safe to
+repeat, even while other commands are running. It only replaces the last backup once the new one is
+whole and on the disk, and it fails if the store is missing or damaged. Then copy `backup.tar` to
+another disk, under a new name.
 ```sh
 # Back up
-flock -s farm cp -r farm backup
+herd farm list > /dev/null && flock farm/ sh -ec '
+  tar -cf backup.new -C farm .
+  sync backup.new
+  mv backup.new backup.tar
+  sync .
+'
 ```
 
-Restore both files together.
+**Restoring discards all that was recorded since the backup,** so first copy `farm` somewhere if you
+may want it. If a restore is interrupted, run it again.
 ```sh
 # Restore
-cp backup/herd.log backup/herd.head farm
+tar -tf backup.tar > /dev/null && mkdir -p farm && flock farm/ sh -ec '
+  rm -f farm/herd.head farm/herd.log
+  tar -xf backup.tar -C farm
+  sync farm/* farm
+'
 ```
+
+If you copy a store in some other way, keep its two files together. A copy that was made without the
+lock may be refused. A `backup` folder from `cp -r farm backup` has only the first backup at its top,
+and the latest in `backup/farm`.
 
 ## What's proved
 These hold for any records and times. They say nothing of a run that panics, is killed or runs out of
@@ -238,6 +254,8 @@ protect just that part of such a hold, and a shorter length can clear the rest w
   that records nothing.
 - That damage to the head, or to the part of the log that it commits, changes a checksum, and that
   every command then exits with 3. The checksums are checked on every run.
+- The commands to back up and restore, which a script runs as they're printed above. It stops them at
+  each step, but doesn't cut the power.
 - That old stores stay readable. The tests open those in src/first_release and src/sealed_release,
   which must never be written afresh.
 - That a hold records nothing when earlier holds cover all of it, and nor does a release outside the
