@@ -1261,6 +1261,31 @@ fn saved_head() -> List<u8> {
   read_file_bytes("farm/herd.head") else panic("there's a head")
 }
 
+fn saved_log() -> List<u8> { read_file_bytes("farm/herd.log") else panic("there's a log") }
+
+test "an old head with a changed byte in the log doesn't hide or erase treatments" with scenarios {
+  with_store(() => {
+    _ = output("treat 1 {penicillin}")
+    head = saved_head()
+    for cow in 2..=4 { _ = output("treat {cow} {penicillin}") }
+    var log = saved_log()
+    log[128] ^= 1
+    write_file("farm/herd.log", log)
+    check_refused(head)
+  })
+}
+
+test "an old head with a log that lost its last byte doesn't hide or erase a treatment"
+    with scenarios {
+  with_records(() => {
+    head = saved_head()
+    _ = output("treat 4 {penicillin}")
+    log = saved_log()
+    write_file("farm/herd.log", log[..log.size - 1])
+    check_refused(head)
+  })
+}
+
 test "no head from before a confirmed change is accepted" (steps: Steps) with scenarios {
   set_time_limit(120s)
   with_store(() => {
