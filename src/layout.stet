@@ -143,6 +143,18 @@ pub spec fn has_more_than(log: [u8], count: Int) -> Bool {
   any head: Head, records: List<[u8]> { head.commits(log, records) and records.size > count }
 }
 
+spec fn differ_in_one_at_most(a: [u8], b: [u8]) -> Bool {
+  a.size == b.size and every i in 0..a.size {
+    every j in 0..i { a[i] == b[i] or a[j] == b[j] }
+  }
+}
+
+// Whether `found` is `written`, but for at most one byte that was changed, or lost from the end.
+pub spec fn is_nearly(found: [u8], written: [u8]) -> Bool {
+  differ_in_one_at_most(found, written)
+    or (found.size == written.size - 1 and found.is_prefix_of(written))
+}
+
 // Whether two whole records follow those that the head commits. No kill leaves that many, since a
 // commit first cuts off whatever is unfinished. So a later head was saved, and has been lost.
 pub fn Head.is_outdated(self, log: [u8]) -> Bool {

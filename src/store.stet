@@ -246,6 +246,16 @@ fn replay(head: Head, log: [u8]) -> Stored {
     }
   }
 
+  // A confirmed commit is two records, with its seal. A head that lacks it is refused, even if any
+  // one byte of the log has been damaged too.
+  claim every written: List<u8>, records: List<[u8]> {
+    if head.commits(written, records)
+        and layout.has_more_than(written, records.size + 1)
+        and layout.is_nearly(log, written) {
+      fails
+    }
+  }
+
   found = head.records(log) catch e { fail StoreError.bad_log(e.offset) }
   if head.is_outdated(log) { fail StoreError.old_head(head.size) }
 

@@ -75,6 +75,43 @@ test "damage to the last commit or its seal is reported, and isn't written over"
   expect io.read("farm/herd.log") == log
 }
 
+// Every head that the log has had, from before it had any record.
+fn heads_of(log: [u8]) -> List<Head> {
+  var heads: List<Head> = [Head {}], end = 0
+  while log.le64(end) is some(size) {
+    end += 8 + Int(size) + 4
+    heads.push(Head { size: end, checksum: log.le32(end - 4) else panic("the log is whole") })
+  }
+
+  heads
+}
+
+const first_log: [u8] = embed "first_release/herd.log"
+const sealed_log: [u8] = embed "sealed_release/herd.log"
+
+test "no damaged byte in a real log gets an answer from a head that lacks a confirmed change" {
+  set_time_limit(120s)
+  create_with_two_cows()
+  log: List<u8> = each(io.read("farm/herd.log"), copy first_log, copy sealed_log)
+  heads = heads_of(log)
+
+  // The last but one lacks only a seal, or an earlier release's last commit.
+  for head in heads[..heads.size - 2] {
+    expect replay(head, log[..log.size - 1]) fails StoreError.old_head(_)
+    for at in 0..log.size {
+      for byte in [log[at] ^ 1, log[at] ^ 0x80, log[at] +% 12, 0, 0xff] {
+        var damaged = copy log
+        damaged[at] = byte
+        if at < head.size and byte != log[at] {
+          expect replay(head, damaged) fails StoreError.bad_log(_)
+        } else {
+          expect replay(head, damaged) fails StoreError.old_head(_)
+        }
+      }
+    }
+  }
+}
+
 test "a lost log is reported" {
   create_with_two_cows()
   io.remove("farm/herd.log")
