@@ -18,7 +18,8 @@ None.
 9. Time that I've put on hold is cleared only by a release, a reset or a retraction. `relabel` is none
    of those.
 10. A record that was confirmed is never silently ignored or erased while the log still has it.
-    README.md gives the one exception, for the last commit by an earlier release.
+    README.md gives the two exceptions, which both take an old head: the last commit by an earlier
+    release, and damage to more than one byte.
 11. If my records now withhold a cow at a recorded collection, and she wasn't kept out, `doubts` lists
     it until I settle that very doubt or cancel the collection. It lists nothing else as open.
 12. No treatment or correction changes which cows were kept out of a recorded collection.
@@ -27,6 +28,7 @@ None.
 14. A treatment that `relabel` doesn't select never changes.
 15. A command that's refused records nothing.
 16. Blanks and unseen characters in a name never make `relabel` miss a treatment.
+17. One damaged byte never silently loses a confirmed record, even under an old head.
 
 ## Other rules
 - `--known then` means the collection itself: it counts what was recorded up to and including that

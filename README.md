@@ -116,7 +116,11 @@ src/layout.stet describes the bytes.
 
 Before a change is confirmed, a *seal* is committed after it, which is an empty record. That's how a
 head from before a confirmed change is told from a command that was killed.
-**A store with such a head is refused as damaged** (exit 3), and no command writes to it.
+**A store with such a head is refused as damaged** (exit 3), and no command writes to it. That's so
+even if any one byte of the log has changed too, or it has lost its last byte. **Heavier damage under
+an old head may look just like a kill or a power cut,** as when two bytes are lost or a block is
+zeroed. The commits after that head are then ignored, and the next change erases them. So never
+restore a head without its log.
 
 Earlier releases wrote no seals, so **the last commit that one of them made isn't protected.** With
 the head from just before it, it looks unfinished, and is ignored and then cut off. So is a commit
@@ -229,13 +233,13 @@ protect just that part of such a hold, and a shorter length can clear the rest w
   time, with the same limit as above if the clock is set back.
 
 **The files**
-- The bytes that a commit writes read back as the earlier commits and then that one, whatever an
-  unfinished commit leaves after them. The records in memory are just the versions, and the changes
-  to collections, that those commits record.
+- The bytes that a commit writes read back as the earlier commits and then that one, unless the bytes
+  after them have a second record, whole but for at most one byte, with a checksum that fits. The
+  records in memory are just the versions, and the changes to collections, that those commits record.
 - No change succeeds unless the log ends with a seal.
 - If the head is old and the log is undamaged, reading the log finds every sealed commit, or fails.
-  That each command reads the file to its end is only tested. **If the log is damaged too, past where
-  the old head ends, confirmed commits can be ignored and then erased** (bug 2 in REVIEWS.md).
+  With a head from before a sealed commit, it fails even if any one byte of the log has changed, or
+  the last is lost. That each command reads the file to its end is only tested.
 - There's no answer and no commit unless the head is sound, and the log has all that the head commits
   with the right checksums. `init` only writes where it found neither file.
 - A commit cuts off only bytes that the head doesn't count, and saves the head only after it has
@@ -247,6 +251,8 @@ protect just that part of such a hold, and a shorter length can clear the rest w
   script kills the real program. Both check the history and earlier answers as well as today's list.
   Another script does the same to `collect` and `settle`, and checks their history and the doubts. A
   third kills `relabel`, and checks that each one changed all of its treatments or none.
+- That what a kill or a power cut leaves isn't taken for a second record, and so still opens. That
+  rests on checksums, so it could be refused by a very rare coincidence.
 - That an old head is still refused after those faults, and that the store is then left as it is.
 - That commands which run at once lose nothing, and that an answer about the past stands while a
   commit is on its way. The proofs don't cover the lock, or a clock that's set back.

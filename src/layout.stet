@@ -6,6 +6,7 @@
 // A checksum in the log continues from the one before it, so records can't be dropped, swapped or
 // taken from another store without it showing. A record is a commit, or is empty (see store.stet).
 import crc
+import ./damage
 
 const signature: Str = "herd store 1\n"
 
@@ -143,46 +144,90 @@ pub spec fn has_more_than(log: [u8], count: Int) -> Bool {
   any head: Head, records: List<[u8]> { head.commits(log, records) and records.size > count }
 }
 
-spec fn differ_in_one_at_most(a: [u8], b: [u8]) -> Bool {
-  a.size == b.size and every i in 0..a.size {
-    every j in 0..i { a[i] == b[i] or a[j] == b[j] }
+// Whether the log has a second record after the head, whole but for at most one byte, whose
+// checksum continues from the bytes before it.
+pub spec fn Head.has_second_after(self, log: [u8]) -> Bool {
+  any next: Head, record: List<u8> {
+    @may_lead_to(log, next) and next.is_nearly_before(log, record)
   }
 }
 
-// Whether `found` is `written`, but for at most one byte that was changed, or lost from the end.
-pub spec fn is_nearly(found: [u8], written: [u8]) -> Bool {
-  differ_in_one_at_most(found, written)
-    or (found.size == written.size - 1 and found.is_prefix_of(written))
+spec fn Head.may_lead_to(self, log: [u8], next: Head) -> Bool {
+  end = next.size - 4
+  @size + 8 <= end
+    and next.size <= log.size
+    and (log[end..next.size] == bytes_32(next.checksum)
+      or next.checksum == crc.crc32c_of(@checksum, log[@size..end]))
 }
 
-// Whether two whole records follow those that the head commits. No kill leaves that many, since a
-// commit first cuts off whatever is unfinished. So a later head was saved, and has been lost.
+spec fn Head.is_nearly_before(self, log: [u8], record: [u8]) -> Bool {
+  @size <= log.size
+    and damage.is_nearly(
+      log[@size..min(@size + 12 + record.size, log.size)],
+      framed(@checksum, record),
+    )
+}
+
+// Whether a second record follows the first that the head doesn't commit, even if one byte of
+// either has been damaged. No kill leaves two, since a commit first cuts off whatever is
+// unfinished. So a later head was saved, and has been lost.
+//
+// A power cut can undo that cut, and leave other bytes after one whole record. So those bytes only
+// count as a second record if its checksum bears that out.
 pub fn Head.is_outdated(self, log: [u8]) -> Bool {
-  claim every records: List<[u8]> {
-    if @commits(log, records) { result == has_more_than(log, records.size + 1) }
-  }
-
-  // If a later head commits two more records, these reads find them.
-  prove every records: List<[u8]>, latest: Head, later: List<[u8]> {
-    if @commits(log, records) and latest.commits(log, later) and later.size > records.size + 1 {
-      @is_before_two(log, later[records.size], later[records.size + 1])
+  claim every written: List<u8>, records: List<[u8]> {
+    if @commits(written, records)
+        and has_more_than(written, records.size + 1)
+        and damage.is_nearly(log, written) {
+      result
     }
-  } by {
-    two_are_there(self, latest, log, records, later)
   }
 
-  (first, next) = @next_record(log) else return false
-  (second, last) = next.next_record(log) else return false
+  claim if result { @has_second_after(log) }
 
-  // And two that are found are committed by `last`.
-  prove every records: List<[u8]> {
-    if @commits(log, records) { has_more_than(log, records.size + 1) }
-  } by {
-    prove next.commits(log, records + [first])
-    prove last.commits(log, records + [first] + [second])
+  @possible_next(log).any(next => next.next_record(log) is not none)
+    or (@next_record(log) is some((_, next)) and next.is_before_damaged(log))
+}
+
+// The sizes that the next record may have had, if a byte of the log has been changed or lost.
+fn Head.possible_sizes(self, log: [u8]) -> List<Size> {
+  stated = log.le64(@size) else return []
+  damage.numbers_near(stated)
+    .filter_map(number => Size.of(number))
+    .filter(size => @size + 12 + size <= log.size + 1)
+}
+
+// The heads that may have committed the next record, if one of its bytes has been changed.
+fn Head.possible_next(self, log: [u8]) -> List<Head> {
+  var heads = List<Head>()
+  for size in @possible_sizes(log) {
+    end = @size + 8 + size
+    checksum = log.le32(end) else continue
+    heads.push(Head { size: end + 4, checksum })
+    if log.le64(@size) == u64(size) {
+      heads.push(Head { size: end + 4, checksum: crc.crc32c(@checksum, log[@size..end]) })
+    }
   }
 
-  true
+  heads
+}
+
+// Whether a record comes next, but for at most one byte.
+fn Head.is_before_damaged(self, log: [u8]) -> Bool {
+  for size in @possible_sizes(log) {
+    end = @size + 8 + size
+    (frame, next) = @frame(log[@size + 8..end])
+    if damage.could_be(log[@size..min(end + 4, log.size)], frame) { return true }
+
+    // If the size and the checksum are both right, the byte is in the record itself.
+    if log.le64(@size) == u64(size)
+        and log.le32(end) is some(checksum)
+        and damage.one_byte_explains(checksum ^ next.checksum, size) {
+      return true
+    }
+  }
+
+  false
 }
 
 spec fn Head.is_before_two(self, log: [u8], first: [u8], second: [u8]) -> Bool {

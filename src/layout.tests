@@ -31,7 +31,8 @@ test "a head is outdated once two whole records follow it" (first: List<u8>, sec
   (frame, next) = head.frame(first)
   longer = log + frame + next.frame(second).0
   expect head.is_outdated(longer) and Head {}.is_outdated(longer)
-  for end in log.size..longer.size { expect not head.is_outdated(longer[..end]) }
+  for end in log.size..longer.size - 1 { expect not head.is_outdated(longer[..end]) }
+  expect head.is_outdated(longer[..longer.size - 1])
 
   // A power cut can leave one unfinished commit's bytes after another's.
   expect not head.is_outdated(log + frame + head.frame(second).0)

@@ -7,9 +7,11 @@
 //
 // A commit whose head was replaced by the one before would look just like one that never finished.
 // So before anything is confirmed, a seal is committed after it in the same way. Any head from
-// before the commit is then followed by two whole records, which no kill can leave.
+// before the commit is then followed by two records, which no kill can leave. They're recognized
+// even if one of their bytes is damaged.
 import bytes
 import io
+import ./damage
 import ./herd { Change, Commit, Herd, is_sound }
 import ./layout { Head, head_bytes }
 
@@ -229,7 +231,7 @@ spec fn is_read_from(stored: Stored, log: [u8]) -> Bool {
 fn replay(head: Head, log: [u8]) -> Stored {
   // The log reads back as what was committed, whatever an unfinished commit left after it.
   claim every records: List<[u8]>, commits: List<Commit> {
-    if is_stored(head, log, records, commits) and not layout.has_more_than(log, records.size + 1) {
+    if is_stored(head, log, records, commits) and not head.has_second_after(log) {
       succeeds and result.herd.commits == commits
     }
   }
@@ -251,7 +253,7 @@ fn replay(head: Head, log: [u8]) -> Stored {
   claim every written: List<u8>, records: List<[u8]> {
     if head.commits(written, records)
         and layout.has_more_than(written, records.size + 1)
-        and layout.is_nearly(log, written) {
+        and damage.is_nearly(log, written) {
       fails
     }
   }
