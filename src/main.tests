@@ -106,6 +106,13 @@ fn usage_message(command: Str) -> Text {
   outcome.stderr
 }
 
+test "a tag with a blank Braille character doesn't become another cow" with scenarios {
+  naming = each(namings)
+  with_records(() => {
+    expect usage_message(naming.replace("TAG", "42\u{2800}")).contains("invisible")
+  })
+}
+
 test "two tags with a comma between them don't become one cow" with scenarios {
   with_store(() => {
     expect usage_message("treat 17,42 {penicillin}").contains("comma")
