@@ -1,4 +1,5 @@
 import time
+import ./spelling
 
 fn berlin() -> Zone {
   zone.parse_posix("CET-1CEST,M3.5.0,M10.5.0/3") else panic("that's a time zone")
@@ -61,6 +62,16 @@ test "no character that can't be seen makes a cow of its own" {
       expect parse_cow(text) is none | some("17") | some("1 7")
     }
 
+    expect parse_cow("{char}") is none
+  }
+}
+
+test "whatever can't be seen in a medicine's name makes no cow of its own either" {
+  for code in 0..=0x10_ffff {
+    char = Char.of(u32(code)) else continue
+    if not spelling.is_blank("{char}") { continue }
+    for text in ["{char}17", "17{char}"] { expect parse_cow(text) is none | some("17") }
+    expect parse_cow("1{char}7") is none | some("1 7")
     expect parse_cow("{char}") is none
   }
 }
