@@ -70,9 +70,9 @@ None.
 - Rule 4 trusts the clock in one way: if it's set back, a record that isn't refused can be stamped
   before a time that was already asked about, though never before another record.
 - Tags ignore case and spaces at their ends, and are shown in capitals. 017 and 17 are different cows.
-- A tag with a character that can't be seen, such as a byte-order mark or a no-break space inside it,
-  is refused. If an old store has one, `withheld` and `list` still show her, but `--cow` doesn't find
-  her until `amend --cow` has mended the tag.
+- A tag with a character that can't be seen, such as a byte-order mark, a blank Braille character or
+  a no-break space inside it, is refused. If an old store has one, `withheld` and `list` still show
+  her, but `--cow` can't name her until `amend --cow` has mended the tag.
 - The commas of other scripts (， 、 ،) count as commas in a tag. An old store's tag with a comma is
   shown and mended like one with a character that can't be seen. A collection that has her on record
   as kept out keeps that tag, since `--in` can't name it.

@@ -1,6 +1,7 @@
 // Times, lengths and cows as the farmer types and reads them.
 import unicode
 import zone { Zone }
+import ./spelling
 import ./treatment { Cow, Hours }
 
 // 0001-01-02 and 9999-12-30. Between these, a time has a four-digit year in every zone.
@@ -64,7 +65,7 @@ pub fn parse_cow(text: Str) -> Cow? {
 // The others are what Chinese, Japanese and Arabic keyboards type for a comma.
 pub fn has_comma(text: Str) -> Bool { text.chars.any(char => char is ',' | '，' | '、' | '،') }
 
-// Of the spaces, only the plain one counts.
+// Of the blanks, only the plain space counts.
 fn is_visible(char: Char) -> Bool {
-  unicode.is_printable(char) and not unicode.is_default_ignorable(char)
+  char == ' ' or (unicode.is_printable(char) and spelling.look_of(char) is :seen)
 }

@@ -1,5 +1,4 @@
 import time
-import ./spelling
 
 fn berlin() -> Zone {
   zone.parse_posix("CET-1CEST,M3.5.0,M10.5.0/3") else panic("that's a time zone")
