@@ -262,8 +262,8 @@ protect just that part of such a hold, and a shorter length can clear the rest w
   every command then exits with 3. The checksums are checked on every run.
 - The commands to back up and restore, which a script runs as they're printed above. It stops them at
   each step, but doesn't cut the power.
-- That old stores stay readable. The tests open those in src/first_release and src/sealed_release,
-  which must never be written afresh.
+- That old stores stay readable. The tests open those in src/first_release, src/sealed_release and
+  src/relabel_release, which must never be written afresh.
 - That a hold records nothing when earlier holds cover all of it, and nor does a release outside the
   period.
 - Reading arguments, times and tags, turning them into a dose, a correction or a selection, refusing a

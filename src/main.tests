@@ -588,6 +588,42 @@ test "an older store takes collections, and its other answers stay as they were"
   })
 }
 
+// The first release with relabel wrote these. They have two tags and a medicine that are now
+// refused, and a relabel that missed a pasted name. Never write them afresh.
+const relabel_log: [u8] = embed "relabel_release/herd.log"
+const relabel_head: [u8] = embed "relabel_release/herd.head"
+
+test "an older store's odd names are shown and can be mended, and its relabel stays as it was"
+    with scenarios {
+  scenarios.run(main, autostart: false, () => {
+    write_file("farm/herd.log", relabel_log)
+    write_file("farm/herd.head", relabel_head)
+    move_clock(24h)
+    listed = rows("list")
+    expect listed == [
+      "1 17,42 Pen Strep 03-01T08:00 96h 03-01T08:00 to 03-05T08:00",
+      "2 9\u{2800} Pen\u{a0}Strep 03-01T08:00 48h 03-01T08:00 to 03-03T08:00",
+      "3 5 \u{200b} 03-01T08:00 48h 03-01T08:00 to 03-03T08:00",
+    ]
+    expect cows("03-02T06:00") == ["5", "9\u{2800}", "17,42"]
+    expect rows("collections") == ["03-02T06:00 17,42 2 0"]
+
+    before = time.format(Clock.now())
+    for command in [
+      "amend 1 --cow 17",
+      "amend 2 --cow 9",
+      "amend 3 --medicine 'pen strep'",
+      "relabel --medicine 'Pen Strep' --withhold 4d",
+    ] {
+      _ = warnings(command)
+    }
+
+    expect cows("03-04T06:00") == ["5", "9", "17"]
+    expect rows("list --cow 17").size == 1 and rows("list --cow 9").size == 1
+    expect rows("list --known {before}") == listed
+  })
+}
+
 test "a note can't forge a row" with scenarios {
   with_store(() => {
     _ = output("treat 17 {penicillin} --note 'one\ntwo'")
@@ -939,6 +975,32 @@ test "the misread penicillin label prints just what the owner asked for" with sc
       2          42   penicillin     2027-01-01T08:00+00:00  96h     2027-01-01T08:00+00:00 to 2027-01-05T08:00+00:00
       3          9    Penicillin     2027-01-02T08:00+00:00  96h     2027-01-02T08:00+00:00 to 2027-01-06T08:00+00:00
       4          17   penicillin LA  2027-01-02T08:00+00:00  24h     2027-01-02T08:00+00:00 to 2027-01-03T08:00+00:00
+
+      """
+  })
+}
+
+test "the mistyped tags and the pasted Pen Strep print just what the owner asked for"
+    with scenarios {
+  with_store(() => {
+    move_clock(24h * 365 * 7)
+    given = "--given 2027-01-02T08:00Z"
+    dose = "--medicine 'Pen Strep' {given} --withhold 4d"
+    expect usage_message("treat 17,42 {dose}").contains("comma")
+    expect usage_message("treat 7 {dose} 12h").contains("12h")
+    _ = usage_message("treat 42\u{2800} {dose}")
+    for command in [
+      "treat 42 --medicine \u{feff}Pen\u{a0}Strep {given} --withhold 2d",
+      "treat 'UK 9' --medicine Pen-Strep {given} --withhold 2d",
+      "relabel --medicine 'pen  strep\u{200e}' --withhold 4d",
+    ] {
+      expect output(command).starts_with("Recorded at ")
+    }
+
+    expect output("withheld 2027-01-05T06:00Z") == """
+      1 cow withheld at 2027-01-05T06:00+00:00, as known now.
+      TREATMENT  COW  MEDICINE   GIVEN                   LENGTH  WITHHELD
+      1          42   \u{feff}Pen\u{a0}Strep  2027-01-02T08:00+00:00  96h     2027-01-02T08:00+00:00 to 2027-01-06T08:00+00:00
 
       """
   })
