@@ -1,14 +1,13 @@
 // Recognizes bytes that are one fault away from what was written.
+import crc { Crc }
 
-spec fn differ_in_one_at_most(a: [u8], b: [u8]) -> Bool {
-  a.size == b.size and every i in 0..a.size {
-    every j in 0..i { a[i] == b[i] or a[j] == b[j] }
-  }
+pub spec fn differ_only_at(a: [u8], b: [u8], at: Int) -> Bool {
+  a.size == b.size and every i in 0..a.size { i == at or a[i] == b[i] }
 }
 
 // Whether `found` is `written`, but for at most one byte that was changed, or lost from the end.
 pub spec fn is_nearly(found: [u8], written: [u8]) -> Bool {
-  differ_in_one_at_most(found, written)
+  (any at: Int { differ_only_at(found, written, at) })
     or (found.size == written.size - 1 and found.is_prefix_of(written))
 }
 
@@ -20,17 +19,49 @@ pub fn could_be(found: [u8], written: [u8]) -> Bool {
   }
 
   for at, byte in found {
-    if byte != written[at] { return found[at + 1..] == written[at + 1..] }
+    invariant found[..at] == written[..at]
+
+    if byte != written[at] {
+      prove differ_only_at(found, written, at) == (found[at + 1..] == written[at + 1..])
+      return found[at + 1..] == written[at + 1..]
+    }
   }
 
+  prove differ_only_at(found, written, 0)
   true
+}
+
+pub spec fn flipped(number: u64, place: Int, flip: u8) -> u64 {
+  require 0 <= place < 8
+
+  number ^ (u64(flip) <<% (8 * place))
 }
 
 // The number itself, and each that differs from it in one byte.
 pub fn numbers_near(found: u64) -> List<u64> {
+  claim every place in 0..8 {
+    every flip: u8 { result.has(flipped(found, place, flip)) }
+  }
+
   var numbers: List<u64> = [found]
   for place in 0..8 {
-    for flip in 1..256 { numbers.push(found ^ (u64(flip) << (8 * place))) }
+    invariant numbers.has(found)
+    invariant every done in 0..place {
+      every flip: u8 { numbers.has(flipped(found, done, flip)) }
+    }
+
+    for bits in 1..256 {
+      invariant numbers.has(found)
+      invariant every done in 0..place {
+        every flip: u8 { numbers.has(flipped(found, done, flip)) }
+      }
+
+      invariant every flip: u8 {
+        if flip < bits { numbers.has(flipped(found, place, flip)) }
+      }
+
+      numbers.push(found ^ (u64(bits) << (8 * place)))
+    }
   }
 
   numbers
@@ -38,19 +69,104 @@ pub fn numbers_near(found: u64) -> List<u64> {
 
 const polynomial: u32 = 0x82f6_3b78  // CRC-32C's, with its bits reversed
 
-// Whether changing one of the last `count` bytes of some data would change its CRC-32C by these
+// How a CRC-32C changes if these bits are flipped in the first of its last `count` bytes.
+pub spec fn effect_of(flip: u8, count: Int) -> u32 {
+  Crc.shift_bits(u32(flip), polynomial, 8 * count)
+}
+
+// Whether changing one of the last `count` bytes of some data could change its CRC-32C by these
 // bits. A change to a byte is shifted through the CRC's register by that byte and each one after
 // it, so this shifts it back until it's a single byte again.
 pub fn one_byte_explains(difference: u32, count: Size) -> Bool {
+  claim result == any n: Int, flip: u8 { 1 <= n <= count and effect_of(flip, n) == difference }
+
   var register = difference
-  for _ in 0..count {
-    for _ in 0..8 { register = shift_back(register) }
-    if register < 256 { return true }
+  for done in 0..count {
+    invariant Crc.shift_bits(register, polynomial, 8 * done) == difference
+    invariant every n: Int, flip: u8 {
+      if 1 <= n <= done { effect_of(flip, n) != difference }
+    }
+
+    register = shift_back(register)
+    proof crc.shift_bits_add(register, polynomial, 8, 8 * done)
+    if register < 256 {
+      prove effect_of(u8(register), done + 1) == difference
+      return true
+    }
+
+    prove every flip: u8 { effect_of(flip, done + 1) != difference } by {
+      shifts_apart(u32(flip), register, 8 * (done + 1))
+    }
   }
 
   false
 }
 
+// Undoes one byte's shifts.
 fn shift_back(register: u32) -> u32 {
-  if register >> 31 == 0 { register << 1 } else { ((register ^ polynomial) << 1) | 1 }
+  claim Crc.shift_bits(result, polynomial, 8) == register
+
+  var earlier = register
+  for done in 0..8 {
+    invariant Crc.shift_bits(earlier, polynomial, done) == register
+
+    spec later = earlier
+    earlier = if earlier >> 31 == 0 { earlier << 1 } else { ((earlier ^ polynomial) << 1) | 1 }
+    prove Crc.shift_one_bit(earlier, polynomial) == later
+    proof crc.shift_bits_add(earlier, polynomial, 1, done)
+  }
+
+  earlier
+}
+
+proof fn shifts_apart(a: u32, b: u32, n: Int) {
+  require a != b
+  claim Crc.shift_bits(a, polynomial, n) != Crc.shift_bits(b, polynomial, n)
+
+  if n > 0 {
+    shifts_apart(a, b, n - 1)
+    one_shift_apart(Crc.shift_bits(a, polynomial, n - 1), Crc.shift_bits(b, polynomial, n - 1))
+  }
+}
+
+proof fn one_shift_apart(a: u32, b: u32) {
+  claim if a != b {
+    Crc.shift_one_bit(a, polynomial) != Crc.shift_one_bit(b, polynomial)
+  } by bits
+}
+
+pub proof fn changes_checksum(seed: u32, a: [u8], b: [u8], at: Int) {
+  require 0 <= at < a.size, differ_only_at(a, b, at)
+  claim crc.crc32c_of(seed, a) ^ crc.crc32c_of(seed, b) == effect_of(a[at] ^ b[at], a.size - at)
+
+  changes_register(~seed, a, b, at, a.size)
+}
+
+proof fn changes_register(start: u32, a: [u8], b: [u8], at: Int, n: Int) {
+  require 0 <= at < a.size, differ_only_at(a, b, at), 0 <= n <= a.size
+  claim Crc.register_after(start, polynomial, a, n) ^ Crc.register_after(start, polynomial, b, n)
+    == if n <= at { 0 } else { effect_of(a[at] ^ b[at], n - at) }
+
+  if n > 0 {
+    changes_register(start, a, b, at, n - 1)
+    x = Crc.register_after(start, polynomial, a, n - 1)
+    y = Crc.register_after(start, polynomial, b, n - 1)
+    feeds_difference(x, y, a[n - 1], b[n - 1])
+    if n <= at {
+      crc.shift_bits_zero(polynomial, 8)
+    } else {
+      crc.shift_bits_add(u32(a[at] ^ b[at]), polynomial, 8 * (n - 1 - at), 8)
+    }
+  }
+}
+
+proof fn feeds_difference(x: u32, y: u32, a: u8, b: u8) {
+  spec difference =
+    Crc.shift_bits(x ^ u32(a), polynomial, 8) ^ Crc.shift_bits(y ^ u32(b), polynomial, 8)
+  claim if a == b { difference == Crc.shift_bits(x ^ y, polynomial, 8) }
+  claim if x ^ y == 0 { difference == Crc.shift_bits(u32(a ^ b), polynomial, 8) }
+
+  crc.shift_bits_xor(x ^ u32(a), y ^ u32(b), polynomial, 8)
+  prove if a == b { (x ^ u32(a)) ^ (y ^ u32(b)) == x ^ y } by bits
+  prove if x ^ y == 0 { (x ^ u32(a)) ^ (y ^ u32(b)) == u32(a ^ b) } by bits
 }

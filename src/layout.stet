@@ -185,12 +185,38 @@ pub fn Head.is_outdated(self, log: [u8]) -> Bool {
 
   claim if result { @has_second_after(log) }
 
+  // If a later head commits two more records, the damage has spared one of them.
+  prove every written: List<u8>, records: List<[u8]>, latest: Head, later: List<[u8]> {
+    if @commits(written, records)
+        and latest.commits(written, later)
+        and later.size > records.size + 1
+        and damage.is_nearly(log, written) {
+      @is_nearly_before_two(log, later[records.size], later[records.size + 1])
+    }
+  } by {
+    two_are_there(self, latest, written, records, later)
+    one_is_spared(self, log, written, later[records.size], later[records.size + 1])
+  }
+
   @possible_next(log).any(next => next.next_record(log) is not none)
     or (@next_record(log) is some((_, next)) and next.is_before_damaged(log))
 }
 
 // The sizes that the next record may have had, if a byte of the log has been changed or lost.
 fn Head.possible_sizes(self, log: [u8]) -> List<Size> {
+  claim every size in result { @size + 12 + size <= log.size + 1 }
+  claim every record: [u8] {
+    if @is_nearly_before(log, record) { result.has(record.size) }
+  }
+
+  prove every record: [u8] {
+    if @is_nearly_before(log, record) {
+      log.le64(@size) is some(found) and is_near(found, u64(record.size))
+    }
+  } by {
+    size_is_near(self, log, record)
+  }
+
   stated = log.le64(@size) else return []
   damage.numbers_near(stated)
     .filter_map(number => Size.of(number))
@@ -199,8 +225,31 @@ fn Head.possible_sizes(self, log: [u8]) -> List<Size> {
 
 // The heads that may have committed the next record, if one of its bytes has been changed.
 fn Head.possible_next(self, log: [u8]) -> List<Head> {
+  claim every next in result { @may_lead_to(log, next) }
+  claim every record: [u8] {
+    if @is_nearly_before(log, record) and @size + 12 + record.size <= log.size {
+      result.has(@after(record))
+    }
+  }
+
   var heads = List<Head>()
-  for size in @possible_sizes(log) {
+  sizes = @possible_sizes(log)
+  for index, size in sizes {
+    invariant every next in heads { @may_lead_to(log, next) }
+    invariant every record: [u8] {
+      if @is_nearly_before(log, record)
+          and @size + 12 + record.size <= log.size
+          and sizes[..index].has(record.size) {
+        heads.has(@after(record))
+      }
+    }
+
+    prove every record: [u8] {
+      if @is_nearly_before(log, record) { @has_one_bad_part(log, record) }
+    } by {
+      one_part_is_bad(self, log, record)
+    }
+
     end = @size + 8 + size
     checksum = log.le32(end) else continue
     heads.push(Head { size: end + 4, checksum })
@@ -214,28 +263,62 @@ fn Head.possible_next(self, log: [u8]) -> List<Head> {
 
 // Whether a record comes next, but for at most one byte.
 fn Head.is_before_damaged(self, log: [u8]) -> Bool {
-  for size in @possible_sizes(log) {
+  claim result == any record: [u8] { @is_nearly_before(log, record) }
+
+  sizes = @possible_sizes(log)
+  for index, size in sizes {
+    invariant every record: [u8] {
+      if @is_nearly_before(log, record) { not sizes[..index].has(record.size) }
+    }
+
     end = @size + 8 + size
     (frame, next) = @frame(log[@size + 8..end])
-    if damage.could_be(log[@size..min(end + 4, log.size)], frame) { return true }
+    prove frame == framed(@checksum, log[@size + 8..end]) and next == @after(log[@size + 8..end])
+    if damage.could_be(log[@size..min(end + 4, log.size)], frame) {
+      prove @is_nearly_before(log, log[@size + 8..end])
+      return true
+    }
 
     // If the size and the checksum are both right, the byte is in the record itself.
     if log.le64(@size) == u64(size)
         and log.le32(end) is some(checksum)
         and damage.one_byte_explains(checksum ^ next.checksum, size) {
+      prove every n: Int, flip: u8 {
+        if 1 <= n <= size and damage.effect_of(flip, n) == checksum ^ next.checksum {
+          any record: [u8] { @is_nearly_before(log, record) }
+        }
+      } by {
+        can_be_mended(self, log, size, checksum, n, flip)
+      }
+
       return true
+    }
+
+    prove every record: [u8] {
+      if @is_nearly_before(log, record) { record.size != size }
+    } by {
+      one_part_is_bad(self, log, record)
+      if record.size == size and log[@size + 8..end] != record {
+        shows_in_checksum(self, log, record)
+      }
     }
   }
 
   false
 }
 
+spec fn Head.after(self, record: [u8]) -> Head {
+  Head { size: @size + 12 + record.size, checksum: crc.crc32c_of(@checksum, sized(record)) }
+}
+
 spec fn Head.is_before_two(self, log: [u8], first: [u8], second: [u8]) -> Bool {
-  @is_before(log, first)
-    and Head {
-      size: @size + 12 + first.size,
-      checksum: crc.crc32c_of(@checksum, sized(first)),
-    }.is_before(log, second)
+  @is_before(log, first) and @after(first).is_before(log, second)
+}
+
+spec fn Head.is_nearly_before_two(self, log: [u8], first: [u8], second: [u8]) -> Bool {
+  @size + 12 + first.size <= log.size
+    and ((@is_nearly_before(log, first) and @after(first).is_before(log, second))
+      or (@is_before(log, first) and @after(first).is_nearly_before(log, second)))
 }
 
 // Where the record after these begins.
@@ -317,4 +400,160 @@ proof fn two_are_there(head: Head, latest: Head, log: [u8], records: [[u8]], lat
 
   same_start(log, records, later)
   starts_log(later, records.size + 2)
+}
+
+proof fn one_is_spared(head: Head, log: [u8], written: [u8], first: [u8], second: [u8]) {
+  require written.size <= 1 << 56
+  require head.is_before_two(written, first, second), damage.is_nearly(log, written)
+  claim head.is_nearly_before_two(log, first, second)
+
+  middle = head.size + 12 + first.size
+  end = middle + 12 + second.size
+  if log.size == written.size {
+    prove every at: Int {
+      if damage.differ_only_at(log, written, at) { head.is_nearly_before_two(log, first, second) }
+    } by {
+      prove damage.differ_only_at(
+        log[head.size..middle],
+        written[head.size..middle],
+        at - head.size,
+      )
+      prove damage.differ_only_at(log[middle..end], written[middle..end], at - middle)
+      if at < middle {
+        prove log[middle..end] == written[middle..end]
+      } else {
+        prove log[head.size..middle] == written[head.size..middle]
+      }
+    }
+  } else {
+    prove log[head.size..middle] == written[head.size..middle]
+    if end <= log.size {
+      prove damage.differ_only_at(log[middle..end], written[middle..end], 0)
+    } else {
+      prove log[middle..].is_prefix_of(written[middle..end])
+    }
+  }
+}
+
+// Whether at least two of the record's size, its contents and its checksum are as they were
+// written.
+spec fn Head.has_one_bad_part(self, log: [u8], record: [u8]) -> Bool {
+  end = @size + 8 + record.size
+  end + 3 <= log.size and {
+    has_size = log.le64(@size) == u64.wrap(record.size)
+    has_contents = log[@size + 8..end] == record
+    has_checksum = log.le32(end) == crc.crc32c_of(@checksum, sized(record))
+    (has_size and has_contents and log[@size..end] == sized(record))
+      or (has_checksum and (has_size or has_contents))
+  }
+}
+
+proof fn one_part_is_bad(head: Head, log: [u8], record: [u8]) {
+  require log.size <= 1 << 56, head.is_nearly_before(log, record)
+  claim head.has_one_bad_part(log, record)
+
+  end = head.size + 8 + record.size
+  found = log[head.size..min(end + 4, log.size)]
+  written = framed(head.checksum, record)
+  checksum = crc.crc32c_of(head.checksum, sized(record))
+  if found.size == written.size {
+    prove every at: Int {
+      if damage.differ_only_at(found, written, at) { head.has_one_bad_part(log, record) }
+    } by {
+      if at >= 8 {
+        prove log[head.size..head.size + 8] == bytes_64(u64.wrap(record.size))
+      }
+
+      if at < 8 or at >= 8 + record.size { prove log[head.size + 8..end] == record }
+      if at < 8 + record.size { prove log[end..end + 4] == bytes_32(checksum) }
+    }
+  } else {
+    prove log[head.size..end] == sized(record)
+  }
+}
+
+spec fn is_near(found: u64, written: u64) -> Bool {
+  any place in 0..8 {
+    any flip: u8 { damage.flipped(found, place, flip) == written }
+  }
+}
+
+proof fn size_is_near(head: Head, log: [u8], record: [u8]) {
+  require log.size <= 1 << 56, head.is_nearly_before(log, record)
+  claim log.le64(head.size) is some(found) and is_near(found, u64(record.size))
+
+  found = log[head.size..min(head.size + 12 + record.size, log.size)]
+  written = framed(head.checksum, record)
+  stated = log.le64(head.size) else return
+  prove found[..8] == bytes_64(stated) and written[..8] == bytes_64(u64(record.size))
+  if found.size == written.size {
+    prove every at: Int {
+      if damage.differ_only_at(found, written, at) { is_near(stated, u64(record.size)) }
+    } by {
+      one_byte_apart(stated, u64(record.size), at.clamp(0, 7))
+    }
+  } else {
+    one_byte_apart(stated, u64(record.size), 0)
+  }
+}
+
+proof fn one_byte_apart(a: u64, b: u64, place: Int) {
+  require 0 <= place < 8, damage.differ_only_at(bytes_64(a), bytes_64(b), place)
+  claim is_near(a, b)
+
+  prove damage.flipped(a, place, bytes_64(a)[place] ^ bytes_64(b)[place]) == b by { cases place }
+}
+
+proof fn shows_in_checksum(head: Head, log: [u8], record: [u8]) {
+  require log.size <= 1 << 56, head.is_nearly_before(log, record)
+
+  spec contents = log[head.size + 8..head.size + 8 + record.size]
+
+  require contents != record
+
+  claim any n: Int, flip: u8 {
+    1 <= n <= record.size
+      and damage.effect_of(flip, n)
+        == crc.crc32c_of(head.checksum, sized(record))
+          ^ crc.crc32c_of(head.checksum, sized(contents))
+  }
+
+  found = log[head.size..min(head.size + 12 + record.size, log.size)]
+  written = framed(head.checksum, record)
+  prove found[8..8 + record.size] == contents and written[8..8 + record.size] == record
+  prove found.size == written.size
+  prove every at: Int {
+    if damage.differ_only_at(found, written, at) {
+      8 <= at < 8 + record.size
+        and damage.effect_of(sized(record)[at] ^ sized(contents)[at], 8 + record.size - at)
+          == crc.crc32c_of(head.checksum, sized(record))
+            ^ crc.crc32c_of(head.checksum, sized(contents))
+    }
+  } by {
+    prove 8 <= at < 8 + record.size
+    damage.changes_checksum(head.checksum, sized(record), sized(contents), at)
+  }
+}
+
+proof fn can_be_mended(head: Head, log: [u8], size: Size, checksum: u32, n: Int, flip: u8) {
+  require log.le64(head.size) == u64(size), log.le32(head.size + 8 + size) == checksum
+
+  spec contents = log[head.size + 8..head.size + 8 + size]
+
+  require 1 <= n <= size
+  require damage.effect_of(flip, n) == checksum ^ crc.crc32c_of(head.checksum, sized(contents))
+
+  claim head.is_nearly_before(log, contents.with_item_at(size - n, contents[size - n] ^ flip))
+
+  record = contents.with_item_at(size - n, contents[size - n] ^ flip)
+  at = 8 + size - n
+  damage.changes_checksum(head.checksum, sized(record), sized(contents), at)
+  prove sized(record)[at] ^ sized(contents)[at] == flip
+  prove crc.crc32c_of(head.checksum, sized(record)) == checksum
+  prove log[head.size..head.size + 12 + size] == sized(contents) + bytes_32(checksum)
+  prove damage.differ_only_at(
+    sized(contents) + bytes_32(checksum),
+    framed(head.checksum, record),
+    at,
+  )
 }
