@@ -19,15 +19,9 @@ pub fn could_be(found: [u8], written: [u8]) -> Bool {
   }
 
   for at, byte in found {
-    invariant found[..at] == written[..at]
-
-    if byte != written[at] {
-      prove differ_only_at(found, written, at) == (found[at + 1..] == written[at + 1..])
-      return found[at + 1..] == written[at + 1..]
-    }
+    if byte != written[at] { return found[at + 1..] == written[at + 1..] }
   }
 
-  prove differ_only_at(found, written, 0)
   true
 }
 
@@ -45,23 +39,7 @@ pub fn numbers_near(found: u64) -> List<u64> {
 
   var numbers: List<u64> = [found]
   for place in 0..8 {
-    invariant numbers.has(found)
-    invariant every done in 0..place {
-      every flip: u8 { numbers.has(flipped(found, done, flip)) }
-    }
-
-    for bits in 1..256 {
-      invariant numbers.has(found)
-      invariant every done in 0..place {
-        every flip: u8 { numbers.has(flipped(found, done, flip)) }
-      }
-
-      invariant every flip: u8 {
-        if flip < bits { numbers.has(flipped(found, place, flip)) }
-      }
-
-      numbers.push(found ^ (u64(bits) << (8 * place)))
-    }
+    for bits in 1..256 { numbers.push(found ^ (u64(bits) << (8 * place))) }
   }
 
   numbers
@@ -83,16 +61,10 @@ pub fn one_byte_explains(difference: u32, count: Size) -> Bool {
   var register = difference
   for done in 0..count {
     invariant Crc.shift_bits(register, polynomial, 8 * done) == difference
-    invariant every n: Int, flip: u8 {
-      if 1 <= n <= done { effect_of(flip, n) != difference }
-    }
 
     register = shift_back(register)
     proof crc.shift_bits_add(register, polynomial, 8, 8 * done)
-    if register < 256 {
-      prove effect_of(u8(register), done + 1) == difference
-      return true
-    }
+    if register < 256 { return true }
 
     prove every flip: u8 { effect_of(flip, done + 1) != difference } by {
       shifts_apart(u32(flip), register, 8 * (done + 1))
@@ -108,8 +80,6 @@ fn shift_back(register: u32) -> u32 {
 
   var earlier = register
   for done in 0..8 {
-    invariant Crc.shift_bits(earlier, polynomial, done) == register
-
     spec later = earlier
     earlier = if earlier >> 31 == 0 { earlier << 1 } else { ((earlier ^ polynomial) << 1) | 1 }
     prove Crc.shift_one_bit(earlier, polynomial) == later
@@ -119,6 +89,7 @@ fn shift_back(register: u32) -> u32 {
   earlier
 }
 
+// Shifting loses nothing, so it can only be undone in one way.
 proof fn shifts_apart(a: u32, b: u32, n: Int) {
   require a != b
   claim Crc.shift_bits(a, polynomial, n) != Crc.shift_bits(b, polynomial, n)
@@ -135,6 +106,8 @@ proof fn one_shift_apart(a: u32, b: u32) {
   } by bits
 }
 
+// What a changed byte does to a checksum depends only on the change, and on how far it is from the
+// end.
 pub proof fn changes_checksum(seed: u32, a: [u8], b: [u8], at: Int) {
   require 0 <= at < a.size, differ_only_at(a, b, at)
   claim crc.crc32c_of(seed, a) ^ crc.crc32c_of(seed, b) == effect_of(a[at] ^ b[at], a.size - at)
@@ -152,9 +125,7 @@ proof fn changes_register(start: u32, a: [u8], b: [u8], at: Int, n: Int) {
     x = Crc.register_after(start, polynomial, a, n - 1)
     y = Crc.register_after(start, polynomial, b, n - 1)
     feeds_difference(x, y, a[n - 1], b[n - 1])
-    if n <= at {
-      crc.shift_bits_zero(polynomial, 8)
-    } else {
+    if n > at {
       crc.shift_bits_add(u32(a[at] ^ b[at]), polynomial, 8 * (n - 1 - at), 8)
     }
   }
@@ -167,6 +138,5 @@ proof fn feeds_difference(x: u32, y: u32, a: u8, b: u8) {
   claim if x ^ y == 0 { difference == Crc.shift_bits(u32(a ^ b), polynomial, 8) }
 
   crc.shift_bits_xor(x ^ u32(a), y ^ u32(b), polynomial, 8)
-  prove if a == b { (x ^ u32(a)) ^ (y ^ u32(b)) == x ^ y } by bits
   prove if x ^ y == 0 { (x ^ u32(a)) ^ (y ^ u32(b)) == u32(a ^ b) } by bits
 }

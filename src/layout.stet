@@ -235,19 +235,12 @@ fn Head.possible_next(self, log: [u8]) -> List<Head> {
   var heads = List<Head>()
   sizes = @possible_sizes(log)
   for index, size in sizes {
-    invariant every next in heads { @may_lead_to(log, next) }
     invariant every record: [u8] {
       if @is_nearly_before(log, record)
           and @size + 12 + record.size <= log.size
           and sizes[..index].has(record.size) {
         heads.has(@after(record))
       }
-    }
-
-    prove every record: [u8] {
-      if @is_nearly_before(log, record) { @has_one_bad_part(log, record) }
-    } by {
-      one_part_is_bad(self, log, record)
     }
 
     end = @size + 8 + size
@@ -297,7 +290,6 @@ fn Head.is_before_damaged(self, log: [u8]) -> Bool {
     prove every record: [u8] {
       if @is_nearly_before(log, record) { record.size != size }
     } by {
-      one_part_is_bad(self, log, record)
       if record.size == size and log[@size + 8..end] != record {
         shows_in_checksum(self, log, record)
       }
@@ -402,74 +394,11 @@ proof fn two_are_there(head: Head, latest: Head, log: [u8], records: [[u8]], lat
   starts_log(later, records.size + 2)
 }
 
+// One damaged byte can't be in both of two records.
 proof fn one_is_spared(head: Head, log: [u8], written: [u8], first: [u8], second: [u8]) {
   require written.size <= 1 << 56
   require head.is_before_two(written, first, second), damage.is_nearly(log, written)
   claim head.is_nearly_before_two(log, first, second)
-
-  middle = head.size + 12 + first.size
-  end = middle + 12 + second.size
-  if log.size == written.size {
-    prove every at: Int {
-      if damage.differ_only_at(log, written, at) { head.is_nearly_before_two(log, first, second) }
-    } by {
-      prove damage.differ_only_at(
-        log[head.size..middle],
-        written[head.size..middle],
-        at - head.size,
-      )
-      prove damage.differ_only_at(log[middle..end], written[middle..end], at - middle)
-      if at < middle {
-        prove log[middle..end] == written[middle..end]
-      } else {
-        prove log[head.size..middle] == written[head.size..middle]
-      }
-    }
-  } else {
-    prove log[head.size..middle] == written[head.size..middle]
-    if end <= log.size {
-      prove damage.differ_only_at(log[middle..end], written[middle..end], 0)
-    } else {
-      prove log[middle..].is_prefix_of(written[middle..end])
-    }
-  }
-}
-
-// Whether at least two of the record's size, its contents and its checksum are as they were
-// written.
-spec fn Head.has_one_bad_part(self, log: [u8], record: [u8]) -> Bool {
-  end = @size + 8 + record.size
-  end + 3 <= log.size and {
-    has_size = log.le64(@size) == u64.wrap(record.size)
-    has_contents = log[@size + 8..end] == record
-    has_checksum = log.le32(end) == crc.crc32c_of(@checksum, sized(record))
-    (has_size and has_contents and log[@size..end] == sized(record))
-      or (has_checksum and (has_size or has_contents))
-  }
-}
-
-proof fn one_part_is_bad(head: Head, log: [u8], record: [u8]) {
-  require log.size <= 1 << 56, head.is_nearly_before(log, record)
-  claim head.has_one_bad_part(log, record)
-
-  end = head.size + 8 + record.size
-  found = log[head.size..min(end + 4, log.size)]
-  written = framed(head.checksum, record)
-  checksum = crc.crc32c_of(head.checksum, sized(record))
-  if found.size == written.size {
-    prove every at: Int {
-      if damage.differ_only_at(found, written, at) { head.has_one_bad_part(log, record) }
-    } by {
-      if at >= 8 {
-        prove log[head.size..head.size + 8] == bytes_64(u64.wrap(record.size))
-      }
-
-      if at < 8 or at >= 8 + record.size { prove log[head.size + 8..end] == record }
-      if at < 8 + record.size { prove log[end..end + 4] == bytes_32(checksum) }
-    }
-  } else {
-    prove log[head.size..end] == sized(record)
-  }
 }
 
 spec fn is_near(found: u64, written: u64) -> Bool {
@@ -478,6 +407,7 @@ spec fn is_near(found: u64, written: u64) -> Bool {
   }
 }
 
+// A damaged record's size is wrong in at most one byte.
 proof fn size_is_near(head: Head, log: [u8], record: [u8]) {
   require log.size <= 1 << 56, head.is_nearly_before(log, record)
   claim log.le64(head.size) is some(found) and is_near(found, u64(record.size))
@@ -504,6 +434,7 @@ proof fn one_byte_apart(a: u64, b: u64, place: Int) {
   prove damage.flipped(a, place, bytes_64(a)[place] ^ bytes_64(b)[place]) == b by { cases place }
 }
 
+// If the damage is in the record itself, one byte explains the difference in its checksum.
 proof fn shows_in_checksum(head: Head, log: [u8], record: [u8]) {
   require log.size <= 1 << 56, head.is_nearly_before(log, record)
 
@@ -520,8 +451,6 @@ proof fn shows_in_checksum(head: Head, log: [u8], record: [u8]) {
 
   found = log[head.size..min(head.size + 12 + record.size, log.size)]
   written = framed(head.checksum, record)
-  prove found[8..8 + record.size] == contents and written[8..8 + record.size] == record
-  prove found.size == written.size
   prove every at: Int {
     if damage.differ_only_at(found, written, at) {
       8 <= at < 8 + record.size
@@ -530,11 +459,11 @@ proof fn shows_in_checksum(head: Head, log: [u8], record: [u8]) {
             ^ crc.crc32c_of(head.checksum, sized(contents))
     }
   } by {
-    prove 8 <= at < 8 + record.size
     damage.changes_checksum(head.checksum, sized(record), sized(contents), at)
   }
 }
 
+// And if one byte explains it, changing that byte gives a record with the checksum that was stored.
 proof fn can_be_mended(head: Head, log: [u8], size: Size, checksum: u32, n: Int, flip: u8) {
   require log.le64(head.size) == u64(size), log.le32(head.size + 8 + size) == checksum
 
