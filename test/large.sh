@@ -57,3 +57,25 @@ expect Nothing relabel --medicine penicillin --withhold 8001d
 expect Recorded relabel --medicine penicillin --withhold 1d 2> warning
 test ! -s warning
 expect '1 cow ' withheld 2020-03-06T06:00
+
+# Under the head from before it, a commit of them all is ignored if it's unfinished, and is refused
+# if it was sealed, even with a damaged byte.
+cp farm/herd.head old.head
+committed=$(wc -c < farm/herd.log)
+expect Recorded relabel --medicine penicillin --withhold 2d 2> warning
+cp old.head farm/herd.head
+cp farm/herd.log sealed.log
+end=$(wc -c < sealed.log)
+for lost in 12 13 1000000; do
+  head -c $((end - lost)) sealed.log > farm/herd.log
+  expect '0 cows' withheld 2020-03-02T12:00
+done
+for at in $((committed + 2)) $((committed + 1000000)) $((end - 13)) $((end - 1)); do
+  cp sealed.log farm/herd.log
+  tail -c +$((at + 1)) sealed.log | head -c 1 | LC_ALL=C tr '\0-\377' '\1-\377\0' |
+    dd of=farm/herd.log bs=1 seek="$at" conv=notrunc status=none
+  code=0
+  "$PROGRAM" farm withheld 2020-03-02T12:00 2> message || code=$?
+  test "$code" = 3
+  grep -q 'herd.head is older' message
+done
