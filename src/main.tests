@@ -9,51 +9,14 @@ import ./doubt_model { Dairy, Move }
 import ./layout
 import ./model { Facts, Model, Step, last_hour, typed }
 import ./notation
-
-// Runs a test's commands on a machine that has an empty store in the folder "farm".
-fn with_store(scene: fn()) {
-  scenarios.run(main, autostart: false, () => {
-    set_clock("03-10T12:00")
-    expect output("init") == "Created an empty store.\n"
-    scene()
-  })
+import ./end_to_end/helpers {
+  cows, doubts, failure, history, output, penicillin, recording_time, rows, rows_of, saved_head,
+  saved_log, store_files, timed_rows, usage_message, versions, warnings, with_collections,
+  with_records, with_settled_doubt, with_store, set_clock,
 }
 
-// Sets the machine's date to this day and time of 2020.
-fn set_clock(text: Str) {
-  target = time.parse("2020-{text}:00Z") else panic("that's a time")
-  move_clock(target - Clock.now())
-}
-
-// Runs a command that has to succeed with no warning.
-fn output(command: Str) -> Text {
-  outcome = run_command("farm {command}")
-  expect outcome.exit_code == 0 and outcome.stderr == ""
-  outcome.stdout
-}
-
-// The rows of a command's table, with one space between cells. Times lose their year and offset.
-fn rows(command: Str) -> List<Text> { rows_of(output(command)) }
-
-fn rows_of(printed: Str) -> List<Text> {
-  lines = printed.replace("2020-", "").replace("+00:00", "").lines()
-  lines[min(2, lines.size)..].map(line => line.words().list().join(" "))
-}
-
-// The cow of each treatment that withholds milk from a collection in 2020.
-fn cows(question: Str) -> List<Text> {
-  rows("withheld 2020-{question}").map(row => copy row.words().list()[1])
-}
-
-fn recording_time(printed: Str) -> Text {
-  printed.lines()[0].trim_prefix("Recorded at ").trim_suffix(".")
-}
-
-fn failure(exit_code: Int, message: Str) -> CommandResult {
-  CommandResult { exit_code, stderr: "herd: {message}\n" }
-}
-
-const penicillin: Str = "--medicine penicillin --given 2020-03-01T08:00 --withhold 4d"
+// Runs a test's commands on a machine whose disk is empty.
+pub fn with_machine(scene: fn()) { scenarios.run(main, autostart: false, scene) }
 
 test "a treatment is recorded and listed" with scenarios {
   with_store(() => {
@@ -95,15 +58,6 @@ test "a tag that only looks like 17 doesn't become another cow" with scenarios {
     expect run_command("farm {command}").exit_code == 2
     expect rows("list --cow 17").size == 1 and rows("history").size == 1
   })
-}
-
-// Runs a command that has to be refused as a bad argument and write nothing. Returns its message.
-fn usage_message(command: Str) -> Text {
-  before = store_files.map(file => read_file_bytes(file))
-  outcome = run_command("farm {command}")
-  expect outcome.exit_code == 2 and outcome.stdout == ""
-  expect store_files.map(file => read_file_bytes(file)) == before
-  outcome.stderr
 }
 
 test "a tag with a blank Braille character doesn't become another cow" with scenarios {
@@ -470,13 +424,6 @@ test "a correction that's refused or changes nothing isn't recorded" with scenar
   })
 }
 
-// A history's rows, with their recording times cut to the minute.
-fn timed_rows(command: Str) -> List<Text> {
-  rows(command).map(row => "{row[..11]} {row.cut(' ').1 else ""}")
-}
-
-fn history(options: Str) -> List<Text> { timed_rows("history {options}") }
-
 test "the history has every version, in the order that they were recorded" with scenarios {
   with_store(() => {
     expect output("history") == "0 records.\n"
@@ -505,7 +452,7 @@ const first_log: [u8] = embed "first_release/herd.log"
 const first_head: [u8] = embed "first_release/herd.head"
 
 test "a store that the first release wrote can be read and corrected" with scenarios {
-  scenarios.run(main, autostart: false, () => {
+  with_machine(() => {
     write_file("farm/herd.log", first_log)
     write_file("farm/herd.head", first_head)
     recorded = "2027-01-06T05:40:31"
@@ -534,7 +481,7 @@ test "a store that the first release wrote can be read and corrected" with scena
 }
 
 test "a hold that the first release recorded still needs --reset" with scenarios {
-  scenarios.run(main, autostart: false, () => {
+  with_machine(() => {
     write_file("farm/herd.log", first_log)
     write_file("farm/herd.head", first_head)
     expect run_command("farm amend 2 --withhold 1d").exit_code == 1
@@ -545,7 +492,7 @@ test "a hold that the first release recorded still needs --reset" with scenarios
 }
 
 test "the first change to an older store is protected from that store's head" with scenarios {
-  scenarios.run(main, autostart: false, () => {
+  with_machine(() => {
     write_file("farm/herd.log", first_log)
     write_file("farm/herd.head", first_head)
     _ = output("retract 3")
@@ -554,7 +501,7 @@ test "the first change to an older store is protected from that store's head" wi
 }
 
 test "an older store that was left by a kill still lacks the unfinished commit" with scenarios {
-  scenarios.run(main, autostart: false, () => {
+  with_machine(() => {
     // This is the head from before the last record, which retracts treatment 4.
     checksum = first_log.le32(644) else panic("the log has 717 bytes")
     write_file("farm/herd.log", first_log)
@@ -572,7 +519,7 @@ const sealed_head: [u8] = embed "sealed_release/herd.head"
 
 test "an older store takes collections, and its other answers stay as they were" with scenarios {
   (log, head, count) = each((first_log, first_head, 3), (sealed_log, sealed_head, 2))
-  scenarios.run(main, autostart: false, () => {
+  with_machine(() => {
     write_file("farm/herd.log", log)
     write_file("farm/herd.head", head)
     move_clock(24h)
@@ -595,7 +542,7 @@ const relabel_head: [u8] = embed "relabel_release/herd.head"
 
 test "an older store's odd names are shown and can be mended, and its relabel stays as it was"
     with scenarios {
-  scenarios.run(main, autostart: false, () => {
+  with_machine(() => {
     write_file("farm/herd.log", relabel_log)
     write_file("farm/herd.head", relabel_head)
     move_clock(24h)
@@ -696,14 +643,6 @@ test "a collection with a bad argument records nothing" with scenarios {
   })
 }
 
-// Each doubt's collection, cow, treatment and state.
-fn doubts(options: Str) -> List<Text> {
-  rows("doubts {options}").map(row => {
-    cells = row.words().list()
-    "{cells[0]} {cells[1]} {cells[2]} {cells[5]}"
-  })
-}
-
 test "a treatment that was entered late puts the collections in its period in doubt"
     with scenarios {
   with_store(() => {
@@ -751,24 +690,6 @@ test "doubts come and go with corrections, and the cows kept out stay as they we
 
     expect rows("collections") == ["03-02T06:00 17 0 0"]
   })
-}
-
-// Cow 17's treatment was entered after two collections, and the first of them has been settled.
-fn with_settled_doubt(scene: fn()) {
-  with_store(() => {
-    _ = output("treat 17 {penicillin}")
-    _ = output("collect 2020-03-02T06:00 2020-03-03T06:00")
-    expect rows("settle 2020-03-02T06:00 --note rang")
-      == ["03-02T06:00 17 1 penicillin 03-01T08:00 settled"]
-    scene()
-  })
-}
-
-// Runs a command that has to succeed, and returns its warnings.
-fn warnings(command: Str) -> Text {
-  outcome = run_command("farm {command}")
-  expect outcome.exit_code == 0
-  outcome.stderr
 }
 
 test "settling deals with just the open doubts of the collections named" with scenarios {
@@ -1089,7 +1010,7 @@ test "a relabel clears no time on hold, and no other treatment's period" with sc
 }
 
 test "a hold that the first release recorded outlasts a longer and a shorter label" with scenarios {
-  scenarios.run(main, autostart: false, () => {
+  with_machine(() => {
     write_file("farm/herd.log", first_log)
     write_file("farm/herd.head", first_head)
     _ = output("relabel --medicine penicillin --withhold 10d")
@@ -1151,16 +1072,6 @@ table Sample | arguments: Str {
   withheld   | "farm withheld 2020-03-02T06:00"
 }
 
-// The records are made two days before the scene begins.
-fn with_records(scene: fn()) {
-  with_store(() => {
-    _ = output("treat 17 9 {penicillin}")
-    _ = output("release 2 --from 2020-03-02T00:00")
-    set_clock("03-12T12:00")
-    scene()
-  })
-}
-
 // What's known now, and what was known the day after those records were made.
 const questions: List<Text> = [
   "farm list",
@@ -1178,15 +1089,6 @@ table CollectionSample | arguments: Str {
   cancel               | "farm cancel 2020-03-02T06:00 2020-03-03T06:00"
 }
 
-// Cow 17 is in doubt at both collections, which are recorded on the day before the scene begins.
-fn with_collections(scene: fn()) {
-  with_records(() => {
-    _ = output("collect 2020-03-02T06:00 2020-03-03T06:00")
-    set_clock("03-13T12:00")
-    scene()
-  })
-}
-
 const collection_questions: List<Text> = [
   "farm doubts --all",
   "farm collections",
@@ -1200,8 +1102,6 @@ fn every_command() -> List<Text> {
     + questions
     + collection_questions
 }
-
-const store_files: List<Text> = ["farm/herd.log", "farm/herd.head"]
 
 type Damage =
   | flipped_log
@@ -1326,12 +1226,6 @@ fn check_refused(old_head: [u8]) {
   expect store_files.map(file => read_file_bytes(file)) == restored
 }
 
-fn saved_head() -> List<u8> {
-  read_file_bytes("farm/herd.head") else panic("there's a head")
-}
-
-fn saved_log() -> List<u8> { read_file_bytes("farm/herd.log") else panic("there's a log") }
-
 test "an old head with a changed byte in the log doesn't hide or erase treatments" with scenarios {
   with_store(() => {
     _ = output("treat 1 {penicillin}")
@@ -1422,9 +1316,7 @@ test "whatever fails, the first change is made whole or not at all" with scenari
 }
 
 test "whatever fails, a store is created whole or not at all" with scenarios {
-  scenarios.run(main, autostart: false, () => check_all_or_nothing("farm init", reads: [
-    "farm list", "farm history",
-  ]))
+  with_machine(() => check_all_or_nothing("farm init", reads: ["farm list", "farm history"]))
 }
 
 test "two commands at once act as if one ran after the other" with scenarios {
@@ -1484,9 +1376,6 @@ fn known_at(time: Str) -> List<Text> {
     question => output("{question} --known {time}")
   )
 }
-
-// A history's rows, without their recording times.
-fn versions() -> List<Text> { rows("history").map(row => copy (row.cut(' ').1 else "")) }
 
 // The checks above accept whatever a run with no faults does. This one says what that has to be.
 test "whatever fails, the past stands and the history gains the change once" with scenarios {
