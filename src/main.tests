@@ -10,9 +10,9 @@ import ./layout
 import ./model { Facts, Model, Step, last_hour, typed }
 import ./notation
 import ./end_to_end/helpers {
-  cows, doubts, failure, history, output, penicillin, recording_time, rows, rows_of, saved_head,
-  saved_log, store_files, timed_rows, usage_message, versions, warnings, with_collections,
-  with_records, with_settled_doubt, with_store, set_clock,
+  cows, doubts, failure, history, output, penicillin, recording_time, rows, rows_of,
+  run_without_writing, saved_head, saved_log, store_files, timed_rows, usage_message, versions,
+  warnings, with_collections, with_records, with_settled_doubt, with_store, set_clock,
 }
 
 // Runs a test's commands on a machine whose disk is empty.
@@ -367,7 +367,8 @@ test "a hold within the period is recorded, and outlasts a shorter length" with 
   })
 }
 
-test "the vet's hold on cow 17 prints just what the owner asked for" with scenarios {
+test "a hold inside the period prints the same row, and she's withheld until a reset"
+    with scenarios {
   with_store(() => {
     move_clock(24h * 365 * 7)
     shown = """
@@ -407,7 +408,7 @@ test "a correction that's refused or changes nothing isn't recorded" with scenar
   with_store(() => {
     _ = output("treat 17 9 {penicillin}")
     expect rows("retract 2") == ["2 9 penicillin 03-01T08:00 96h retracted"]
-    log = read_file_bytes("farm/herd.log")
+    log = saved_log()
 
     expect run_command("farm retract 3") == failure(1, "treatment 3 doesn't exist")
     expect run_command("farm amend 2 --cow 4")
@@ -420,7 +421,7 @@ test "a correction that's refused or changes nothing isn't recorded" with scenar
     expect run_command("farm retract 0").exit_code == 2
     expect output("release 1 --from 2020-03-05T08:00").starts_with("Nothing was recorded")
     expect output("retract 2").starts_with("Nothing was recorded")
-    expect read_file_bytes("farm/herd.log") == log
+    expect saved_log() == log
   })
 }
 
@@ -451,10 +452,16 @@ test "the history has every version, in the order that they were recorded" with 
 const first_log: [u8] = embed "first_release/herd.log"
 const first_head: [u8] = embed "first_release/herd.head"
 
-test "a store that the first release wrote can be read and corrected" with scenarios {
+fn with_older_store(log: [u8], head: [u8], scene: fn()) {
   with_machine(() => {
-    write_file("farm/herd.log", first_log)
-    write_file("farm/herd.head", first_head)
+    write_file("farm/herd.log", log)
+    write_file("farm/herd.head", head)
+    scene()
+  })
+}
+
+test "a store that the first release wrote can be read and corrected" with scenarios {
+  with_older_store(first_log, first_head, () => {
     recorded = "2027-01-06T05:40:31"
     dose = "penicillin 03-01T08:00 96h 03-01T08:00 to"
     calcium = "4 17 calcium 1969-12-31T23:59:59.999999 0h"
@@ -476,14 +483,12 @@ test "a store that the first release wrote can be read and corrected" with scena
     _ = output("retract 3")
     expect cows("03-02T06:00") == ["RÓSA"]
     expect rows("history")[..8] == all_rows
-    expect read_file_bytes("farm/herd.log") is some(log) and log.starts_with(first_log)
+    expect saved_log().starts_with(first_log)
   })
 }
 
 test "a hold that the first release recorded still needs --reset" with scenarios {
-  with_machine(() => {
-    write_file("farm/herd.log", first_log)
-    write_file("farm/herd.head", first_head)
+  with_older_store(first_log, first_head, () => {
     expect run_command("farm amend 2 --withhold 1d").exit_code == 1
     expect cows("03-07T06:00") == ["71", "RÓSA"]
     _ = output("amend 2 --reset")
@@ -492,20 +497,16 @@ test "a hold that the first release recorded still needs --reset" with scenarios
 }
 
 test "the first change to an older store is protected from that store's head" with scenarios {
-  with_machine(() => {
-    write_file("farm/herd.log", first_log)
-    write_file("farm/herd.head", first_head)
+  with_older_store(first_log, first_head, () => {
     _ = output("retract 3")
     check_refused(first_head)
   })
 }
 
 test "an older store that was left by a kill still lacks the unfinished commit" with scenarios {
-  with_machine(() => {
-    // This is the head from before the last record, which retracts treatment 4.
-    checksum = first_log.le32(644) else panic("the log has 717 bytes")
-    write_file("farm/herd.log", first_log)
-    write_file("farm/herd.head", layout.Head { size: 648, checksum }.encode())
+  // This is the head from before the last record, which retracts treatment 4.
+  checksum = first_log.le32(644) else panic("the log has 717 bytes")
+  with_older_store(first_log, layout.Head { size: 648, checksum }.encode(), () => {
     before = versions()
     expect before.size == 7
     _ = output("retract 3")
@@ -519,9 +520,7 @@ const sealed_head: [u8] = embed "sealed_release/herd.head"
 
 test "an older store takes collections, and its other answers stay as they were" with scenarios {
   (log, head, count) = each((first_log, first_head, 3), (sealed_log, sealed_head, 2))
-  with_machine(() => {
-    write_file("farm/herd.log", log)
-    write_file("farm/herd.head", head)
+  with_older_store(log, head, () => {
     move_clock(24h)
     before = ["list", "history", "withheld 2020-03-04T06:00"].map(
       question => (copy question, output(question))
@@ -542,9 +541,7 @@ const relabel_head: [u8] = embed "relabel_release/herd.head"
 
 test "an older store's odd names are shown and can be mended, and its relabel stays as it was"
     with scenarios {
-  with_machine(() => {
-    write_file("farm/herd.log", relabel_log)
-    write_file("farm/herd.head", relabel_head)
+  with_older_store(relabel_log, relabel_head, () => {
     move_clock(24h)
     listed = rows("list")
     expect listed == [
@@ -612,13 +609,13 @@ test "entering a collection again adds or removes just the cows named" with scen
     expect rows("{collect} --out uk3 --out 4 --out 4 --in 9") == ["03-02T06:00 4, 17, UK3 1 0"]
     expect rows("{collect} --out 5 --in 4") == ["03-02T06:00 5, 17, UK3 1 0"]
 
-    log = read_file_bytes("farm/herd.log")
+    log = saved_log()
     for options in ["", "--out 17", "--in 9 --note again"] {
       expect output("{collect} {options}").starts_with("Nothing was recorded")
       expect rows("{collect} {options}") == ["03-02T06:00 5, 17, UK3 1 0"]
     }
 
-    expect read_file_bytes("farm/herd.log") == log
+    expect saved_log() == log
     expect rows("collect 2020-03-03T06:00") == ["03-03T06:00 9, 17 0 0"]
   })
 }
@@ -730,7 +727,7 @@ test "a new treatment, cow or medicine is open, and a doubt that returns is sett
 
 test "settling needs a note, and collections that are all on record" with scenarios {
   with_settled_doubt(() => {
-    log = read_file_bytes("farm/herd.log")
+    log = saved_log()
     expect run_command("farm settle 2020-03-03T06:00 2020-03-03T18:00 --note rang")
       == failure(1, "no collection is on record at 2020-03-03T18:00+00:00, so nothing was recorded")
     expect run_command("farm settle 2030-01-01T06:00 --note rang").exit_code == 1
@@ -738,7 +735,7 @@ test "settling needs a note, and collections that are all on record" with scenar
       expect run_command("farm settle 2020-03-03T06:00 {note}").exit_code == 2
     }
 
-    expect read_file_bytes("farm/herd.log") == log
+    expect saved_log() == log
   })
 }
 
@@ -760,10 +757,10 @@ test "a cancelled collection has no doubts, until it's brought back as it was" w
 
 test "nothing is cancelled if one of the times was never collected" with scenarios {
   with_settled_doubt(() => {
-    log = read_file_bytes("farm/herd.log")
+    log = saved_log()
     expect run_command("farm cancel 2020-03-03T06:00 2020-03-04T06:00")
       == failure(1, "no collection is on record at 2020-03-04T06:00+00:00, so nothing was recorded")
-    expect read_file_bytes("farm/herd.log") == log
+    expect saved_log() == log
   })
 }
 
@@ -830,7 +827,7 @@ test "the collections' history says when, what changed and why" with scenarios {
   })
 }
 
-test "the late penicillin and the wrong tag print just what the owner asked for" with scenarios {
+test "doubts and collections show a late treatment, a settlement and a mended tag" with scenarios {
   with_store(() => {
     move_clock(24h * 365 * 7)
     times = "2027-01-05T06:00Z 2027-01-02T06:00Z 2027-01-03T07:00+01:00 2027-01-04T06:00Z"
@@ -868,7 +865,8 @@ test "the late penicillin and the wrong tag print just what the owner asked for"
   })
 }
 
-test "the misread penicillin label prints just what the owner asked for" with scenarios {
+test "a relabel lengthens and shortens one medicine's periods, and --from narrows it"
+    with scenarios {
   with_store(() => {
     move_clock(24h * 365 * 7)
     for command in [
@@ -901,8 +899,7 @@ test "the misread penicillin label prints just what the owner asked for" with sc
   })
 }
 
-test "the mistyped tags and the pasted Pen Strep print just what the owner asked for"
-    with scenarios {
+test "mistyped tags are refused, and a relabel finds Pen Strep but not Pen-Strep" with scenarios {
   with_store(() => {
     move_clock(24h * 365 * 7)
     given = "--given 2027-01-02T08:00Z"
@@ -977,12 +974,12 @@ test "a relabel finds pasted names that look the same, and each keeps its spelli
 
     _ = output("relabel --medicine 'Pen Strep' --withhold 4d")
     expect cows("03-04T06:00") == ["1", "2", "3", "4"]
-    log = read_file_bytes("farm/herd.log")
+    log = saved_log()
     for index, name in names {
       _ = output("treat {index + 1} --medicine '{name}' --given 2020-03-01T08:00 --withhold 4d")
     }
 
-    expect read_file_bytes("farm/herd.log") == log
+    expect saved_log() == log
   })
 }
 
@@ -1010,9 +1007,7 @@ test "a relabel clears no time on hold, and no other treatment's period" with sc
 }
 
 test "a hold that the first release recorded outlasts a longer and a shorter label" with scenarios {
-  with_machine(() => {
-    write_file("farm/herd.log", first_log)
-    write_file("farm/herd.head", first_head)
+  with_older_store(first_log, first_head, () => {
     _ = output("relabel --medicine penicillin --withhold 10d")
     expect rows("relabel --medicine penicillin --withhold 1d") == [
       "1 17 penicillin 03-01T08:00 24h 03-01T08:00 to 03-02T08:00",
@@ -1039,7 +1034,7 @@ test "a relabel that selects nothing, or has a bad argument, records nothing" wi
     _ = warnings("treat 9 --medicine penicillin --given 9999-01-01T00:00 --withhold 1d")
     _ = output("treat 4 --medicine calcium --given 2020-03-01T08:00 --withhold 0h")
     _ = output("retract 3")
-    log = read_file_bytes("farm/herd.log")
+    log = saved_log()
 
     expect run_command("farm relabel --medicine penicillin --withhold 400d")
       == failure(2, "the period has to end before 9999-12-30")
@@ -1056,7 +1051,7 @@ test "a relabel that selects nothing, or has a bad argument, records nothing" wi
       expect outcome.exit_code == exit_code and outcome.stdout == ""
     }
 
-    expect read_file_bytes("farm/herd.log") == log
+    expect saved_log() == log
   })
 }
 
@@ -1103,6 +1098,18 @@ fn every_command() -> List<Text> {
     + collection_questions
 }
 
+// The command has to say that the store is damaged, and neither answer nor write.
+fn check_damage_reported(command: Str) {
+  outcome = run_without_writing(command)
+  expect outcome.exit_code == 3 and outcome.stdout == "" and outcome.stderr.contains("damaged")
+}
+
+// Puts back a head that lacks a confirmed record. No command may answer from it, or write.
+fn check_refused(old_head: [u8]) {
+  write_file("farm/herd.head", old_head)
+  for command in every_command() { check_damage_reported(command) }
+}
+
 type Damage =
   | flipped_log
   | flipped_seal
@@ -1118,13 +1125,12 @@ test "only a forced change is recorded while the clock is over a minute behind" 
   option = each("", "--despite-clock")
   with_records(() => {
     last = notation.parse_time(recording_time(output("retract 2")), zone.Zone.new_utc())
-    before = store_files.map(file => read_file_bytes(file))
     move_clock(last - behind - Clock.now())
-    outcome = run_command("{sample.arguments} {option}")
     if behind > 60s and option == "" {
+      outcome = run_without_writing(sample.arguments)
       expect outcome.exit_code == 1 and outcome.stdout == ""
-      expect store_files.map(file => read_file_bytes(file)) == before
     } else {
+      outcome = run_command("{sample.arguments} {option}")
       expect outcome.exit_code == 0 and outcome.stderr.contains("the clock is behind")
       expect notation.parse_time(recording_time(outcome.stdout), zone.Zone.new_utc()) == last + 1us
     }
@@ -1175,55 +1181,34 @@ test "every command refuses a damaged store, and leaves it as it is" with scenar
       :lost_log | :lost_head => remove_file(path)
     }
 
-    damaged = store_files.map(file => read_file_bytes(file))
-    outcome = run_command(command)
-    expect outcome.exit_code == 3 and outcome.stdout == "" and outcome.stderr.contains("damaged")
-    expect store_files.map(file => read_file_bytes(file)) == damaged
+    check_damage_reported(command)
   })
 }
 
 test "a head from a backup doesn't hide or erase the records made since" with scenarios {
-  command = each(every_command())
   with_records(() => {
-    backup = read_file_bytes("farm/herd.head") else panic("the store has a head")
+    backup = saved_head()
     _ = output("treat 30 {penicillin}")
     _ = output("treat 31 {penicillin}")
-    write_file("farm/herd.head", backup)
-
-    restored = store_files.map(file => read_file_bytes(file))
-    outcome = run_command(command)
-    expect outcome.exit_code == 3 and outcome.stdout == "" and outcome.stderr.contains("damaged")
-    expect store_files.map(file => read_file_bytes(file)) == restored
+    check_refused(backup)
   })
 }
 
 test "a head from just before a treatment doesn't hide or erase it" with scenarios {
   with_store(() => {
-    backup = read_file_bytes("farm/herd.head") else panic("the store has a head")
+    backup = saved_head()
     _ = output("treat 17 {penicillin}")
     write_file("farm/herd.head", backup)
 
-    log = read_file_bytes("farm/herd.log")
+    log = saved_log()
     refusal = failure(
       3,
       "the store is damaged: herd.head is older than herd.log, whose records go on past byte 0",
     )
     expect run_command("farm withheld 2020-03-02T06:00") == refusal
     expect run_command("farm treat 9 {penicillin}") == refusal
-    expect read_file_bytes("farm/herd.log") == log
+    expect saved_log() == log
   })
-}
-
-// Puts back a head that lacks a confirmed record. No command may answer from it, or write.
-fn check_refused(old_head: [u8]) {
-  write_file("farm/herd.head", old_head)
-  restored = store_files.map(file => read_file_bytes(file))
-  for sample in Sample.all {
-    outcome = run_command(sample.arguments)
-    expect outcome.exit_code == 3 and outcome.stdout == "" and outcome.stderr.contains("damaged")
-  }
-
-  expect store_files.map(file => read_file_bytes(file)) == restored
 }
 
 test "an old head with a changed byte in the log doesn't hide or erase treatments" with scenarios {
@@ -1356,12 +1341,10 @@ test "a change to collections has to be forced while the clock is far behind" wi
   command = each(CollectionSample.all).arguments
   with_collections(() => {
     set_clock("01-01T00:00")
-    before = store_files.map(file => read_file_bytes(file))
-    refused = run_command(command)
+    refused = run_without_writing(command)
     expect refused.exit_code == 1
       and refused.stdout == ""
       and refused.stderr.contains("--despite-clock")
-    expect store_files.map(file => read_file_bytes(file)) == before
 
     forced = run_command("{command} --despite-clock")
     expect forced.stdout.starts_with("Recorded at 2020-03-12T12:00")

@@ -112,11 +112,19 @@ pub fn saved_head() -> List<u8> {
 
 pub fn saved_log() -> List<u8> { read_file_bytes("farm/herd.log") else panic("there's a log") }
 
+fn saved_files() -> List<List<u8>?> { store_files.map(file => read_file_bytes(file)) }
+
+// Like `run_command`, for a command that has to leave both of the store's files as they are.
+pub fn run_without_writing(command: Str) -> CommandResult {
+  before = saved_files()
+  outcome = run_command(command)
+  expect saved_files() == before
+  outcome
+}
+
 // Runs a command that has to be refused as a bad argument and write nothing. Returns its message.
 pub fn usage_message(command: Str) -> Text {
-  before = store_files.map(file => read_file_bytes(file))
-  outcome = run_command("farm {command}")
+  outcome = run_without_writing("farm {command}")
   expect outcome.exit_code == 2 and outcome.stdout == ""
-  expect store_files.map(file => read_file_bytes(file)) == before
   outcome.stderr
 }
