@@ -14,6 +14,7 @@ import ./end_to_end/helpers {
   run_without_writing, saved_head, saved_log, store_files, timed_rows, usage_message, versions,
   warnings, with_collections, with_records, with_settled_doubt, with_store, set_clock,
 }
+import ./end_to_end/samples { Sample, Topic, every_change, every_command }
 
 // Runs a test's commands on a machine whose disk is empty.
 pub fn with_machine(scene: fn()) { scenarios.run(main, autostart: false, scene) }
@@ -1055,49 +1056,6 @@ test "a relabel that selects nothing, or has a bad argument, records nothing" wi
   })
 }
 
-// Commands that work on the store that `with_records` makes.
-table Sample | arguments: Str {
-  init       | "farm init"
-  treat      | "farm treat 4 5 6 --medicine meloxicam --given 2020-03-02T08:00 --withhold 5d"
-  release    | "farm release 1 --from 2020-03-02T00:00 --until 2020-03-03T00:00"
-  hold       | "farm hold 1 --from 2020-03-02T12:00 --until 2020-03-09T00:00"
-  amend      | "farm amend 1 --cow 71 --withhold 7d --reset"
-  retract    | "farm retract 1"
-  relabel    | "farm relabel --medicine penicillin --withhold 2d"
-  withheld   | "farm withheld 2020-03-02T06:00"
-}
-
-// What's known now, and what was known the day after those records were made.
-const questions: List<Text> = [
-  "farm list",
-  "farm history",
-  "farm withheld 2020-03-02T06:00",
-  "farm list --known 2020-03-11T12:00",
-  "farm history --known 2020-03-11T12:00",
-  "farm withheld 2020-03-02T06:00 --known 2020-03-11T12:00",
-]
-
-// Commands that work on the store that `with_collections` makes.
-table CollectionSample | arguments: Str {
-  collect              | "farm collect 2020-03-02T06:00 2020-03-04T06:00 --out 4"
-  settle               | "farm settle 2020-03-02T06:00 2020-03-03T06:00 --note rang"
-  cancel               | "farm cancel 2020-03-02T06:00 2020-03-03T06:00"
-}
-
-const collection_questions: List<Text> = [
-  "farm doubts --all",
-  "farm collections",
-  "farm collections --history",
-  "farm doubts --all --known 2020-03-13T00:00",
-]
-
-fn every_command() -> List<Text> {
-  Sample.all.map(sample => copy sample.arguments)
-    + CollectionSample.all.map(sample => copy sample.arguments)
-    + questions
-    + collection_questions
-}
-
 // The command has to say that the store is damaged, and neither answer nor write.
 fn check_damage_reported(command: Str) {
   outcome = run_without_writing(command)
@@ -1120,15 +1078,16 @@ type Damage =
   | lost_head
 
 test "only a forced change is recorded while the clock is over a minute behind" with scenarios {
-  sample = each(Sample.treat, :release, :hold, :amend, :retract, :relabel)
+  sample = each(every_change())
   behind = each(59s, 61s, 24h * 365)
   option = each("", "--despite-clock")
-  with_records(() => {
+  sample.with_its_store(() => {
     last = notation.parse_time(recording_time(output("retract 2")), zone.Zone.new_utc())
     move_clock(last - behind - Clock.now())
     if behind > 60s and option == "" {
       outcome = run_without_writing(sample.arguments)
       expect outcome.exit_code == 1 and outcome.stdout == ""
+      expect outcome.stderr.contains("--despite-clock")
     } else {
       outcome = run_command("{sample.arguments} {option}")
       expect outcome.exit_code == 0 and outcome.stderr.contains("the clock is behind")
@@ -1194,20 +1153,18 @@ test "a head from a backup doesn't hide or erase the records made since" with sc
   })
 }
 
-test "a head from just before a treatment doesn't hide or erase it" with scenarios {
+test "the message about an old head says where its part of the log ends" with scenarios {
   with_store(() => {
     backup = saved_head()
     _ = output("treat 17 {penicillin}")
     write_file("farm/herd.head", backup)
 
-    log = saved_log()
     refusal = failure(
       3,
       "the store is damaged: herd.head is older than herd.log, whose records go on past byte 0",
     )
-    expect run_command("farm withheld 2020-03-02T06:00") == refusal
-    expect run_command("farm treat 9 {penicillin}") == refusal
-    expect saved_log() == log
+    expect run_without_writing("farm withheld 2020-03-02T06:00") == refusal
+    expect run_without_writing("farm treat 9 {penicillin}") == refusal
   })
 }
 
@@ -1275,7 +1232,7 @@ test "whatever befalls the next change, an old head can't hide a confirmed one" 
 }
 
 test "a disk that fails during a question gives the right answer or none" with scenarios {
-  question = each(questions)
+  question = each(Topic.treatments.questions())
   with_records(() => {
     answer = run_command(question).stdout
     outcome = simulate(() => run_command(question))
@@ -1284,19 +1241,25 @@ test "a disk that fails during a question gives the right answer or none" with s
   })
 }
 
+fn check_whole_or_not_at_all(sample: Sample) {
+  check_all_or_nothing(
+    sample.arguments,
+    reads: sample.topic().questions(),
+    ignored_files: store_files,
+  )
+}
+
 test "whatever fails, a change is made whole or not at all" with scenarios {
   set_time_limit(120s)
-  sample = each(Sample.treat, :release, :hold, :amend, :retract, :relabel)
-  with_records(
-    () => check_all_or_nothing(sample.arguments, reads: questions, ignored_files: store_files)
-  )
+  sample = each(every_change())
+  sample.with_its_store(() => check_whole_or_not_at_all(sample))
 }
 
 test "whatever fails, the first change is made whole or not at all" with scenarios {
   set_time_limit(120s)
   with_store(() => {
     set_clock("03-12T12:00")
-    check_all_or_nothing(Sample.treat.arguments, reads: questions, ignored_files: store_files)
+    check_whole_or_not_at_all(:treat)
   })
 }
 
@@ -1306,49 +1269,31 @@ test "whatever fails, a store is created whole or not at all" with scenarios {
 
 test "two commands at once act as if one ran after the other" with scenarios {
   set_time_limit(120s)
-  (first, second) = (each(Sample.all), each(Sample.all))
-  with_records(() => check_concurrent(first.arguments, second.arguments, reads: questions))
-}
+  first = each(Sample.all)
 
-test "whatever fails, a change to collections is made whole or not at all" with scenarios {
-  set_time_limit(120s)
-  command = each(CollectionSample.all).arguments
-  with_collections(
-    () => check_all_or_nothing(command, reads: collection_questions, ignored_files: store_files)
+  // An amendment and a relabel also change which collections are in doubt.
+  second =
+    each(Sample.all.filter(other => other.topic() == first.topic() or other is :amend | :relabel))
+  first.with_its_store(
+    () => check_concurrent(first.arguments, second.arguments, reads: first.topic().questions())
   )
 }
 
-test "a change to collections and another at once act as if one ran after the other"
-    with scenarios {
-  set_time_limit(120s)
-  first = each(CollectionSample.all).arguments
-  second = each(
-    CollectionSample.all.map(sample => copy sample.arguments)
-      + [Sample.amend.arguments, Sample.relabel.arguments]
-  )
-  with_collections(() => check_concurrent(first, second, reads: collection_questions))
-}
-
-test "a head from just before a change to collections doesn't hide or erase it" with scenarios {
-  with_collections(() => {
+test "a head from just before any kind of change doesn't hide or erase it" with scenarios {
+  sample = each(every_change())
+  sample.with_its_store(() => {
     head = saved_head()
-    expect run_command(each(CollectionSample.all).arguments).stdout.starts_with("Recorded at ")
+    expect run_command(sample.arguments).stdout.starts_with("Recorded at ")
     check_refused(head)
   })
 }
 
-test "a change to collections has to be forced while the clock is far behind" with scenarios {
-  command = each(CollectionSample.all).arguments
+test "--despite-clock doesn't record a collection that hasn't come" with scenarios {
+  sample = each(Sample.collect, :settle, :cancel)
   with_collections(() => {
     set_clock("01-01T00:00")
-    refused = run_without_writing(command)
-    expect refused.exit_code == 1
-      and refused.stdout == ""
-      and refused.stderr.contains("--despite-clock")
-
-    forced = run_command("{command} --despite-clock")
+    forced = run_command("{sample.arguments} --despite-clock")
     expect forced.stdout.starts_with("Recorded at 2020-03-12T12:00")
-    expect forced.stderr.contains("the clock is behind")
     expect run_command("farm collect 2020-03-13T06:00 --despite-clock").exit_code == 2
   })
 }
