@@ -2,198 +2,22 @@
 import tasks
 import time
 import server/scenarios {
-  CommandResult, check_all_or_nothing, check_concurrent, move_clock, power_loss, wait,
-  read_file_bytes, remove_file, run_command, start_command, write_file,
+  check_all_or_nothing, check_concurrent, move_clock, power_loss, read_file_bytes, remove_file,
+  run_command, start_command, wait, write_file,
 }
 import ./doubt_model { Dairy, Move }
 import ./layout
-import ./model { Facts, Model, Step, last_hour, typed }
+import ./model { Facts, Model, Step, Steps, last_hour, typed }
 import ./notation
 import ./end_to_end/helpers {
   cows, doubts, failure, history, output, penicillin, recording_time, rows, rows_of,
-  run_without_writing, saved_head, saved_log, store_files, timed_rows, usage_message, versions,
-  warnings, with_collections, with_records, with_settled_doubt, with_store, set_clock,
+  run_without_writing, saved_head, saved_log, set_clock, store_files, timed_rows, versions,
+  warnings, with_collections, with_records, with_settled_doubt, with_store,
 }
 import ./end_to_end/samples { Sample, Topic, every_change, every_command }
 
 // Runs a test's commands on a machine whose disk is empty.
 pub fn with_machine(scene: fn()) { scenarios.run(main, autostart: false, scene) }
-
-test "a treatment is recorded and listed" with scenarios {
-  with_store(() => {
-    expect output("list") == "0 treatments.\n"
-    expect output("treat 17 {penicillin}").starts_with("Recorded at ")
-    expect output("list") == """
-      1 treatment.
-      TREATMENT  COW  MEDICINE    GIVEN                   LENGTH  WITHHELD
-      1          17   penicillin  2020-03-01T08:00+00:00  96h     2020-03-01T08:00+00:00 to 2020-03-05T08:00+00:00
-
-      """
-    expect output("init") == "The store already exists.\n"
-    expect rows("treat uk9 --medicine calcium --given 2020-03-02T09:00 --withhold 0h")
-      == ["2 UK9 calcium 03-02T09:00 0h never"]
-    expect rows("list --cow Uk9") == ["2 UK9 calcium 03-02T09:00 0h never"]
-  })
-}
-
-test "the same treatment isn't recorded twice" with scenarios {
-  with_store(() => {
-    expect rows("treat 17 9 17 {penicillin}").size == 2
-    expect output("treat 9 {penicillin}").starts_with("Nothing was recorded")
-    expect rows("treat 9 4 {penicillin}").map(row => row[..3]) == ["2 9", "3 4"]
-    expect rows("list").size == 3
-  })
-}
-
-test "a tag that only looks like 17 doesn't become another cow" with scenarios {
-  with_store(() => {
-    _ = output("treat 17 {penicillin}")
-
-    // A spreadsheet saves its first cell with this mark in front.
-    command = each(
-      "treat \u{feff}17 {penicillin}",
-      "amend 1 --cow \u{feff}17",
-      "list --cow \u{feff}17",
-      "history --cow \u{feff}17",
-    )
-    expect run_command("farm {command}").exit_code == 2
-    expect rows("list --cow 17").size == 1 and rows("history").size == 1
-  })
-}
-
-test "a tag with a blank Braille character doesn't become another cow" with scenarios {
-  naming = each(namings)
-  with_records(() => {
-    expect usage_message(naming.replace("TAG", "42\u{2800}")).contains("invisible")
-  })
-}
-
-test "two tags with a comma between them don't become one cow" with scenarios {
-  with_store(() => {
-    expect usage_message("treat 17,42 {penicillin}").contains("comma")
-  })
-}
-
-test "the second word of a length, a time or a name doesn't become a cow" with scenarios {
-  (options, word) = each(
-    ("--medicine 'Pen Strep' --given 2020-03-01T08:00Z --withhold 4d 12h", "12h"),
-    ("--medicine 'Pen Strep' --given 2020-03-01T08:00 pm --withhold 4d", "pm"),
-    ("--medicine Pen Strep --given 2020-03-01T08:00Z --withhold 4d", "Strep"),
-  )
-  with_store(() => {
-    expect usage_message("treat 7 {options}").contains("\"{word}\"")
-  })
-}
-
-// A word may be the same as a cow, a value or the command, or begin with a dash.
-table Word | typed: Str {
-  tag      | "17"
-  spaced   | "UK 9"
-  length   | "4d"
-  command  | "treat"
-  negative | "-3"
-}
-
-// `is_joined` types it as --name=value. Options are typed in order of `place`.
-data Placing { place: u8, is_joined: Bool, words_after: List<Word> }
-
-fn quoted(words: [Word]) -> Text { words.map(word => "'{word.typed}'").join(" ") }
-
-test "treat records just the cows before its options, and refuses any later word" (
-  first: Word,
-  others: List<Word>,
-  placings: [Placing; 5],
-  has_later_words: Bool,
-) with scenarios {
-  options = [
-    "--medicine m",
-    "--given 2020-03-01T08:00",
-    "--withhold 4d",
-    "--note 17",
-    "--despite-clock",
-  ]
-  named = [first] + others
-  var command = "treat {quoted(named)}", later = List<Word>()
-  for index in List.filled_by(5, i => i).sorted_by(i => placings[i].place) {
-    Placing { is_joined, words_after, .. } = placings[index]
-    command += " " + options[index].replace(" ", if is_joined { "=" } else { " " })
-    if not has_later_words { continue }
-    command += " " + quoted(words_after)
-    later.extend(words_after)
-  }
-
-  with_store(() => {
-    if later.first() is some(word) {
-      expect usage_message(command).contains("\"{word.typed}\"")
-    } else {
-      _ = output(command)
-      tags = Set.of(named.map(word => word.typed.upper_ascii())).keys()
-      expect rows("list") == List.filled_by(
-        tags.size,
-        i => "{i + 1} {tags[i]} m 03-01T08:00 96h 03-01T08:00 to 03-05T08:00",
-      )
-    }
-  })
-}
-
-// Every way to name a cow, with TAG in her place.
-const namings: List<Text> = [
-  "treat 9 TAG --medicine m --given 2020-03-01T08:00 --withhold 4d",
-  "amend 1 --cow TAG",
-  "list --cow TAG",
-  "history --cow TAG",
-  "collect 2020-03-02T06:00 --out TAG",
-  "collect 2020-03-02T06:00 --in TAG",
-]
-
-test "wherever a cow is named, her tag may have a space but no comma" with scenarios {
-  naming = each(namings)
-  with_records(() => {
-    for comma in [",", "，", "、", "،"] {
-      for tag in ["17{comma}42", "17{comma} 42", "17{comma}", "{comma}42", "{comma}"] {
-        expect usage_message(naming.replace("TAG", "'{tag}'")).contains("comma")
-      }
-    }
-
-    _ = output(naming.replace("TAG", "'17 42'"))
-  })
-}
-
-test "four days are 96 hours, even when the clocks change" with scenarios {
-  with_store(() => {
-    command = "treat 17 --medicine penicillin --given 2020-03-27T08:00 --withhold 4d"
-    expect run_command("TZ=CET-1CEST,M3.5.0,M10.5.0/3 farm {command}").stdout
-      .ends_with("2020-03-27T08:00+01:00 to 2020-03-31T09:00+02:00\n")
-  })
-}
-
-test "a treatment in the future gets a warning" with scenarios {
-  with_store(() => {
-    outcome = run_command("farm treat 17 --medicine m --given 2207-01-06T08:00 --withhold 4d")
-    expect outcome.exit_code == 0 and outcome.stderr.contains("hasn't come yet")
-  })
-}
-
-test "a treatment with a bad argument records nothing" with scenarios {
-  with_store(() => {
-    expect run_command("farm treat 17 --medicine m --given 2020-03-01 --withhold 4d")
-      == failure(2, "--given needs a date and a time of day, such as 2027-01-06T06:00")
-    expect run_command("farm treat 17 --medicine m --given 9999-01-01T00:00 --withhold 400d")
-      == failure(2, "the period has to end before 9999-12-30")
-    for command in [
-      "farm treat {penicillin}",
-      "farm treat 17 '' {penicillin}",
-      "farm treat 17 {penicillin} --withhold 1h",
-      "farm treat 17 --medicine ' ' --given 2020-03-01T08:00 --withhold 4d",
-      "farm treat 17 --medicine m --given 2020-03-01T08:00 --withhold 4",
-      "TZ=Nowhere/Land farm treat 17 {penicillin}",
-    ] {
-      expect run_command(command).exit_code == 2
-    }
-
-    expect rows("list").is_empty()
-  })
-}
 
 test "a missing or damaged store gives no answer" with scenarios {
   with_store(() => {
@@ -205,52 +29,6 @@ test "a missing or damaged store gives no answer" with scenarios {
       3,
       "the store is damaged, or from a newer release: herd.log can't be read from byte 0",
     )
-  })
-}
-
-test "a collection at the start of a period is withheld, and one at its end isn't" with scenarios {
-  with_store(() => {
-    _ = output("treat 17 {penicillin}")
-    expect cows("03-01T07:59:59.999999") == [] and cows("03-01T08:00") == ["17"]
-    expect cows("03-05T07:59:59.999999") == ["17"] and cows("03-05T08:00") == []
-  })
-}
-
-test "a treatment that was recorded late wasn't known that morning" with scenarios {
-  with_store(() => {
-    set_clock("03-01T09:00")
-    _ = output("treat 17 {penicillin}")
-    set_clock("03-02T18:00")
-    _ = output("treat 9 {penicillin}")
-    _ = output("treat 17 --medicine meloxicam --given 2020-03-01T08:00 --withhold 5d")
-
-    expect cows("03-02T06:00 --known then") == ["17"]
-    expect cows("03-02T06:00 --known 2020-03-02T17:59") == ["17"]
-    expect cows("03-02T06:00") == ["9", "17", "17"]
-    expect output("withheld 2020-03-02T06:00")
-      .starts_with("2 cows withheld at 2020-03-02T06:00+00:00, as known now.\n")
-    expect output("withheld 2020-03-01T08:30 --known then")
-      == "0 cows withheld at 2020-03-01T08:30+00:00, as known at 2020-03-01T08:30+00:00.\n"
-    expect rows("list --known 2020-03-02T06:00").size == 1
-  })
-}
-
-test "the recording time that's printed is the first at which it was known" with scenarios {
-  with_store(() => {
-    recorded = recording_time(output("treat 17 {penicillin}"))
-    moment = notation.parse_time(recorded, zone.Zone.new_utc())
-    expect cows("03-02T06:00 --known {recorded}") == ["17"]
-    expect cows("03-02T06:00 --known {time.format(moment - 1us)}") == []
-  })
-}
-
-test "a future collection can be asked about, but not future knowledge" with scenarios {
-  with_store(() => {
-    set_clock("03-01T09:00")
-    _ = output("treat 17 {penicillin}")
-    expect cows("03-02T06:00") == ["17"]
-    expect run_command("farm withheld 2020-03-02T06:00 --known then")
-      == failure(2, "2020-03-02T06:00+00:00 hasn't come yet, so what's known then may still change")
   })
 }
 
@@ -297,154 +75,6 @@ test "a clock that's behind is warned about, whichever way it errs" with scenari
     outcome = run_command("farm retract 1 --despite-clock")
     expect outcome.stdout.starts_with("Recorded at 2020-{first_clock}")
     expect outcome.stderr.ends_with("so recording times may be too early or too late\n")
-  })
-}
-
-test "a correction splits a period, and the original is still known earlier" with scenarios {
-  with_store(() => {
-    _ = output("treat 17 {penicillin}")
-    set_clock("03-12T12:00")
-    expect rows("release 1 --from 2020-03-02T00:00 --until 2020-03-03T00:00")
-      == ["1 17 penicillin 03-01T08:00 96h 03-01T08:00 to 03-02T00:00, 03-03T00:00 to 03-05T08:00"]
-    expect cows("03-01T18:00") == ["17"] and cows("03-03T00:00") == ["17"]
-    expect cows("03-02T00:00") == []
-    expect cows("03-02T00:00 --known 2020-03-11T00:00") == ["17"]
-  })
-}
-
-test "shortening one period never clears her from another" with scenarios {
-  with_store(() => {
-    _ = output("treat 17 {penicillin}")
-    _ = output("treat 17 --medicine meloxicam --given 2020-03-02T08:00 --withhold 2d")
-    _ = output(each("release 1 --from 2020-03-02T00:00", "amend 1 --withhold 1h", "retract 1"))
-    expect cows("03-03T06:00") == ["17"]
-    expect cows("03-04T18:00") == []
-  })
-}
-
-test "a treatment of the wrong cow moves to the right one, with its hold" with scenarios {
-  with_store(() => {
-    _ = output("treat 17 {penicillin}")
-    _ = output("hold 1 --from 2020-03-05T08:00 --until 2020-03-07T08:00")
-    set_clock("03-12T12:00")
-    _ = output("amend 1 --cow 71")
-    expect cows("03-06T06:00") == ["71"]
-    expect cows("03-06T06:00 --known 2020-03-11T00:00") == ["17"]
-
-    expect run_command("farm amend 1 --withhold 5d") == failure(
-      1,
-      "treatment 1 has corrections to part of its period. To discard them, add --reset",
-    )
-    expect rows("amend 1 --withhold 5d --reset --medicine cloxacillin --given 2020-03-01T09:00")
-      == ["1 71 cloxacillin 03-01T09:00 120h 03-01T09:00 to 03-06T09:00"]
-  })
-}
-
-test "a hold within the period is recorded, and outlasts a shorter length" with scenarios {
-  with_store(() => {
-    set_clock("03-02T12:00")
-    _ = output("treat 17 {penicillin}")
-    hold = "hold 1 --from 2020-03-02T08:00 --until 2020-03-05T08:00"
-    expect output("{hold} --note 'vet: residue test pending'").starts_with("Recorded at ")
-    row = "1 17 penicillin 03-01T08:00 96h 03-01T08:00 to 03-05T08:00"
-    expect versions() == ["treated {row}", "held {row} vet: residue test pending"]
-
-    for repeated in [
-      hold,
-      "hold 1 --from 2020-03-03T00:00 --until 2020-03-05T08:00",
-      "treat 17 {penicillin}",
-      "release 1 --from 2020-03-05T08:00",
-    ] {
-      expect output(repeated).starts_with("Nothing was recorded") and rows(repeated) == [row]
-    }
-
-    expect run_command("farm amend 1 --withhold 1d") == failure(
-      1,
-      "treatment 1 has corrections to part of its period. To discard them, add --reset",
-    )
-    expect cows("03-03T06:00") == ["17"]
-    expect output("amend 1 --withhold 1d --reset").starts_with("Recorded at ")
-    expect cows("03-03T06:00") == []
-  })
-}
-
-test "a hold inside the period prints the same row, and she's withheld until a reset"
-    with scenarios {
-  with_store(() => {
-    move_clock(24h * 365 * 7)
-    shown = """
-      TREATMENT  COW  MEDICINE    GIVEN                   LENGTH  WITHHELD
-      1          17   penicillin  2027-01-02T08:00+00:00  96h     2027-01-02T08:00+00:00 to 2027-01-06T08:00+00:00
-
-      """
-    for command in [
-      "treat 17 --medicine penicillin --given 2027-01-02T08:00Z --withhold 4d --despite-clock",
-      "hold 1 --from 2027-01-03T08:00Z --until 2027-01-06T08:00Z --note 'vet: residue test pending'",
-    ] {
-      expect output(command).starts_with("Recorded at ")
-    }
-
-    expect output("hold 1 --from 2027-01-04T00:00Z --until 2027-01-06T08:00Z")
-      == "Nothing was recorded, as the store already says so.\n{shown}"
-    refused = run_command("farm amend 1 --withhold 1d")
-    expect refused.exit_code == 1 and refused.stdout == "" and refused.stderr.contains("--reset")
-    expect output("withheld 2027-01-04T06:00Z")
-      == "1 cow withheld at 2027-01-04T06:00+00:00, as known now.\n{shown}"
-    expect output("amend 1 --withhold 1d --reset").starts_with("Recorded at ")
-    expect output("withheld 2027-01-04T06:00Z")
-      == "0 cows withheld at 2027-01-04T06:00+00:00, as known now.\n"
-  })
-}
-
-test "a treatment that's entered again after a correction withholds in full" with scenarios {
-  with_store(() => {
-    _ = output("treat 17 {penicillin}")
-    _ = output(each("release 1 --from 2020-03-02T00:00", "retract 1"))
-    expect rows("treat 17 {penicillin}")
-      == ["2 17 penicillin 03-01T08:00 96h 03-01T08:00 to 03-05T08:00"]
-  })
-}
-
-test "a correction that's refused or changes nothing isn't recorded" with scenarios {
-  with_store(() => {
-    _ = output("treat 17 9 {penicillin}")
-    expect rows("retract 2") == ["2 9 penicillin 03-01T08:00 96h retracted"]
-    log = saved_log()
-
-    expect run_command("farm retract 3") == failure(1, "treatment 3 doesn't exist")
-    expect run_command("farm amend 2 --cow 4")
-      == failure(1, "treatment 2 was retracted, so record a new treatment in its place")
-    expect run_command("farm hold 1 --from 2020-03-09T00:00 --until 2020-03-09T00:00")
-      == failure(2, "--from has to be before --until")
-    expect run_command("farm amend 1 --given 9999-12-29T00:00")
-      == failure(2, "the period has to end before 9999-12-30")
-    expect run_command("farm amend 1").exit_code == 2
-    expect run_command("farm retract 0").exit_code == 2
-    expect output("release 1 --from 2020-03-05T08:00").starts_with("Nothing was recorded")
-    expect output("retract 2").starts_with("Nothing was recorded")
-    expect saved_log() == log
-  })
-}
-
-test "the history has every version, in the order that they were recorded" with scenarios {
-  with_store(() => {
-    expect output("history") == "0 records.\n"
-    _ = output("treat 17 9 {penicillin} --note mastitis")
-    set_clock("03-11T12:00")
-    _ = output("amend 1 --cow 71 --note 'wrong tag'")
-    set_clock("03-12T12:00")
-    _ = output("release 1 --from 2020-03-04T08:00")
-
-    all_rows = history("")
-    expect all_rows == [
-      "03-10T12:00 treated 1 17 penicillin 03-01T08:00 96h 03-01T08:00 to 03-05T08:00 mastitis",
-      "03-10T12:00 treated 2 9 penicillin 03-01T08:00 96h 03-01T08:00 to 03-05T08:00 mastitis",
-      "03-11T12:00 amended 1 71 penicillin 03-01T08:00 96h 03-01T08:00 to 03-05T08:00 wrong tag",
-      "03-12T12:00 released 1 71 penicillin 03-01T08:00 96h 03-01T08:00 to 03-04T08:00",
-    ]
-    expect history("--cow 17") == [all_rows[0], all_rows[2], all_rows[3]]
-    expect history("--known 2020-03-11T00:00") == all_rows[..2]
-    expect history("--cow 71 --known 2020-03-11T00:00") == []
   })
 }
 
@@ -566,13 +196,6 @@ test "an older store's odd names are shown and can be mended, and its relabel st
     expect cows("03-04T06:00") == ["5", "9", "17"]
     expect rows("list --cow 17").size == 1 and rows("list --cow 9").size == 1
     expect rows("list --known {before}") == listed
-  })
-}
-
-test "a note can't forge a row" with scenarios {
-  with_store(() => {
-    _ = output("treat 17 {penicillin} --note 'one\ntwo'")
-    expect history("").size == 1
   })
 }
 
@@ -866,147 +489,6 @@ test "doubts and collections show a late treatment, a settlement and a mended ta
   })
 }
 
-test "a relabel lengthens and shortens one medicine's periods, and --from narrows it"
-    with scenarios {
-  with_store(() => {
-    move_clock(24h * 365 * 7)
-    for command in [
-      "treat 17 42 --medicine penicillin --given 2027-01-01T08:00Z --withhold 2d",
-      "treat 9 --medicine Penicillin --given 2027-01-02T08:00Z --withhold 5d",
-      "treat 17 --medicine 'penicillin LA' --given 2027-01-02T08:00Z --withhold 1d",
-      "relabel --medicine PENICILLIN --withhold 96h --note 'the label says 96 hours'",
-    ] {
-      expect output(command).starts_with("Recorded at ")
-    }
-
-    expect output("relabel --medicine penicillin --withhold 4d --from 2027-01-02T09:00+01:00")
-      == """
-        Nothing was recorded, as the store already says so.
-        TREATMENT  COW  MEDICINE    GIVEN                   LENGTH  WITHHELD
-        3          9    Penicillin  2027-01-02T08:00+00:00  96h     2027-01-02T08:00+00:00 to 2027-01-06T08:00+00:00
-
-        """
-    expect run_command("farm relabel --medicine penicillin --withhold 7d --from 2027-01-02T08:01Z")
-      == failure(1, "no treatment matches, so nothing was recorded")
-    expect output("list") == """
-      4 treatments.
-      TREATMENT  COW  MEDICINE       GIVEN                   LENGTH  WITHHELD
-      1          17   penicillin     2027-01-01T08:00+00:00  96h     2027-01-01T08:00+00:00 to 2027-01-05T08:00+00:00
-      2          42   penicillin     2027-01-01T08:00+00:00  96h     2027-01-01T08:00+00:00 to 2027-01-05T08:00+00:00
-      3          9    Penicillin     2027-01-02T08:00+00:00  96h     2027-01-02T08:00+00:00 to 2027-01-06T08:00+00:00
-      4          17   penicillin LA  2027-01-02T08:00+00:00  24h     2027-01-02T08:00+00:00 to 2027-01-03T08:00+00:00
-
-      """
-  })
-}
-
-test "mistyped tags are refused, and a relabel finds Pen Strep but not Pen-Strep" with scenarios {
-  with_store(() => {
-    move_clock(24h * 365 * 7)
-    given = "--given 2027-01-02T08:00Z"
-    dose = "--medicine 'Pen Strep' {given} --withhold 4d"
-    expect usage_message("treat 17,42 {dose}").contains("comma")
-    expect usage_message("treat 7 {dose} 12h").contains("12h")
-    _ = usage_message("treat 42\u{2800} {dose}")
-    for command in [
-      "treat 42 --medicine \u{feff}Pen\u{a0}Strep {given} --withhold 2d",
-      "treat 'UK 9' --medicine Pen-Strep {given} --withhold 2d",
-      "relabel --medicine 'pen  strep\u{200e}' --withhold 4d",
-    ] {
-      expect output(command).starts_with("Recorded at ")
-    }
-
-    expect output("withheld 2027-01-05T06:00Z") == """
-      1 cow withheld at 2027-01-05T06:00+00:00, as known now.
-      TREATMENT  COW  MEDICINE   GIVEN                   LENGTH  WITHHELD
-      1          42   \u{feff}Pen\u{a0}Strep  2027-01-02T08:00+00:00  96h     2027-01-02T08:00+00:00 to 2027-01-06T08:00+00:00
-
-      """
-  })
-}
-
-test "a relabel shows all that it selects, and amends just those with another length"
-    with scenarios {
-  with_store(() => {
-    _ = output("treat 17 9 4 {penicillin}")
-    _ = output("treat 5 --medicine penicillin --given 2020-03-02T08:00 --withhold 2d")
-    _ = output("retract 2")
-    _ = output("amend 3 --medicine meloxicam")
-    _ = output("release 1 --from 2020-03-02T00:00")
-    _ = output("release 4 --from 2020-03-03T00:00")
-    before = versions()
-    set_clock("03-12T12:00")
-
-    row = "1 17 penicillin 03-01T08:00 48h 03-01T08:00 to 03-03T08:00"
-    expect rows("relabel --medicine penicillin --withhold 2d --note misread")
-      == [row, "4 5 penicillin 03-02T08:00 48h 03-02T08:00 to 03-03T00:00"]
-    expect versions() == before + ["amended {row} misread"]
-    expect rows("list --cow 17 --known 2020-03-11T00:00")
-      == ["1 17 penicillin 03-01T08:00 96h 03-01T08:00 to 03-02T00:00"]
-    expect rows("treat 6 {penicillin}")
-      == ["5 6 penicillin 03-01T08:00 96h 03-01T08:00 to 03-05T08:00"]
-  })
-}
-
-test "a relabel matches the whole name, in any case and script" with scenarios {
-  with_store(() => {
-    for name in [
-      "Pénicilline",
-      "PE\u{301}NICILLINE",
-      "pénicilline G",
-      "penicilline",
-      "pénicillin",
-    ] {
-      _ = output("treat 17 --medicine '{name}' --given 2020-03-01T08:00 --withhold 4d")
-    }
-
-    expect rows("relabel --medicine ' pÉnicilline\u{a0}' --withhold 0h")
-      == ["1 17 Pénicilline 03-01T08:00 0h never", "2 17 PE\u{301}NICILLINE 03-01T08:00 0h never"]
-    expect rows("list").count(row => row.contains(" 96h ")) == 3
-  })
-}
-
-test "a relabel finds pasted names that look the same, and each keeps its spelling" with scenarios {
-  names = ["Pen Strep", "Pen\u{a0}Strep", "\u{feff}Pen Strep", "Pen Strep\u{200e}"]
-  with_store(() => {
-    for index, name in names {
-      _ = output("treat {index + 1} --medicine '{name}' --given 2020-03-01T08:00 --withhold 2d")
-    }
-
-    _ = output("relabel --medicine 'Pen Strep' --withhold 4d")
-    expect cows("03-04T06:00") == ["1", "2", "3", "4"]
-    log = saved_log()
-    for index, name in names {
-      _ = output("treat {index + 1} --medicine '{name}' --given 2020-03-01T08:00 --withhold 4d")
-    }
-
-    expect saved_log() == log
-  })
-}
-
-test "a medicine with nothing visible is blank" with scenarios {
-  command =
-    each("treat 4 --given 2020-03-01T08:00 --withhold 4d", "amend 1", "relabel --withhold 4d")
-  name = each("\u{feff}", "\u{2800}", "\u{200b} \u{200e}\t\u{a0}", "\u{7f}")
-  with_records(() => {
-    expect usage_message("{command} --medicine '{name}'") == "herd: --medicine can't be blank\n"
-  })
-}
-
-test "a relabel clears no time on hold, and no other treatment's period" with scenarios {
-  with_store(() => {
-    _ = output("treat 17 9 4 {penicillin}")
-    _ = output("treat 9 --medicine meloxicam --given 2020-03-01T08:00 --withhold 4d")
-    _ = output("hold 1 --from 2020-03-03T00:00 --until 2020-03-04T00:00")
-    expect rows("relabel --medicine penicillin --withhold 1d")[0]
-      == "1 17 penicillin 03-01T08:00 24h 03-01T08:00 to 03-02T08:00, 03-03T00:00 to 03-04T00:00"
-    expect cows("03-03T06:00") == ["9", "17"]
-
-    _ = output("amend 1 --reset")
-    expect cows("03-03T06:00") == ["9"]
-  })
-}
-
 test "a hold that the first release recorded outlasts a longer and a shorter label" with scenarios {
   with_older_store(first_log, first_head, () => {
     _ = output("relabel --medicine penicillin --withhold 10d")
@@ -1014,45 +496,6 @@ test "a hold that the first release recorded outlasts a longer and a shorter lab
       "1 17 penicillin 03-01T08:00 24h 03-01T08:00 to 03-02T08:00",
       "2 RÓSA penicillin 03-01T08:00 24h 03-01T08:00 to 03-02T08:00, 03-07T00:00 to 03-08T00:00",
     ]
-  })
-}
-
-test "a relabel warns once, and counts each collection that it puts in doubt once" with scenarios {
-  with_settled_doubt(() => {
-    _ = warnings("treat 9 4 {penicillin}")
-    _ = output("collect 2020-03-06T06:00 2020-03-07T06:00")
-    _ = output("collect 2020-03-08T06:00 --out 17 --out 9 --out 4")
-    expect warnings("relabel --medicine penicillin --withhold 10d")
-      == "herd: warning: this puts 2 collections in doubt. Run doubts to see which\n"
-    expect doubts("--all").has("03-02T06:00 17 1 settled")
-    expect warnings("relabel --medicine penicillin --withhold 9d") == ""
-  })
-}
-
-test "a relabel that selects nothing, or has a bad argument, records nothing" with scenarios {
-  with_store(() => {
-    _ = output("treat 17 {penicillin}")
-    _ = warnings("treat 9 --medicine penicillin --given 9999-01-01T00:00 --withhold 1d")
-    _ = output("treat 4 --medicine calcium --given 2020-03-01T08:00 --withhold 0h")
-    _ = output("retract 3")
-    log = saved_log()
-
-    expect run_command("farm relabel --medicine penicillin --withhold 400d")
-      == failure(2, "the period has to end before 9999-12-30")
-    for (options, exit_code) in [
-      ("--medicine calcium --withhold 1d", 1),
-      ("--medicine pen --withhold 1d", 1),
-      ("--medicine penicillin", 2),
-      ("--withhold 1d", 2),
-      ("--medicine ' ' --withhold 1d", 2),
-      ("--medicine pen --withhold 4", 2),
-      ("--medicine penicillin --withhold 1d --from 2020-03-01", 2),
-    ] {
-      outcome = run_command("farm relabel {options}")
-      expect outcome.exit_code == exit_code and outcome.stdout == ""
-    }
-
-    expect saved_log() == log
   })
 }
 
@@ -1331,25 +774,6 @@ test "whatever fails, the past stands and the history gains the change once" wit
   })
 }
 
-test "whatever fails, a relabel changes all that it selects or none, and no others" with scenarios {
-  set_time_limit(120s)
-  with_records(() => {
-    _ = output(Sample.treat.arguments.trim_prefix("farm "))
-    before = rows("list")
-    after = ["1 17", "2 9"].map(
-      start => "{start} penicillin 03-01T08:00 48h 03-01T08:00 to 03-03T08:00"
-    ) + before[2..]
-
-    outcome = simulate(() => run_command(Sample.relabel.arguments))
-    power_loss()
-    set_clock("12-01T00:00")
-    seen = rows("list")
-    expect seen == after or (seen == before and outcome.exit_code != 0)
-    expect run_command(Sample.relabel.arguments).exit_code == 0
-    expect rows("list") == after and versions().count(row => row.starts_with("amended")) == 2
-  })
-}
-
 test "a run of failed changes is never taken for a head that's out of date" with scenarios {
   set_time_limit(120s)
   with_records(() => {
@@ -1454,8 +878,6 @@ fn check_against_model(steps: [Step]) {
     }
   })
 }
-
-type Steps = List<Step> where it.size <= 10
 
 test "every answer, as known at every time, matches the model" (steps: Steps) with scenarios {
   set_time_limit(120s)

@@ -25,7 +25,9 @@ pub type Step =
   | retract(Which)
   | relabel(Medicine, length: Hour, start: Hour?)
 
-// An hour of the day on which everything happens, as main.tests shortens it.
+pub type Steps = List<Step> where it.size <= 10
+
+// An hour of the day on which everything happens, as the tests shorten it.
 pub fn shown(hour: Int) -> Text { "03-01T{hour.zero_pad(2)}:00" }
 
 pub fn typed(hour: Int) -> Text { "2020-{shown(hour)}" }
