@@ -2,202 +2,18 @@
 import tasks
 import time
 import server/scenarios {
-  check_all_or_nothing, check_concurrent, move_clock, power_loss, read_file_bytes, remove_file,
-  run_command, start_command, wait, write_file,
+  check_all_or_nothing, check_concurrent, move_clock, power_loss, run_command, start_command, wait,
 }
 import ./doubt_model { Dairy, Move }
-import ./layout
 import ./model { Facts, Model, Step, Steps, last_hour, typed }
-import ./notation
 import ./end_to_end/helpers {
-  cows, doubts, failure, history, output, penicillin, recording_time, rows, rows_of,
-  run_without_writing, saved_head, saved_log, set_clock, store_files, timed_rows, versions,
-  warnings, with_collections, with_records, with_settled_doubt, with_store,
+  doubts, failure, history, output, penicillin, recording_time, rows, rows_of, saved_log, set_clock,
+  store_files, timed_rows, versions, warnings, with_records, with_settled_doubt, with_store,
 }
-import ./end_to_end/samples { Sample, Topic, every_change, every_command }
+import ./end_to_end/samples { Sample, Topic, every_change }
 
 // Runs a test's commands on a machine whose disk is empty.
 pub fn with_machine(scene: fn()) { scenarios.run(main, autostart: false, scene) }
-
-test "a missing or damaged store gives no answer" with scenarios {
-  with_store(() => {
-    expect run_command("fram list")
-      == failure(3, "there's no store there. Check the name, or create one with init")
-    _ = output("treat 17 {penicillin}")
-    write_file("farm/herd.log", "")
-    expect run_command("farm list") == failure(
-      3,
-      "the store is damaged, or from a newer release: herd.log can't be read from byte 0",
-    )
-  })
-}
-
-test "a clock that goes back hides no record and backdates none" with scenarios {
-  with_store(() => {
-    _ = output("treat 17 {penicillin}")
-    set_clock("03-02T00:00")
-    expect run_command("farm treat 9 {penicillin} --despite-clock").stderr
-      .contains("the clock is behind")
-    answer = run_command("farm withheld 2020-03-02T06:00")
-    expect answer.stdout.starts_with("2 cows") and answer.stderr.contains("the clock is behind")
-
-    set_clock("03-11T00:00")
-    expect cows("03-02T06:00 --known 2020-03-09T00:00") == []
-  })
-}
-
-test "a clock that has fallen back doesn't change what was known that morning" with scenarios {
-  with_store(() => {
-    set_clock("03-01T09:00")
-    _ = output("treat 17 {penicillin}")
-    set_clock("03-03T09:00")
-    expect cows("03-02T06:00 --known then") == ["17"]
-
-    set_clock("01-01T00:00")
-    outcome = run_command("farm retract 1")
-    set_clock("03-03T09:05")
-    expect cows("03-02T06:00 --known then") == ["17"]
-
-    expect outcome.exit_code == 1 and outcome.stdout == ""
-    for part in ["2020-01-01T00:00", "2020-03-01T09:00", "--despite-clock"] {
-      expect outcome.stderr.contains(part)
-    }
-  })
-}
-
-// The program can't tell whether the clock is wrong now, or was at the last record.
-test "a clock that's behind is warned about, whichever way it errs" with scenarios {
-  (first_clock, second_clock) = each(("03-01T09:00", "01-01T00:00"), ("12-01T00:00", "03-04T09:00"))
-  with_store(() => {
-    set_clock(first_clock)
-    _ = output("treat 17 {penicillin}")
-    set_clock(second_clock)
-    outcome = run_command("farm retract 1 --despite-clock")
-    expect outcome.stdout.starts_with("Recorded at 2020-{first_clock}")
-    expect outcome.stderr.ends_with("so recording times may be too early or too late\n")
-  })
-}
-
-// The first release wrote these, and farms have stores like them. Never write them afresh: if this
-// test fails, it's the program that has to change.
-const first_log: [u8] = embed "first_release/herd.log"
-const first_head: [u8] = embed "first_release/herd.head"
-
-fn with_older_store(log: [u8], head: [u8], scene: fn()) {
-  with_machine(() => {
-    write_file("farm/herd.log", log)
-    write_file("farm/herd.head", head)
-    scene()
-  })
-}
-
-test "a store that the first release wrote can be read and corrected" with scenarios {
-  with_older_store(first_log, first_head, () => {
-    recorded = "2027-01-06T05:40:31"
-    dose = "penicillin 03-01T08:00 96h 03-01T08:00 to"
-    calcium = "4 17 calcium 1969-12-31T23:59:59.999999 0h"
-    all_rows = rows("history")
-    expect all_rows == [
-      "{recorded}.509460 treated 1 17 {dose} 03-05T08:00 mastitis",
-      "{recorded}.509460 treated 2 RÓSA {dose} 03-05T08:00 mastitis",
-      "{recorded}.509460 treated 3 9 {dose} 03-05T08:00 mastitis",
-      "{recorded}.511192 treated {calcium} never",
-      "{recorded}.512369 released 1 17 {dose} 03-02T00:00, 03-03T00:00 to 03-05T08:00",
-      "{recorded}.513498 held 2 RÓSA {dose} 03-05T08:00, 03-07T00:00 to 03-08T00:00 the vet's advice",
-      "{recorded}.514793 amended 3 71 cloxacillin 03-01T09:00 9600h 03-01T09:00 to 2021-04-05T09:00",
-      "{recorded}.516126 retracted {calcium} retracted",
-    ]
-    expect cows("03-02T06:00") == ["71", "RÓSA"]
-    expect cows("03-02T06:00 --known {recorded}.512368") == ["9", "17", "RÓSA"]
-    expect rows("list --cow rósa").size == 1
-
-    _ = output("retract 3")
-    expect cows("03-02T06:00") == ["RÓSA"]
-    expect rows("history")[..8] == all_rows
-    expect saved_log().starts_with(first_log)
-  })
-}
-
-test "a hold that the first release recorded still needs --reset" with scenarios {
-  with_older_store(first_log, first_head, () => {
-    expect run_command("farm amend 2 --withhold 1d").exit_code == 1
-    expect cows("03-07T06:00") == ["71", "RÓSA"]
-    _ = output("amend 2 --reset")
-    expect cows("03-07T06:00") == ["71"]
-  })
-}
-
-test "the first change to an older store is protected from that store's head" with scenarios {
-  with_older_store(first_log, first_head, () => {
-    _ = output("retract 3")
-    check_refused(first_head)
-  })
-}
-
-test "an older store that was left by a kill still lacks the unfinished commit" with scenarios {
-  // This is the head from before the last record, which retracts treatment 4.
-  checksum = first_log.le32(644) else panic("the log has 717 bytes")
-  with_older_store(first_log, layout.Head { size: 648, checksum }.encode(), () => {
-    before = versions()
-    expect before.size == 7
-    _ = output("retract 3")
-    expect versions().size == 8 and versions()[..7] == before
-  })
-}
-
-// The last release before collections wrote these, with seals and a hold. Never write them afresh.
-const sealed_log: [u8] = embed "sealed_release/herd.log"
-const sealed_head: [u8] = embed "sealed_release/herd.head"
-
-test "an older store takes collections, and its other answers stay as they were" with scenarios {
-  (log, head, count) = each((first_log, first_head, 3), (sealed_log, sealed_head, 2))
-  with_older_store(log, head, () => {
-    move_clock(24h)
-    before = ["list", "history", "withheld 2020-03-04T06:00"].map(
-      question => (copy question, output(question))
-    )
-    expect output("collections") == "0 collections.\n"
-    expect rows("collect 2020-03-04T06:00") == ["03-04T06:00 none {count} 0"]
-    expect rows("settle 2020-03-04T06:00 --note rang").size == count
-    expect rows("collections") == ["03-04T06:00 none 0 {count}"]
-    for (question, answer) in before { expect output(question) == answer }
-    check_refused(head)
-  })
-}
-
-// The first release with relabel wrote these. They have two tags and a medicine that are now
-// refused, and a relabel that missed a pasted name. Never write them afresh.
-const relabel_log: [u8] = embed "relabel_release/herd.log"
-const relabel_head: [u8] = embed "relabel_release/herd.head"
-
-test "an older store's odd names are shown and can be mended, and its relabel stays as it was"
-    with scenarios {
-  with_older_store(relabel_log, relabel_head, () => {
-    move_clock(24h)
-    listed = rows("list")
-    expect listed == [
-      "1 17,42 Pen Strep 03-01T08:00 96h 03-01T08:00 to 03-05T08:00",
-      "2 9\u{2800} Pen\u{a0}Strep 03-01T08:00 48h 03-01T08:00 to 03-03T08:00",
-      "3 5 \u{200b} 03-01T08:00 48h 03-01T08:00 to 03-03T08:00",
-    ]
-    expect cows("03-02T06:00") == ["5", "9\u{2800}", "17,42"]
-    expect rows("collections") == ["03-02T06:00 17,42 2 0"]
-
-    before = time.format(Clock.now())
-    for command in [
-      "amend 1 --cow 17",
-      "amend 2 --cow 9",
-      "amend 3 --medicine 'pen strep'",
-      "relabel --medicine 'Pen Strep' --withhold 4d",
-    ] {
-      _ = warnings(command)
-    }
-
-    expect cows("03-04T06:00") == ["5", "9", "17"]
-    expect rows("list --cow 17").size == 1 and rows("list --cow 9").size == 1
-    expect rows("list --known {before}") == listed
-  })
-}
 
 test "a reader that goes away ends the command with 141" with scenarios {
   with_store(() => {
@@ -489,191 +305,6 @@ test "doubts and collections show a late treatment, a settlement and a mended ta
   })
 }
 
-test "a hold that the first release recorded outlasts a longer and a shorter label" with scenarios {
-  with_older_store(first_log, first_head, () => {
-    _ = output("relabel --medicine penicillin --withhold 10d")
-    expect rows("relabel --medicine penicillin --withhold 1d") == [
-      "1 17 penicillin 03-01T08:00 24h 03-01T08:00 to 03-02T08:00",
-      "2 RÓSA penicillin 03-01T08:00 24h 03-01T08:00 to 03-02T08:00, 03-07T00:00 to 03-08T00:00",
-    ]
-  })
-}
-
-// The command has to say that the store is damaged, and neither answer nor write.
-fn check_damage_reported(command: Str) {
-  outcome = run_without_writing(command)
-  expect outcome.exit_code == 3 and outcome.stdout == "" and outcome.stderr.contains("damaged")
-}
-
-// Puts back a head that lacks a confirmed record. No command may answer from it, or write.
-fn check_refused(old_head: [u8]) {
-  write_file("farm/herd.head", old_head)
-  for command in every_command() { check_damage_reported(command) }
-}
-
-type Damage =
-  | flipped_log
-  | flipped_seal
-  | short_log
-  | lost_log
-  | flipped_head
-  | short_head
-  | lost_head
-
-test "only a forced change is recorded while the clock is over a minute behind" with scenarios {
-  sample = each(every_change())
-  behind = each(59s, 61s, 24h * 365)
-  option = each("", "--despite-clock")
-  sample.with_its_store(() => {
-    last = notation.parse_time(recording_time(output("retract 2")), zone.Zone.new_utc())
-    move_clock(last - behind - Clock.now())
-    if behind > 60s and option == "" {
-      outcome = run_without_writing(sample.arguments)
-      expect outcome.exit_code == 1 and outcome.stdout == ""
-      expect outcome.stderr.contains("--despite-clock")
-    } else {
-      outcome = run_command("{sample.arguments} {option}")
-      expect outcome.exit_code == 0 and outcome.stderr.contains("the clock is behind")
-      expect notation.parse_time(recording_time(outcome.stdout), zone.Zone.new_utc()) == last + 1us
-    }
-  })
-}
-
-test "a clock that's behind doesn't stop a command that records nothing" with scenarios {
-  with_records(() => {
-    set_clock("01-01T00:00")
-    command = each(
-      "treat 17 {penicillin}",
-      "release 2 --from 2020-03-02T00:00",
-      "amend 1 --reset",
-      "relabel --medicine penicillin --withhold 4d",
-    )
-    outcome = run_command("farm {command}")
-    expect outcome.exit_code == 0 and outcome.stdout.starts_with("Nothing was recorded")
-    expect outcome.stderr.contains("warning: the clock is behind")
-    expect run_command("farm retract 3") == failure(1, "treatment 3 doesn't exist")
-  })
-}
-
-test "with a good clock, --despite-clock does nothing" with scenarios {
-  with_records(() => {
-    expect output("treat 4 {penicillin} --despite-clock")
-      .starts_with("Recorded at 2020-03-12T12:00")
-    expect run_command("farm amend 1 --despite-clock").exit_code == 2
-  })
-}
-
-test "every command refuses a damaged store, and leaves it as it is" with scenarios {
-  command = each(every_command())
-  damage = each(Damage.all)
-  with_records(() => {
-    path = if damage is :flipped_log | :flipped_seal | :short_log | :lost_log {
-      store_files[0]
-    } else {
-      store_files[1]
-    }
-
-    var contents = read_file_bytes(path) else panic("the store has both files")
-    match damage {
-      :flipped_log | :flipped_seal | :flipped_head => {
-        contents[contents.size - if damage is :flipped_log { 21 } else { 9 }] ^= 1
-        write_file(path, contents)
-      }
-      :short_log | :short_head => write_file(path, contents[..contents.size - 1])
-      :lost_log | :lost_head => remove_file(path)
-    }
-
-    check_damage_reported(command)
-  })
-}
-
-test "a head from a backup doesn't hide or erase the records made since" with scenarios {
-  with_records(() => {
-    backup = saved_head()
-    _ = output("treat 30 {penicillin}")
-    _ = output("treat 31 {penicillin}")
-    check_refused(backup)
-  })
-}
-
-test "the message about an old head says where its part of the log ends" with scenarios {
-  with_store(() => {
-    backup = saved_head()
-    _ = output("treat 17 {penicillin}")
-    write_file("farm/herd.head", backup)
-
-    refusal = failure(
-      3,
-      "the store is damaged: herd.head is older than herd.log, whose records go on past byte 0",
-    )
-    expect run_without_writing("farm withheld 2020-03-02T06:00") == refusal
-    expect run_without_writing("farm treat 9 {penicillin}") == refusal
-  })
-}
-
-test "an old head with a changed byte in the log doesn't hide or erase treatments" with scenarios {
-  with_store(() => {
-    _ = output("treat 1 {penicillin}")
-    head = saved_head()
-    for cow in 2..=4 { _ = output("treat {cow} {penicillin}") }
-    var log = saved_log()
-    log[128] ^= 1
-    write_file("farm/herd.log", log)
-    check_refused(head)
-  })
-}
-
-test "an old head with a log that lost its last byte doesn't hide or erase a treatment"
-    with scenarios {
-  with_records(() => {
-    head = saved_head()
-    _ = output("treat 4 {penicillin}")
-    log = saved_log()
-    write_file("farm/herd.log", log[..log.size - 1])
-    check_refused(head)
-  })
-}
-
-test "no head from before a confirmed change is accepted" (steps: Steps) with scenarios {
-  set_time_limit(120s)
-  with_store(() => {
-    var old_heads = List<List<u8>>()
-    for step in steps {
-      head = saved_head()
-      if run_command("farm {step.command()}").stdout.starts_with("Recorded") {
-        old_heads.push(head)
-      }
-    }
-
-    for head in old_heads { check_refused(head) }
-  })
-}
-
-// The second run may be the one that confirms it, by saying that the store already has it.
-test "whatever fails, a change that's confirmed can't be hidden by an old head" with scenarios {
-  set_time_limit(120s)
-  with_records(() => {
-    head = saved_head()
-    if simulate(() => run_command(Sample.treat.arguments)).exit_code != 0 {
-      expect run_command(Sample.treat.arguments).exit_code == 0
-    }
-
-    power_loss()
-    check_refused(head)
-  })
-}
-
-test "whatever befalls the next change, an old head can't hide a confirmed one" with scenarios {
-  set_time_limit(120s)
-  with_records(() => {
-    head = saved_head()
-    expect run_command(Sample.treat.arguments).exit_code == 0
-    _ = simulate(() => run_command(Sample.retract.arguments))
-    power_loss()
-    check_refused(head)
-  })
-}
-
 test "a disk that fails during a question gives the right answer or none" with scenarios {
   question = each(Topic.treatments.questions())
   with_records(() => {
@@ -722,25 +353,6 @@ test "two commands at once act as if one ran after the other" with scenarios {
   )
 }
 
-test "a head from just before any kind of change doesn't hide or erase it" with scenarios {
-  sample = each(every_change())
-  sample.with_its_store(() => {
-    head = saved_head()
-    expect run_command(sample.arguments).stdout.starts_with("Recorded at ")
-    check_refused(head)
-  })
-}
-
-test "--despite-clock doesn't record a collection that hasn't come" with scenarios {
-  sample = each(Sample.collect, :settle, :cancel)
-  with_collections(() => {
-    set_clock("01-01T00:00")
-    forced = run_command("{sample.arguments} --despite-clock")
-    expect forced.stdout.starts_with("Recorded at 2020-03-12T12:00")
-    expect run_command("farm collect 2020-03-13T06:00 --despite-clock").exit_code == 2
-  })
-}
-
 // The answers to `withheld`, `list` and `history`, as known at that time.
 fn known_at(time: Str) -> List<Text> {
   ["withheld 2020-03-02T06:00", "list", "history"].map(
@@ -771,18 +383,6 @@ test "whatever fails, the past stands and the history gains the change once" wit
     expect versions() == seen
     expect run_command(sample.arguments).exit_code == 0
     expect versions() == before + added and known_at(last_recorded) == past
-  })
-}
-
-test "a run of failed changes is never taken for a head that's out of date" with scenarios {
-  set_time_limit(120s)
-  with_records(() => {
-    for sample in [Sample.treat, :retract, :treat] {
-      _ = simulate(() => run_command(sample.arguments))
-      power_loss()
-    }
-
-    expect run_command("farm list").exit_code == 0
   })
 }
 

@@ -1,5 +1,6 @@
 // A sample of each command, for the tests that try one rule on all of them.
-import ./helpers { with_collections, with_records }
+import server/scenarios { write_file }
+import ./helpers { run_without_writing, with_collections, with_records }
 
 pub type Topic = treatments | collections
 
@@ -57,4 +58,16 @@ pub fn every_change() -> List<Sample> {
 
 pub fn every_command() -> List<Text> {
   Sample.all.map(sample => copy sample.arguments) + Topic.all.flat_map(topic => topic.questions())
+}
+
+// The command has to say that the store is damaged, and neither answer nor write.
+pub fn check_damage_reported(command: Str) {
+  outcome = run_without_writing(command)
+  expect outcome.exit_code == 3 and outcome.stdout == "" and outcome.stderr.contains("damaged")
+}
+
+// Puts back a head that lacks a confirmed record. No command may answer from it, or write.
+pub fn check_refused(old_head: [u8]) {
+  write_file("farm/herd.head", old_head)
+  for command in every_command() { check_damage_reported(command) }
 }
