@@ -1,6 +1,7 @@
-// A model of the spec, which main.tests compares with the real commands. It shares no code with
-// them. For each hour of each treatment, it flags whether that's withheld and whether it's on hold.
-// It keeps every version in one list. The numbers are small, so that periods often meet.
+// A model of the spec, which end_to_end/against_models.tests compares with the real commands. It
+// shares no code with them. For each hour of each treatment, it flags whether that's withheld and
+// whether it's on hold. It keeps every version in one list. The numbers are small, so that periods
+// often meet.
 type Hour = Int where 0 <= it <= 4
 pub type Tag = Int where 1 <= it <= 2
 type Which = Int where 1 <= it <= 3
