@@ -21,16 +21,21 @@ pub data NoCollection { message: Text }
 // The store's folder, and the zone in which times are typed and printed.
 pub data Farm { folder: Path, local: Zone }
 
+// The options of every command that records something.
+pub data Recording is cli.Cli {
+  note: Text = "",      // a remark for the history
+  despite_clock: Bool,  // record it even if the clock is behind the last record
+}
+
 pub fn Farm.init(self) -> Text {
   if store.create(@folder) { "Created an empty store.\n" } else { "The store already exists.\n" }
 }
 
 pub data Treat {
-  medicine: Text,       // what she was given
-  given: Text,          // when she was given it
-  withhold: Text,       // how long to keep her milk out, such as 96h or 4d
-  note: Text = "",      // a remark for the history
-  despite_clock: Bool,  // record it even if the clock is behind the last record
+  medicine: Text,  // what she was given
+  given: Text,     // when she was given it
+  withhold: Text,  // how long to keep her milk out, such as 96h or 4d
+  recording: Recording,
 }
 
 pub Treat is cli.Cli {
@@ -40,26 +45,26 @@ pub Treat is cli.Cli {
 }
 
 pub fn Farm.treat(self, cows: [Text], options: Treat) -> Text {
+  refuse_stray_word(cows)
   medicine = read_medicine(options.medicine)
   given = @read_time("--given", options.given)
   hours = read_hours(options.withhold)
   doses = cows.map(cow => Dose { cow: read_cow(cow), medicine, given, hours })
-  @check_dose(given, hours)
+  refuse_late_end(given, hours)
+  @warn_of_future_dose(given)
 
   wanted = Set.of(doses)
-  @record(
-    options.note,
-    options.despite_clock,
+  @commit_and_show_treatments(
+    options.recording,
     herd => changes.to_treat(herd, doses),
     entry => wanted.has(entry.treatment.dose) and entry.treatment.is_as_entered(),
   )
 }
 
 pub data Release {
-  start: Text,          // the first moment at which this treatment doesn't withhold
-  end: Text?,           // when the rest of its period resumes. Without this, it doesn't
-  note: Text = "",      // a remark for the history
-  despite_clock: Bool,  // record it even if the clock is behind the last record
+  start: Text,  // the first moment at which this treatment doesn't withhold
+  end: Text?,   // when the rest of its period resumes. Without this, it doesn't
+  recording: Recording,
 }
 
 pub Release is cli.Cli {
@@ -69,19 +74,17 @@ pub Release is cli.Cli {
 
 pub fn Farm.release(self, number: Number, options: Release) -> Text {
   end = if options.end is some(text) { @read_time("--until", text) } else { notation.latest }
-  @correct(
+  @correct_one_treatment(
     number,
     :release(span_of(@read_time("--from", options.start), end)),
-    options.note,
-    options.despite_clock,
+    options.recording,
   )
 }
 
 pub data Hold {
-  start: Text,          // the first moment to withhold
-  end: Text,            // when the hold ends
-  note: Text = "",      // a remark for the history
-  despite_clock: Bool,  // record it even if the clock is behind the last record
+  start: Text,  // the first moment to withhold
+  end: Text,    // when the hold ends
+  recording: Recording,
 }
 
 pub Hold is cli.Cli {
@@ -91,17 +94,16 @@ pub Hold is cli.Cli {
 
 pub fn Farm.hold(self, number: Number, options: Hold) -> Text {
   part = span_of(@read_time("--from", options.start), @read_time("--until", options.end))
-  @correct(number, :hold(part), options.note, options.despite_clock)
+  @correct_one_treatment(number, :hold(part), options.recording)
 }
 
 pub data Amend {
-  cow: Text?,           // the cow that was really treated
-  medicine: Text?,      // what she was really given
-  given: Text?,         // when she was really given it
-  withhold: Text?,      // the right length of the period
-  reset: Bool,          // discard earlier releases and holds
-  note: Text = "",      // a remark for the history
-  despite_clock: Bool,  // record it even if the clock is behind the last record
+  cow: Text?,       // the cow that was really treated
+  medicine: Text?,  // what she was really given
+  given: Text?,     // when she was really given it
+  withhold: Text?,  // the right length of the period
+  reset: Bool,      // discard earlier releases and holds
+  recording: Recording,
 } where reset or [cow, medicine, given, withhold].any(fact => fact is not none), "say what to amend"
 
 pub Amend is cli.Cli {
@@ -120,32 +122,26 @@ pub fn Farm.amend(self, number: Number, options: Amend) -> Text {
     reset: options.reset,
   }
 
-  @correct(number, :amend(amendment), options.note, options.despite_clock)
+  @correct_one_treatment(number, :amend(amendment), options.recording)
 }
 
-pub data Retract is cli.Cli {
-  note: Text = "",      // a remark for the history
-  despite_clock: Bool,  // record it even if the clock is behind the last record
+pub fn Farm.retract(self, number: Number, recording: Recording) -> Text {
+  @correct_one_treatment(number, :retract, recording)
 }
 
-pub fn Farm.retract(self, number: Number, options: Retract) -> Text {
-  @correct(number, :retract, options.note, options.despite_clock)
-}
-
-fn Farm.correct(
+fn Farm.correct_one_treatment(
   self,
   number: Number,
   correction: Correction,
-  note: Str,
-  despite_clock: Bool,
+  recording: Recording,
 ) -> Text {
-  @record(
-    note,
-    despite_clock,
+  @commit_and_show_treatments(
+    recording,
     herd => {
       change = changes.to_correct(herd, number, correction)
       if change is some(:revise(_, :amended, amended)) {
-        @check_dose(amended.dose.given, amended.dose.hours)
+        refuse_late_end(amended.dose.given, amended.dose.hours)
+        @warn_of_future_dose(amended.dose.given)
       }
 
       change
@@ -155,11 +151,10 @@ fn Farm.correct(
 }
 
 pub data Relabel {
-  medicine: Text,       // the medicine whose treatments to change
-  withhold: Text,       // the right length of their periods
-  start: Text?,         // only those given at or after this time
-  note: Text = "",      // a remark for the history
-  despite_clock: Bool,  // record it even if the clock is behind the last record
+  medicine: Text,  // the medicine whose treatments to change
+  withhold: Text,  // the right length of their periods
+  start: Text?,    // only those given at or after this time
+  recording: Recording,
 }
 
 pub Relabel is cli.Cli {
@@ -175,13 +170,12 @@ pub fn Farm.relabel(self, options: Relabel) -> Text {
   }
 
   hours = read_hours(options.withhold)
-  @record(
-    options.note,
-    options.despite_clock,
+  @commit_and_show_treatments(
+    options.recording,
     herd => {
       change = changes.to_relabel(herd, selection, hours)
       if change is some(:amend_all(entries)) {
-        for entry in entries { check_end(entry.treatment.dose.given, hours) }
+        for entry in entries { refuse_late_end(entry.treatment.dose.given, hours) }
       }
 
       change
@@ -193,8 +187,7 @@ pub fn Farm.relabel(self, options: Relabel) -> Text {
 pub data Collect {
   kept_out: List<Text>,   // a cow that was kept out too
   milked_in: List<Text>,  // a cow that was milked in by mistake
-  note: Text = "",        // a remark for the history
-  despite_clock: Bool,    // record it even if the clock is behind the last record
+  recording: Recording,
 }
 
 pub Collect is cli.Cli {
@@ -213,7 +206,7 @@ pub fn Farm.collect(self, texts: [Text], options: Collect) -> Text {
   }
 
   now = Clock.now()
-  (herd, is_changed) = @commit(options.note, options.despite_clock, before => {
+  (herd, is_changed) = @commit(options.recording, before => {
     if times.first_where(time => not before.is_final(time, now)) is some(time) {
       fail BadArgument {
         message: "{format_time(time, @local)} hasn't come yet, so it can't have been collected",
@@ -226,6 +219,7 @@ pub fn Farm.collect(self, texts: [Text], options: Collect) -> Text {
   @outcome(herd, is_changed) + @collection_rows(herd, times)
 }
 
+// These are a Recording's options, but the note is required.
 pub data Settle {
   note: Text,           // what was done about them
   despite_clock: Bool,  // record it even if the clock is behind the last record
@@ -237,43 +231,31 @@ pub fn Farm.settle(self, texts: [Text], options: Settle) -> Text {
   times = @read_collections(texts)
   if unicode.trim(options.note).is_empty() { fail BadArgument { message: "--note can't be blank" } }
 
-  (herd, is_changed) = @commit(
-    options.note,
-    options.despite_clock,
-    before => changes.to_settle(before, times),
-  ) catch changes.NeverCollected(e) {
-    fail @no_collection(e.time)
-  }
-
+  recording = Recording { note: options.note, despite_clock: options.despite_clock }
+  (herd, is_changed) = @commit_if_collected(recording, before => changes.to_settle(before, times))
   if not is_changed { return @outcome(herd, is_changed) }
 
   // The doubts that it settled are those that were open just before.
-  var doubts = herd.open_doubts(times, herd.last_recorded - 1us)
+  var doubts = herd.open_doubts(times, herd.before_last_commit())
   for edit found in doubts { found.is_settled = true }
   @outcome(herd, is_changed) + report.doubts(doubts, @local)
 }
 
-pub data Cancel is cli.Cli {
-  note: Text = "",      // a remark for the history
-  despite_clock: Bool,  // record it even if the clock is behind the last record
-}
-
-pub fn Farm.cancel(self, texts: [Text], options: Cancel) -> Text {
+pub fn Farm.cancel(self, texts: [Text], recording: Recording) -> Text {
   times = @read_collections(texts)
-  (herd, is_changed) = @commit(
-    options.note,
-    options.despite_clock,
-    before => changes.to_cancel(before, times),
-  ) catch changes.NeverCollected(e) {
-    fail @no_collection(e.time)
-  }
-
+  (herd, is_changed) = @commit_if_collected(recording, before => changes.to_cancel(before, times))
   @outcome(herd, is_changed) + @collection_rows(herd, times)
 }
 
-fn Farm.no_collection(self, time: Moment) -> NoCollection {
-  NoCollection {
-    message: "no collection is on record at {format_time(time, @local)}, so nothing was recorded",
+// Like `commit`, for a plan that refuses a time that was never collected.
+fn Farm.commit_if_collected(
+  self,
+  recording: Recording,
+  plan: fn(Herd) -> Change? fails changes.NeverCollected,
+) -> (Herd, Bool) {
+  @commit(recording, plan) catch changes.NeverCollected(e) {
+    time = format_time(e.time, @local)
+    fail NoCollection { message: "no collection is on record at {time}, so nothing was recorded" }
   }
 }
 
@@ -451,7 +433,7 @@ fn Farm.open(self, known: Moment?) -> (Herd, Moment) {
   }
 
   store.Snapshot { herd, now } = store.snapshot(@folder)
-  @check_clock(herd, now)
+  @warn_of_clock_behind(herd, now)
   cutoff = known else herd.last_recorded
   if not herd.is_final(cutoff, now) {
     fail BadArgument {
@@ -462,27 +444,22 @@ fn Farm.open(self, known: Moment?) -> (Herd, Moment) {
   (herd, cutoff)
 }
 
-// Commits what `plan` returns, and shows the treatments that the command was about.
-fn Farm.record<E>(
+// `is_shown` picks the treatments that the command was about. It warns if they open any doubts.
+fn Farm.commit_and_show_treatments<E>(
   self,
-  note: Str,
-  despite_clock: Bool,
+  recording: Recording,
   plan: fn(Herd) -> Change? fails E,
   is_shown: fn(Entry) -> Bool,
 ) -> Text {
-  (herd, is_changed) = @commit(note, despite_clock, plan)
+  (herd, is_changed) = @commit(recording, plan)
   shown = herd.entries(herd.last_recorded, _ => true).filter(is_shown)
   if is_changed { warn_of_doubts(herd, shown) }
   @outcome(herd, is_changed) + report.treatments(shown, @local)
 }
 
 // Commits what `plan` returns. Returns the records as they then stand, and whether they changed.
-fn Farm.commit<E>(
-  self,
-  note: Str,
-  despite_clock: Bool,
-  plan: fn(Herd) -> Change? fails E,
-) -> (Herd, Bool) {
+fn Farm.commit<E>(self, recording: Recording, plan: fn(Herd) -> Change? fails E) -> (Herd, Bool) {
+  Recording { note, despite_clock } = recording
   var is_changed = false
   store.Snapshot { herd, now } = store.change(@folder, note, despite_clock, before => {
     change = plan(before)
@@ -492,7 +469,7 @@ fn Farm.commit<E>(
     fail @bad_clock(e)
   }
 
-  @check_clock(herd, now)
+  @warn_of_clock_behind(herd, now)
   (herd, is_changed)
 }
 
@@ -504,19 +481,16 @@ fn Farm.outcome(self, herd: Herd, is_changed: Bool) -> Text {
   }
 }
 
-fn check_end(given: Moment, hours: Hours) {
+fn refuse_late_end(given: Moment, hours: Hours) {
   if given + 1h * hours >= notation.latest {
     fail BadArgument { message: "the period has to end before 9999-12-30" }
   }
 }
 
-fn Farm.check_dose(self, given: Moment, hours: Hours) {
-  check_end(given, hours)
-  if given > Clock.now() {
-    warn(
-      "{format_time(given, @local)} hasn't come yet, and this treatment withholds nothing until then"
-    )
-  }
+fn Farm.warn_of_future_dose(self, given: Moment) {
+  if given <= Clock.now() { return }
+  time = format_time(given, @local)
+  warn("{time} hasn't come yet, and this treatment withholds nothing until then")
 }
 
 // `entries` has every treatment that the last commit added or corrected.
@@ -524,13 +498,13 @@ fn warn_of_doubts(herd: Herd, entries: [Entry]) {
   count = doubt.opened_in(
     entries,
     herd.collections(herd.last_recorded),
-    number => herd.treatment(number, herd.last_recorded - 1us),
+    number => herd.treatment(number, herd.before_last_commit()),
   ).size
   if count == 0 { return }
   warn("this puts {count.with_noun("collection", "collections")} in doubt. Run doubts to see which")
 }
 
-fn Farm.check_clock(self, herd: Herd, now: Moment) {
+fn Farm.warn_of_clock_behind(self, herd: Herd, now: Moment) {
   if now >= herd.last_recorded { return }
   last = format_time(herd.last_recorded, @local)
   warn(
@@ -591,6 +565,20 @@ fn read_cow(text: Str) -> Cow {
     } else {
       "a cow's tag can't be blank or have control or invisible characters"
     },
+  }
+}
+
+// cli takes an operand from anywhere, so the 12h of `--withhold 4d 12h` is among `treat`'s cows. It
+// keeps them in the order that they were typed, and each word before the first option is one. So if
+// n words come before that option, they're the first n cows, and the next cow is the first stray.
+fn refuse_stray_word(cows: [Text]) {
+  words = Env.args()[2..]  // These follow the store and the command.
+  count_before_options =
+    words.find_where(word => word.starts_with("--")) else panic("treat needs options")
+  stray = cows.get(count_before_options) else return
+  fail BadArgument {
+    message: "\"{stray}\" isn't an option or its value, so nothing was recorded. "
+      + "Put the cows before the options, and quotes around a value that has a space",
   }
 }
 

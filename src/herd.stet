@@ -117,6 +117,9 @@ pub fn Herd.next_recorded(self, now: Moment) -> Moment {
   max(now, @last_recorded + 1us)
 }
 
+// The time at which all was known but the last commit. No two commits share a microsecond.
+pub fn Herd.before_last_commit(self) -> Moment { @last_recorded - 1us }
+
 // Whether nothing more can be added to what was known at that time.
 pub fn Herd.is_final(self, known: Moment, now: Moment) -> Bool {
   // Unless the clock goes back, every later commit is recorded after a final time.

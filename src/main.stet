@@ -8,8 +8,8 @@ import system
 import zone
 import ./changes
 import ./commands {
-  Amend, BadArgument, BadClock, Cancel, Collect, Doubts, Farm, Filter, Hold, Listing, NoCollection,
-  Question, Relabel, Release, Retract, Settle, Treat,
+  Amend, BadArgument, BadClock, Collect, Doubts, Farm, Filter, Hold, Listing, NoCollection,
+  Question, Recording, Relabel, Release, Settle, Treat,
 }
 import ./herd { Change, Commit, Herd, Number }
 import ./store { StoreError }
@@ -62,14 +62,14 @@ type Command =
   | release(treatment: Number, Release)  // take part of a treatment's period away
   | hold(treatment: Number, Hold)  // add time to a treatment's period
   | amend(treatment: Number, Amend)  // correct a treatment's cow, medicine, time or length
-  | retract(treatment: Number, Retract)  // record that a treatment never happened
+  | retract(treatment: Number, Recording)  // record that a treatment never happened
   | relabel(Relabel)  // change the length of every treatment of one medicine, keeping any holds
   | withheld(time: Text, Question)  // list the cows whose milk is kept out of a collection
   | list(Filter)  // list the treatments
   | history(Filter)  // list every record and correction, oldest first
   | collect(times: Times, Collect)  // record collections, and the cows kept out of them
   | settle(times: Times, Settle)  // record that those collections' open doubts are dealt with
-  | cancel(times: Times, Cancel)  // record that those collections never happened
+  | cancel(times: Times, Recording)  // record that those collections never happened
   | doubts(Doubts)  // list the treatments whose milk may have been collected
   | collections(Listing)  // list the collections, with counts of their doubts
 
@@ -78,36 +78,22 @@ const usage_error: u8 = 2
 const storage_error: u8 = 3
 const closed_pipe: u8 = 141
 
-// cli takes an operand from anywhere, so the 12h of `--withhold 4d 12h` would be one of the cows.
-fn check_cows_come_first(cows: [Text]) {
-  words = Env.args()[2..]  // These follow the store and the command.
-  first_option = words.find_where(word => word.starts_with("--")) else panic("treat needs options")
-  stray = cows.get(first_option) else return
-  fail BadArgument {
-    message: "\"{stray}\" isn't an option or its value, so nothing was recorded. "
-      + "Put the cows before the options, and quotes around a value that has a space",
-  }
-}
-
 fn run(options: Options) -> Text {
   farm = Farm { folder: options.folder.path(), local: zone.local(system.time_zone()) }
   match options.command {
     :init => farm.init()
-    :treat(cows, treat) => {
-      check_cows_come_first(cows)
-      farm.treat(cows, treat)
-    }
+    :treat(cows, treat) => farm.treat(cows, treat)
     :release(number, release) => farm.release(number, release)
     :hold(number, hold) => farm.hold(number, hold)
     :amend(number, amend) => farm.amend(number, amend)
-    :retract(number, retract) => farm.retract(number, retract)
+    :retract(number, recording) => farm.retract(number, recording)
     :relabel(relabel) => farm.relabel(relabel)
     :withheld(collection, question) => farm.withheld(collection, question)
     :list(filter) => farm.list(filter)
     :history(filter) => farm.history(filter)
     :collect(times, collect) => farm.collect(times, collect)
     :settle(times, settle) => farm.settle(times, settle)
-    :cancel(times, cancel) => farm.cancel(times, cancel)
+    :cancel(times, recording) => farm.cancel(times, recording)
     :doubts(doubts) => farm.doubts(doubts)
     :collections(listing) => farm.collections(listing)
   }
