@@ -6,13 +6,13 @@ pub spec fn differ_only_at(a: [u8], b: [u8], at: Int) -> Bool {
 }
 
 // Whether `found` is `written`, but for at most one byte that was changed, or lost from the end.
-pub spec fn is_nearly(found: [u8], written: [u8]) -> Bool {
+pub spec fn is_within_one_fault(found: [u8], written: [u8]) -> Bool {
   (any at: Int { differ_only_at(found, written, at) })
     or (found.size == written.size - 1 and found.is_prefix_of(written))
 }
 
-pub fn could_be(found: [u8], written: [u8]) -> Bool {
-  claim result == is_nearly(found, written)
+pub fn compare_allowing_one_fault(found: [u8], written: [u8]) -> Bool {
+  claim result == is_within_one_fault(found, written)
 
   if found.size != written.size {
     return found.size == written.size - 1 and written.starts_with(found)
@@ -32,7 +32,7 @@ pub spec fn flipped(number: u64, place: Int, flip: u8) -> u64 {
 }
 
 // The number itself, and each that differs from it in one byte.
-pub fn numbers_near(found: u64) -> List<u64> {
+pub fn numbers_sharing_seven_bytes(found: u64) -> List<u64> {
   claim every place in 0..8 {
     every flip: u8 { result.has(flipped(found, place, flip)) }
   }

@@ -10,6 +10,11 @@ import ./damage
 
 const signature: Str = "herd store 1\n"
 
+// In the log, a record's frame is its size, the record and a checksum.
+const size_width = 8
+const checksum_width = 4
+const frame_overhead = size_width + checksum_width
+
 // Where the committed part of the log ends.
 pub data Head { size: Size = 0, checksum: u32 = 0 }
 
@@ -74,7 +79,7 @@ pub fn Head.decode(saved: [u8]) -> Head? {
   claim every head: Head { (result == head) == (saved == head_bytes(head)) }
 
   fields = try saved.strip_prefix(signature)
-  head = Head { size: try Size.of(try fields.le64(0)), checksum: try fields.le32(8) }
+  head = Head { size: try Size.of(try fields.le64(0)), checksum: try fields.le32(size_width) }
   if head.encode() == saved { head } else { none }
 }
 
@@ -148,22 +153,22 @@ pub spec fn has_more_than(log: [u8], count: Int) -> Bool {
 // checksum continues from the bytes before it.
 pub spec fn Head.has_second_after(self, log: [u8]) -> Bool {
   any next: Head, record: List<u8> {
-    @may_lead_to(log, next) and next.is_nearly_before(log, record)
+    @may_lead_to(log, next) and next.is_next_whole_or_damaged(log, record)
   }
 }
 
 spec fn Head.may_lead_to(self, log: [u8], next: Head) -> Bool {
-  end = next.size - 4
-  @size + 8 <= end
+  end = next.size - checksum_width
+  @size + size_width <= end
     and next.size <= log.size
     and (log[end..next.size] == bytes_32(next.checksum)
       or next.checksum == crc.crc32c_of(@checksum, log[@size..end]))
 }
 
-spec fn Head.is_nearly_before(self, log: [u8], record: [u8]) -> Bool {
+spec fn Head.is_next_whole_or_damaged(self, log: [u8], record: [u8]) -> Bool {
   @size <= log.size
-    and damage.is_nearly(
-      log[@size..min(@size + 12 + record.size, log.size)],
+    and damage.is_within_one_fault(
+      log[@size..min(@size + frame_overhead + record.size, log.size)],
       framed(@checksum, record),
     )
 }
@@ -178,7 +183,7 @@ pub fn Head.is_outdated(self, log: [u8]) -> Bool {
   claim every written: List<u8>, records: List<[u8]> {
     if @commits(written, records)
         and has_more_than(written, records.size + 1)
-        and damage.is_nearly(log, written) {
+        and damage.is_within_one_fault(log, written) {
       result
     }
   }
@@ -190,8 +195,8 @@ pub fn Head.is_outdated(self, log: [u8]) -> Bool {
     if @commits(written, records)
         and latest.commits(written, later)
         and later.size > records.size + 1
-        and damage.is_nearly(log, written) {
-      @is_nearly_before_two(log, later[records.size], later[records.size + 1])
+        and damage.is_within_one_fault(log, written) {
+      @are_next_with_one_whole(log, later[records.size], later[records.size + 1])
     }
   } by {
     two_are_there(self, latest, written, records, later)
@@ -199,35 +204,35 @@ pub fn Head.is_outdated(self, log: [u8]) -> Bool {
   }
 
   @possible_next(log).any(next => next.next_record(log) is not none)
-    or (@next_record(log) is some((_, next)) and next.is_before_damaged(log))
+    or (@next_record(log) is some((_, next)) and next.finds_whole_or_damaged_record(log))
 }
 
 // The sizes that the next record may have had, if a byte of the log has been changed or lost.
 fn Head.possible_sizes(self, log: [u8]) -> List<Size> {
-  claim every size in result { @size + 12 + size <= log.size + 1 }
+  claim every size in result { @size + frame_overhead + size <= log.size + 1 }
   claim every record: [u8] {
-    if @is_nearly_before(log, record) { result.has(record.size) }
+    if @is_next_whole_or_damaged(log, record) { result.has(record.size) }
   }
 
   prove every record: [u8] {
-    if @is_nearly_before(log, record) {
-      log.le64(@size) is some(found) and is_near(found, u64(record.size))
+    if @is_next_whole_or_damaged(log, record) {
+      log.le64(@size) is some(found) and share_seven_bytes(found, u64(record.size))
     }
   } by {
-    size_is_near(self, log, record)
+    size_keeps_seven_bytes(self, log, record)
   }
 
   stated = log.le64(@size) else return []
-  damage.numbers_near(stated)
+  damage.numbers_sharing_seven_bytes(stated)
     .filter_map(number => Size.of(number))
-    .filter(size => @size + 12 + size <= log.size + 1)
+    .filter(size => @size + frame_overhead + size <= log.size + 1)
 }
 
 // The heads that may have committed the next record, if one of its bytes has been changed.
 fn Head.possible_next(self, log: [u8]) -> List<Head> {
   claim every next in result { @may_lead_to(log, next) }
   claim every record: [u8] {
-    if @is_nearly_before(log, record) and @size + 12 + record.size <= log.size {
+    if @is_next_whole_or_damaged(log, record) and @size + frame_overhead + record.size <= log.size {
       result.has(@after(record))
     }
   }
@@ -236,18 +241,21 @@ fn Head.possible_next(self, log: [u8]) -> List<Head> {
   sizes = @possible_sizes(log)
   for index, size in sizes {
     invariant every record: [u8] {
-      if @is_nearly_before(log, record)
-          and @size + 12 + record.size <= log.size
+      if @is_next_whole_or_damaged(log, record)
+          and @size + frame_overhead + record.size <= log.size
           and sizes[..index].has(record.size) {
         heads.has(@after(record))
       }
     }
 
-    end = @size + 8 + size
+    end = @size + size_width + size
     checksum = log.le32(end) else continue
-    heads.push(Head { size: end + 4, checksum })
+    heads.push(Head { size: end + checksum_width, checksum })
     if log.le64(@size) == u64(size) {
-      heads.push(Head { size: end + 4, checksum: crc.crc32c(@checksum, log[@size..end]) })
+      heads.push(Head {
+        size: end + checksum_width,
+        checksum: crc.crc32c(@checksum, log[@size..end]),
+      })
     }
   }
 
@@ -255,20 +263,21 @@ fn Head.possible_next(self, log: [u8]) -> List<Head> {
 }
 
 // Whether a record comes next, but for at most one byte.
-fn Head.is_before_damaged(self, log: [u8]) -> Bool {
-  claim result == any record: [u8] { @is_nearly_before(log, record) }
+fn Head.finds_whole_or_damaged_record(self, log: [u8]) -> Bool {
+  claim result == any record: [u8] { @is_next_whole_or_damaged(log, record) }
 
   sizes = @possible_sizes(log)
   for index, size in sizes {
     invariant every record: [u8] {
-      if @is_nearly_before(log, record) { not sizes[..index].has(record.size) }
+      if @is_next_whole_or_damaged(log, record) { not sizes[..index].has(record.size) }
     }
 
-    end = @size + 8 + size
-    (frame, next) = @frame(log[@size + 8..end])
-    prove frame == framed(@checksum, log[@size + 8..end]) and next == @after(log[@size + 8..end])
-    if damage.could_be(log[@size..min(end + 4, log.size)], frame) {
-      prove @is_nearly_before(log, log[@size + 8..end])
+    end = @size + size_width + size
+    (frame, next) = @frame(log[@size + size_width..end])
+    prove frame == framed(@checksum, log[@size + size_width..end])
+      and next == @after(log[@size + size_width..end])
+    if damage.compare_allowing_one_fault(log[@size..min(end + checksum_width, log.size)], frame) {
+      prove @is_next_whole_or_damaged(log, log[@size + size_width..end])
       return true
     }
 
@@ -278,7 +287,7 @@ fn Head.is_before_damaged(self, log: [u8]) -> Bool {
         and damage.one_byte_explains(checksum ^ next.checksum, size) {
       prove every n: Int, flip: u8 {
         if 1 <= n <= size and damage.effect_of(flip, n) == checksum ^ next.checksum {
-          any record: [u8] { @is_nearly_before(log, record) }
+          any record: [u8] { @is_next_whole_or_damaged(log, record) }
         }
       } by {
         can_be_mended(self, log, size, checksum, n, flip)
@@ -288,9 +297,9 @@ fn Head.is_before_damaged(self, log: [u8]) -> Bool {
     }
 
     prove every record: [u8] {
-      if @is_nearly_before(log, record) { record.size != size }
+      if @is_next_whole_or_damaged(log, record) { record.size != size }
     } by {
-      if record.size == size and log[@size + 8..end] != record {
+      if record.size == size and log[@size + size_width..end] != record {
         shows_in_checksum(self, log, record)
       }
     }
@@ -300,24 +309,27 @@ fn Head.is_before_damaged(self, log: [u8]) -> Bool {
 }
 
 spec fn Head.after(self, record: [u8]) -> Head {
-  Head { size: @size + 12 + record.size, checksum: crc.crc32c_of(@checksum, sized(record)) }
+  Head {
+    size: @size + frame_overhead + record.size,
+    checksum: crc.crc32c_of(@checksum, sized(record)),
+  }
 }
 
-spec fn Head.is_before_two(self, log: [u8], first: [u8], second: [u8]) -> Bool {
+spec fn Head.are_next_both_whole(self, log: [u8], first: [u8], second: [u8]) -> Bool {
   @is_before(log, first) and @after(first).is_before(log, second)
 }
 
-spec fn Head.is_nearly_before_two(self, log: [u8], first: [u8], second: [u8]) -> Bool {
-  @size + 12 + first.size <= log.size
-    and ((@is_nearly_before(log, first) and @after(first).is_before(log, second))
-      or (@is_before(log, first) and @after(first).is_nearly_before(log, second)))
+spec fn Head.are_next_with_one_whole(self, log: [u8], first: [u8], second: [u8]) -> Bool {
+  @size + frame_overhead + first.size <= log.size
+    and ((@is_next_whole_or_damaged(log, first) and @after(first).is_before(log, second))
+      or (@is_before(log, first) and @after(first).is_next_whole_or_damaged(log, second)))
 }
 
 // Where the record after these begins.
-pub fn offset_after(records: [[u8]]) -> Size { records.sum(record => 8 + record.size + 4) }
+pub fn offset_after(records: [[u8]]) -> Size { records.sum(record => frame_overhead + record.size) }
 
 spec fn Head.is_before(self, log: [u8], record: [u8]) -> Bool {
-  end = @size + 12 + record.size
+  end = @size + frame_overhead + record.size
   end <= log.size and log[@size..end] == framed(@checksum, record)
 }
 
@@ -328,15 +340,15 @@ fn Head.next_record(self, log: [u8]) -> ([u8], Head)? {
 
   claim if result is some((record, next)) {
     @is_before(log, record)
-      and next.size == @size + 12 + record.size
+      and next.size == @size + frame_overhead + record.size
       and next.checksum == crc.crc32c_of(@checksum, sized(record))
   }
 
   record_size = try Size.of(try log.le64(@size))
-  end = @size + 8 + record_size
+  end = @size + size_width + record_size
   checksum = try log.le32(end)
   if checksum != crc.crc32c(@checksum, log[@size..end]) { return none }
-  (log[@size + 8..end], Head { size: end + 4, checksum })
+  (log[@size + size_width..end], Head { size: end + checksum_width, checksum })
 }
 
 // The log of the first few records is the start of the whole log.
@@ -369,8 +381,8 @@ proof fn same_start(log: [u8], records: [[u8]], later: [[u8]]) {
     same_start(log, records[..n], later)
     starts_log(later, records.size)
     at = log_of(records[..n]).size
-    prove log[at..at + 8] == bytes_64(u64.wrap(records[n].size))
-    prove log[at..at + 8] == bytes_64(u64.wrap(later[n].size))
+    prove log[at..at + size_width] == bytes_64(u64.wrap(records[n].size))
+    prove log[at..at + size_width] == bytes_64(u64.wrap(later[n].size))
     prove records[n].size == later[n].size
     prove records[n] == later[n]
   }
@@ -388,7 +400,7 @@ pub proof fn heads_agree(earlier: Head, later: Head, log: [u8], first: [[u8]], r
 proof fn two_are_there(head: Head, latest: Head, log: [u8], records: [[u8]], later: [[u8]]) {
   require head.commits(log, records), latest.commits(log, later), later.size > records.size + 1
   require log.size <= 1 << 56
-  claim head.is_before_two(log, later[records.size], later[records.size + 1])
+  claim head.are_next_both_whole(log, later[records.size], later[records.size + 1])
 
   same_start(log, records, later)
   starts_log(later, records.size + 2)
@@ -397,28 +409,29 @@ proof fn two_are_there(head: Head, latest: Head, log: [u8], records: [[u8]], lat
 // One damaged byte can't be in both of two records.
 proof fn one_is_spared(head: Head, log: [u8], written: [u8], first: [u8], second: [u8]) {
   require written.size <= 1 << 56
-  require head.is_before_two(written, first, second), damage.is_nearly(log, written)
-  claim head.is_nearly_before_two(log, first, second)
+  require head.are_next_both_whole(written, first, second), damage.is_within_one_fault(log, written)
+  claim head.are_next_with_one_whole(log, first, second)
 }
 
-spec fn is_near(found: u64, written: u64) -> Bool {
+spec fn share_seven_bytes(found: u64, written: u64) -> Bool {
   any place in 0..8 {
     any flip: u8 { damage.flipped(found, place, flip) == written }
   }
 }
 
 // A damaged record's size is wrong in at most one byte.
-proof fn size_is_near(head: Head, log: [u8], record: [u8]) {
-  require log.size <= 1 << 56, head.is_nearly_before(log, record)
-  claim log.le64(head.size) is some(found) and is_near(found, u64(record.size))
+proof fn size_keeps_seven_bytes(head: Head, log: [u8], record: [u8]) {
+  require log.size <= 1 << 56, head.is_next_whole_or_damaged(log, record)
+  claim log.le64(head.size) is some(found) and share_seven_bytes(found, u64(record.size))
 
-  found = log[head.size..min(head.size + 12 + record.size, log.size)]
+  found = log[head.size..min(head.size + frame_overhead + record.size, log.size)]
   written = framed(head.checksum, record)
   stated = log.le64(head.size) else return
-  prove found[..8] == bytes_64(stated) and written[..8] == bytes_64(u64(record.size))
+  prove found[..size_width] == bytes_64(stated)
+    and written[..size_width] == bytes_64(u64(record.size))
   if found.size == written.size {
     prove every at: Int {
-      if damage.differ_only_at(found, written, at) { is_near(stated, u64(record.size)) }
+      if damage.differ_only_at(found, written, at) { share_seven_bytes(stated, u64(record.size)) }
     } by {
       one_byte_apart(stated, u64(record.size), at.clamp(0, 7))
     }
@@ -429,16 +442,16 @@ proof fn size_is_near(head: Head, log: [u8], record: [u8]) {
 
 proof fn one_byte_apart(a: u64, b: u64, place: Int) {
   require 0 <= place < 8, damage.differ_only_at(bytes_64(a), bytes_64(b), place)
-  claim is_near(a, b)
+  claim share_seven_bytes(a, b)
 
   prove damage.flipped(a, place, bytes_64(a)[place] ^ bytes_64(b)[place]) == b by { cases place }
 }
 
 // If the damage is in the record itself, one byte explains the difference in its checksum.
 proof fn shows_in_checksum(head: Head, log: [u8], record: [u8]) {
-  require log.size <= 1 << 56, head.is_nearly_before(log, record)
+  require log.size <= 1 << 56, head.is_next_whole_or_damaged(log, record)
 
-  spec contents = log[head.size + 8..head.size + 8 + record.size]
+  spec contents = log[head.size + size_width..head.size + size_width + record.size]
 
   require contents != record
 
@@ -449,12 +462,12 @@ proof fn shows_in_checksum(head: Head, log: [u8], record: [u8]) {
           ^ crc.crc32c_of(head.checksum, sized(contents))
   }
 
-  found = log[head.size..min(head.size + 12 + record.size, log.size)]
+  found = log[head.size..min(head.size + frame_overhead + record.size, log.size)]
   written = framed(head.checksum, record)
   prove every at: Int {
     if damage.differ_only_at(found, written, at) {
-      8 <= at < 8 + record.size
-        and damage.effect_of(sized(record)[at] ^ sized(contents)[at], 8 + record.size - at)
+      size_width <= at < size_width + record.size
+        and damage.effect_of(sized(record)[at] ^ sized(contents)[at], size_width + record.size - at)
           == crc.crc32c_of(head.checksum, sized(record))
             ^ crc.crc32c_of(head.checksum, sized(contents))
     }
@@ -465,21 +478,24 @@ proof fn shows_in_checksum(head: Head, log: [u8], record: [u8]) {
 
 // And if one byte explains it, changing that byte gives a record with the checksum that was stored.
 proof fn can_be_mended(head: Head, log: [u8], size: Size, checksum: u32, n: Int, flip: u8) {
-  require log.le64(head.size) == u64(size), log.le32(head.size + 8 + size) == checksum
+  require log.le64(head.size) == u64(size), log.le32(head.size + size_width + size) == checksum
 
-  spec contents = log[head.size + 8..head.size + 8 + size]
+  spec contents = log[head.size + size_width..head.size + size_width + size]
 
   require 1 <= n <= size
   require damage.effect_of(flip, n) == checksum ^ crc.crc32c_of(head.checksum, sized(contents))
 
-  claim head.is_nearly_before(log, contents.with_item_at(size - n, contents[size - n] ^ flip))
+  claim head.is_next_whole_or_damaged(
+    log,
+    contents.with_item_at(size - n, contents[size - n] ^ flip),
+  )
 
   record = contents.with_item_at(size - n, contents[size - n] ^ flip)
-  at = 8 + size - n
+  at = size_width + size - n
   damage.changes_checksum(head.checksum, sized(record), sized(contents), at)
   prove sized(record)[at] ^ sized(contents)[at] == flip
   prove crc.crc32c_of(head.checksum, sized(record)) == checksum
-  prove log[head.size..head.size + 12 + size] == sized(contents) + bytes_32(checksum)
+  prove log[head.size..head.size + frame_overhead + size] == sized(contents) + bytes_32(checksum)
   prove damage.differ_only_at(
     sized(contents) + bytes_32(checksum),
     framed(head.checksum, record),

@@ -253,7 +253,7 @@ fn replay(head: Head, log: [u8]) -> Stored {
   claim every written: List<u8>, records: List<[u8]> {
     if head.commits(written, records)
         and layout.has_more_than(written, records.size + 1)
-        and damage.is_nearly(log, written) {
+        and damage.is_within_one_fault(log, written) {
       fails
     }
   }
