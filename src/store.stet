@@ -231,7 +231,7 @@ spec fn is_read_from(stored: Stored, log: [u8]) -> Bool {
 fn replay(head: Head, log: [u8]) -> Stored {
   // The log reads back as what was committed, whatever an unfinished commit left after it.
   claim every records: List<[u8]>, commits: List<Commit> {
-    if is_stored(head, log, records, commits) and not head.has_second_after(log) {
+    if is_stored(head, log, records, commits) and not damage.has_second_after(head, log) {
       succeeds and result.herd.commits == commits
     }
   }
@@ -259,7 +259,7 @@ fn replay(head: Head, log: [u8]) -> Stored {
   }
 
   found = head.records(log) catch e { fail StoreError.bad_log(e.offset) }
-  if head.is_outdated(log) { fail StoreError.old_head(head.size) }
+  if damage.is_outdated(head, log) { fail StoreError.old_head(head.size) }
 
   // The latest head's records are among those that were found, apart from at most the last.
   prove every latest: Head, records: List<[u8]> {
