@@ -13,14 +13,14 @@ spec fn is_in_full(treatment: Treatment, dose: Dose) -> Bool {
   treatment.dose == dose and treatment.is_in_full()
 }
 
-spec fn is_on_record(herd: Herd, dose: Dose) -> Bool {
+spec fn is_dose_on_record(herd: Herd, dose: Dose) -> Bool {
   any number: Number {
     herd.treatment(number, herd.last_recorded) is some(treatment) and is_in_full(treatment, dose)
   }
 }
 
 fn doses_on_record(herd: Herd) -> List<Dose> {
-  claim every dose: Dose { result.has(dose) == is_on_record(herd, dose) }
+  claim every dose: Dose { result.has(dose) == is_dose_on_record(herd, dose) }
 
   herd
     .entries(herd.last_recorded, treatment => treatment.is_as_entered())
@@ -30,7 +30,7 @@ fn doses_on_record(herd: Herd) -> List<Dose> {
 pub fn to_treat(herd: Herd, doses: [Dose]) -> Change? {
   // A dose is only left out if it's already on record, with its whole period in force.
   claim every dose in doses {
-    is_on_record(herd, dose)
+    is_dose_on_record(herd, dose)
       or (result is some(:add(added)) and added.any(treatment => is_in_full(treatment, dose)))
   }
 
@@ -39,7 +39,7 @@ pub fn to_treat(herd: Herd, doses: [Dose]) -> Change? {
     change is :add(added) and not added.is_empty() and every i, treatment in added {
       doses.has(treatment.dose)
         and treatment.is_in_full()
-        and not is_on_record(herd, treatment.dose)
+        and not is_dose_on_record(herd, treatment.dose)
         and every earlier in added[..i] { earlier.dose != treatment.dose }
     }
   }
@@ -49,13 +49,13 @@ pub fn to_treat(herd: Herd, doses: [Dose]) -> Change? {
     invariant every earlier in doses[..index] { seen.has(earlier) }
     invariant every other: Dose {
       seen.has(other)
-        == (is_on_record(herd, other) or treatments.any(treatment => treatment.dose == other))
+        == (is_dose_on_record(herd, other) or treatments.any(treatment => treatment.dose == other))
     }
 
     invariant every i, treatment in treatments {
       doses.has(treatment.dose)
         and treatment.is_in_full()
-        and not is_on_record(herd, treatment.dose)
+        and not is_dose_on_record(herd, treatment.dose)
         and every earlier in treatments[..i] { earlier.dose != treatment.dose }
     }
 
@@ -86,7 +86,7 @@ pub fn to_correct(herd: Herd, number: Number, correction: Correction) -> Change?
     herd.treatment(number, herd.last_recorded) is some(current) and match result {
       some(:revise(revised, _, treatment)) =>
         revised == number and treatment == current.corrected(correction) and treatment != current
-      some(:add(_)) | some(:log(_)) | some(:amend_all(_)) => false
+      some(:add(_)) | some(:collection_events(_)) | some(:amend_all(_)) => false
       none => current.corrected(correction) == current
     }
   }
@@ -183,11 +183,11 @@ pub fn to_relabel(herd: Herd, selection: Selection, hours: Hours) -> Change? {
 }
 
 spec fn events_of(plan: Change?) -> [Event] {
-  if plan is some(:log(events)) { events } else { [] }
+  if plan is some(:collection_events(events)) { events } else { [] }
 }
 
 // Whether the plan is only about these collections, and is none if it would record nothing.
-spec fn only_logs(plan: Change?, times: [Moment]) -> Bool {
+spec fn has_only_events_at(plan: Change?, times: [Moment]) -> Bool {
   (plan is none) == events_of(plan).is_empty()
     and every event in events_of(plan) { times.has(event.collection) }
 }
@@ -200,8 +200,8 @@ spec fn should_be_out(
   kept_out: Set<Cow>,
   milked_in: Set<Cow>,
 ) -> Bool {
-  was_out = if was_collected(herd.log, time) {
-    was_kept_out(herd.log, time, cow)
+  was_out = if was_collected(herd.events, time) {
+    was_kept_out(herd.events, time, cow)
   } else {
     herd.was_withheld_then(time, cow)
   }
@@ -211,20 +211,20 @@ spec fn should_be_out(
 
 spec fn is_entered(herd: Herd, event: Event, kept_out: Set<Cow>, milked_in: Set<Cow>) -> Bool {
   event.update is :collect(_, added, removed) and every cow: Cow {
-    ((was_kept_out(herd.log, event.collection, cow) or added.has(cow)) and not removed.has(cow))
+    ((was_kept_out(herd.events, event.collection, cow) or added.has(cow)) and not removed.has(cow))
       == should_be_out(herd, event.collection, cow, kept_out, milked_in)
   }
 }
 
 spec fn is_already_so(herd: Herd, time: Moment, kept_out: Set<Cow>, milked_in: Set<Cow>) -> Bool {
-  was_collected(herd.log, time) and not was_cancelled(herd.log, time) and every cow: Cow {
-    was_kept_out(herd.log, time, cow) == should_be_out(herd, time, cow, kept_out, milked_in)
+  was_collected(herd.events, time) and not was_cancelled(herd.events, time) and every cow: Cow {
+    was_kept_out(herd.events, time, cow) == should_be_out(herd, time, cow, kept_out, milked_in)
   }
 }
 
 pub fn to_collect(herd: Herd, times: [Moment], kept_out: Set<Cow>, milked_in: Set<Cow>) -> Change? {
   require times.is_sorted(), not kept_out.has_any(milked_in)
-  claim only_logs(result, times)
+  claim has_only_events_at(result, times)
 
   // Each collection ends up in force, with just the right cows out.
   claim every event in events_of(result) { is_entered(herd, event, kept_out, milked_in) }
@@ -234,7 +234,7 @@ pub fn to_collect(herd: Herd, times: [Moment], kept_out: Set<Cow>, milked_in: Se
   }
 
   collections = herd.collections_at(times, herd.last_recorded)
-  prove herd.logged(herd.last_recorded) == herd.log
+  prove herd.known_events(herd.last_recorded) == herd.events
   withheld = herd.withheld_then(times)
   var events = List<Event>()
   for index, time in times {
@@ -261,7 +261,7 @@ pub fn to_collect(herd: Herd, times: [Moment], kept_out: Set<Cow>, milked_in: Se
     }
   }
 
-  logging(events)
+  to_record_events(events)
 }
 
 // For the history, the update also names the withheld cows that were milked in.
@@ -315,9 +315,9 @@ spec fn is_open(herd: Herd, time: Moment, settlement: Settlement) -> Bool {
 }
 
 pub fn to_settle(herd: Herd, times: [Moment]) -> Change? {
-  claim succeeds == every time in times { was_collected(herd.log, time) }
+  claim succeeds == every time in times { was_collected(herd.events, time) }
   claim if succeeds {
-    only_logs(result, times) and every event in events_of(result) {
+    has_only_events_at(result, times) and every event in events_of(result) {
       event.update is :settle(settlements) and not settlements.is_empty()
     }
   }
@@ -331,7 +331,7 @@ pub fn to_settle(herd: Herd, times: [Moment]) -> Change? {
     }
   }
 
-  _ = on_record(herd, times)
+  _ = find_collections(herd, times)
   var open = Map<Moment, List<Settlement>>()
   doubts = herd.open_doubts(times, herd.last_recorded)
   for index, found in doubts {
@@ -346,28 +346,32 @@ pub fn to_settle(herd: Herd, times: [Moment]) -> Change? {
     open.get_or_insert(found.collection, []).push(found.settlement())
   }
 
-  logging(times.filter_map(time => Event { collection: time, update: :settle(try open.get(time)) }))
+  to_record_events(times.filter_map(time => Event {
+    collection: time,
+    update: :settle(try open.get(time)),
+  }))
 }
 
 pub fn to_cancel(herd: Herd, times: [Moment]) -> Change? {
-  claim succeeds == every time in times { was_collected(herd.log, time) }
+  claim succeeds == every time in times { was_collected(herd.events, time) }
 
   // It cancels those of the collections that are still in force, and does nothing else.
   claim if succeeds {
-    only_logs(result, times) and every event: Event {
+    has_only_events_at(result, times) and every event: Event {
       events_of(result).has(event)
         == (event.update is :cancel
           and times.has(event.collection)
-          and not was_cancelled(herd.log, event.collection))
+          and not was_cancelled(herd.events, event.collection))
     }
   }
 
-  collections = on_record(herd, times)
+  collections = find_collections(herd, times)
   standing = times.filter(time => not collections[time].is_cancelled)
-  logging(standing.map(time => Event { collection: time, update: :cancel }))
+  to_record_events(standing.map(time => Event { collection: time, update: :cancel }))
 }
 
-fn on_record(herd: Herd, times: [Moment]) -> Collections {
+// Fails unless every one of the times has been collected.
+fn find_collections(herd: Herd, times: [Moment]) -> Collections {
   collections = herd.collections_at(times, herd.last_recorded)
   for time in times {
     if not collections.has(time) { fail NeverCollected { time } }
@@ -376,6 +380,6 @@ fn on_record(herd: Herd, times: [Moment]) -> Collections {
   collections
 }
 
-fn logging(take events: List<Event>) -> Change? {
-  if events.is_empty() { none } else { Change.log(events) }
+fn to_record_events(take events: List<Event>) -> Change? {
+  if events.is_empty() { none } else { Change.collection_events(events) }
 }

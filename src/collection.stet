@@ -22,7 +22,8 @@ pub data Event { collection: Moment, update: Update }
 
 pub Event is Bytes
 
-pub data Logged { recorded: Moment, note: Text, event: Event }
+// A row of the collections' history.
+pub data RecordedEvent { recorded: Moment, note: Text, event: Event }
 
 // A cancelled collection keeps its cows and its settlements, since `collect` may bring it back.
 pub data Collection {
@@ -34,73 +35,75 @@ pub data Collection {
 // Each collection is identified by its moment.
 pub type Collections = Map<Moment, Collection>
 
-// What a log of events, oldest first, says of the collection at `time`.
+// What the events, oldest first, say of the collection at `time`.
 
-pub spec fn was_collected(log: [Logged], time: Moment) -> Bool {
-  any logged in log { logged.event.collection == time }
+pub spec fn was_collected(events: [RecordedEvent], time: Moment) -> Bool {
+  any row in events { row.event.collection == time }
 }
 
 // No later event undoes a settlement.
-pub spec fn was_settled(log: [Logged], time: Moment, settlement: Settlement) -> Bool {
-  any logged in log {
-    logged.event.collection == time
-      and logged.event.update is :settle(settlements)
+pub spec fn was_settled(events: [RecordedEvent], time: Moment, settlement: Settlement) -> Bool {
+  any row in events {
+    row.event.collection == time
+      and row.event.update is :settle(settlements)
       and settlements.has(settlement)
   }
 }
 
 // The last `collect` that names the cow decides.
-pub spec fn was_kept_out(log: [Logged], time: Moment, cow: Cow) -> Bool {
-  claim if result { was_collected(log, time) }
+pub spec fn was_kept_out(events: [RecordedEvent], time: Moment, cow: Cow) -> Bool {
+  claim if result { was_collected(events, time) }
 
-  last = log.last() else return false
+  last = events.last() else return false
   if last.event.collection == time and last.event.update is :collect(_, kept_out, milked_in) {
     if milked_in.has(cow) { return false }
     if kept_out.has(cow) { return true }
   }
 
-  was_kept_out(log[..log.size - 1], time, cow)
+  was_kept_out(events[..events.size - 1], time, cow)
 }
 
 // The last `collect` or `cancel` decides.
-pub spec fn was_cancelled(log: [Logged], time: Moment) -> Bool {
-  claim if result { was_collected(log, time) }
+pub spec fn was_cancelled(events: [RecordedEvent], time: Moment) -> Bool {
+  claim if result { was_collected(events, time) }
 
-  last = log.last() else return false
+  last = events.last() else return false
   if last.event.collection == time and last.event.update is not :settle(_) {
     return last.event.update is :cancel
   }
 
-  was_cancelled(log[..log.size - 1], time)
+  was_cancelled(events[..events.size - 1], time)
 }
 
-pub spec fn Collection.agrees_with(self, log: [Logged], time: Moment) -> Bool {
-  @is_cancelled == was_cancelled(log, time)
-    and (every cow: Cow { @out.has(cow) == was_kept_out(log, time, cow) })
+pub spec fn Collection.agrees_with(self, events: [RecordedEvent], time: Moment) -> Bool {
+  @is_cancelled == was_cancelled(events, time)
+    and (every cow: Cow { @out.has(cow) == was_kept_out(events, time, cow) })
     and every settlement: Settlement {
-      @settled.has(settlement) == was_settled(log, time, settlement)
+      @settled.has(settlement) == was_settled(events, time, settlement)
     }
 }
 
 // The collections whose times `keep` accepts, as these events leave them.
-pub fn replay(log: [Logged], keep: fn(Moment) -> Bool) -> Collections {
+pub fn from_history(events: [RecordedEvent], keep: fn(Moment) -> Bool) -> Collections {
   claim every time: Moment {
-    result.has(time) == (keep(time) and was_collected(log, time))
+    result.has(time) == (keep(time) and was_collected(events, time))
   }
 
-  claim every time, collection in result { collection.agrees_with(log, time) }
+  claim every time, collection in result { collection.agrees_with(events, time) }
 
   var collections = Map<Moment, Collection>()
-  for index, logged in log {
+  for index, row in events {
     invariant every other: Moment {
-      collections.has(other) == (keep(other) and was_collected(log[..index], other))
+      collections.has(other) == (keep(other) and was_collected(events[..index], other))
     }
 
-    invariant every other, collection in collections { collection.agrees_with(log[..index], other) }
+    invariant every other, collection in collections {
+      collection.agrees_with(events[..index], other)
+    }
 
-    time = logged.event.collection
+    time = row.event.collection
     if keep(time) {
-      collections.get_or_insert(time, Collection {}).apply(logged.event.update)
+      collections.get_or_insert(time, Collection {}).apply(row.event.update)
     }
   }
 

@@ -1,7 +1,7 @@
 // Every version of every treatment, all that was recorded of collections, and what was known of
 // them at any time.
 import bytes { Bytes }
-import ./collection { Collections, Event, Logged, Settlement }
+import ./collection { Collections, Event, RecordedEvent, Settlement }
 import ./doubt { Doubt }
 import ./treatment { Cow, Treatment }
 
@@ -15,8 +15,11 @@ pub type Action = treated | released | held | amended | retracted
 pub type Change =
   | add(List<Treatment>)
   | revise(Number, Action, Treatment)
-  | log(List<Event>)
+  | collection_events(List<Event>)
   | amend_all(List<Entry>)
+
+// Stores have always had that case under this name.
+pub Change is Bytes { collection_events as "log" }
 
 // What one command recorded.
 pub data Commit { recorded: Moment, note: Text = "", change: Change }
@@ -28,11 +31,11 @@ pub data Version { recorded: Moment, note: Text, action: Action, treatment: Trea
 
 pub data Entry { number: Number, treatment: Treatment }
 
-// Treatment n's versions are `histories[n - 1]`, oldest first. `log` has what was done to
+// Treatment n's versions are `histories[n - 1]`, oldest first. `events` has what was done to
 // collections, also oldest first. `commits` is all that was applied.
 pub type Herd {
   pub readonly histories: List<List<Version>> = [],
-  pub readonly log: List<Logged> = [],
+  pub readonly events: List<RecordedEvent> = [],
   pub readonly last_recorded: Moment = Moment.epoch(),
   pub readonly commits: ProofOnly<List<Commit>> = proof_only([]),
 }
@@ -51,18 +54,19 @@ pub type Herd {
 
   claim every history in @histories { is_oldest_first(history) }
 
-  // The log has just the events that its commits record, in the same order.
-  claim @log == log_of(@commits)
-  claim every logged in @log { logged.recorded <= @last_recorded }
-  claim every j in 0..@log.size {
-    every i in 0..j { @log[i].recorded <= @log[j].recorded }
+  // It has just the events that its commits record, in the same order.
+  claim @events == all_events_in(@commits)
+  claim every row in @events { row.recorded <= @last_recorded }
+  claim every j in 0..@events.size {
+    every i in 0..j { @events[i].recorded <= @events[j].recorded }
   }
 
   // No method changes what was known at or before the last recording time.
   claim every method {
     every known: Moment {
       if known <= old @last_recorded {
-        knew_the_same(old self, self, known) and @logged(known) == (old self).logged(known)
+        knew_the_same(old self, self, known)
+          and @known_events(known) == (old self).known_events(known)
       }
     }
   }
@@ -139,7 +143,7 @@ spec fn records(commit: Commit, count: Int, number: Number, version: Version) ->
       version.action == :treated and treatments.get(number - count - 1) == version.treatment
     :revise(revised, action, treatment) =>
       number == revised and version.action == action and version.treatment == treatment
-    :log(_) => false
+    :collection_events(_) => false
     :amend_all(entries) =>
       version.action == :amended and entries.has(Entry { number, treatment: version.treatment })
   }
@@ -157,14 +161,14 @@ spec fn has_version(commits: [Commit], number: Number, version: Version) -> Bool
   has_version(earlier, number, version) or records(last, count_treatments(earlier), number, version)
 }
 
-spec fn logged_by(commit: Commit) -> [Logged] {
-  :log(events) = commit.change else return []
-  events.map(event => Logged { recorded: commit.recorded, note: commit.note, event })
+spec fn events_recorded_by(commit: Commit) -> [RecordedEvent] {
+  :collection_events(events) = commit.change else return []
+  events.map(event => RecordedEvent { recorded: commit.recorded, note: commit.note, event })
 }
 
-spec fn log_of(commits: [Commit]) -> [Logged] {
+spec fn all_events_in(commits: [Commit]) -> [RecordedEvent] {
   last = commits.last() else return []
-  log_of(commits[..commits.size - 1]) + logged_by(last)
+  all_events_in(commits[..commits.size - 1]) + events_recorded_by(last)
 }
 
 pub spec fn are_in_order(entries: [Entry], count: Int) -> Bool {
@@ -179,7 +183,7 @@ pub spec fn fits(change: Change, count: Int) -> Bool {
     :revise(number, _, _) => number <= count
     :amend_all(entries) => (every entry in entries { entry.number <= count })
       and every i in 1..entries.size { entries[i - 1].number < entries[i].number }
-    :add(_) | :log(_) => true
+    :add(_) | :collection_events(_) => true
   }
 }
 
@@ -187,7 +191,7 @@ spec fn corrects(change: Change, number: Number) -> Bool {
   match change {
     :revise(revised, _, _) => revised == number
     :amend_all(entries) => any entry in entries { entry.number == number }
-    :add(_) | :log(_) => false
+    :add(_) | :collection_events(_) => false
   }
 }
 
@@ -219,12 +223,12 @@ pub fn Herd.apply(edit self, commit: Commit) {
   }
 
   claim every known: Moment {
-    if known < commit.recorded { @logged(known) == (old self).logged(known) }
+    if known < commit.recorded { @known_events(known) == (old self).known_events(known) }
   }
 
   // Treatments and corrections leave the collections alone, and the other way round.
-  claim if succeeds { @log == old @log + logged_by(commit) }
-  claim if commit.change is :log(_) { @histories == old @histories }
+  claim if succeeds { @events == old @events + events_recorded_by(commit) }
+  claim if commit.change is :collection_events(_) { @histories == old @histories }
 
   // The history gains the commit's versions, with its time and its note, and loses none.
   claim if succeeds {
@@ -287,7 +291,8 @@ pub fn Herd.apply(edit self, commit: Commit) {
       if number > @histories.size { fail InvalidCommit.unknown_treatment }
       @histories[number - 1].push(Version { recorded, note, action, treatment })
     }
-    :log(events) => @log.append(events.map(event => Logged { recorded, note, event }))
+    :collection_events(events) =>
+      @events.append(events.map(event => RecordedEvent { recorded, note, event }))
     :amend_all(entries) => {
       check_numbers(entries, @histories.size)
       add_amendments(edit @histories, entries, recorded, note)
@@ -571,15 +576,15 @@ pub fn Herd.withheld_then(self, times: [Moment]) -> Map<Moment, Set<Cow>> {
 }
 
 // What had been recorded of collections by that time, oldest first.
-pub fn Herd.logged(self, known: Moment) -> [Logged] {
-  claim result.is_prefix_of(@log)
-  claim every i, logged in @log { (i < result.size) == (logged.recorded <= known) }
+pub fn Herd.known_events(self, known: Moment) -> [RecordedEvent] {
+  claim result.is_prefix_of(@events)
+  claim every i, row in @events { (i < result.size) == (row.recorded <= known) }
 
-  @log[..@log.partition_point(logged => logged.recorded <= known)]
+  @events[..@events.partition_point(row => row.recorded <= known)]
 }
 
 pub fn Herd.collections(self, known: Moment) -> Collections {
-  collection.replay(@logged(known), _ => true)
+  collection.from_history(@known_events(known), _ => true)
 }
 
 // The doubts about these collections, from the treatments as they were known at that time.
@@ -589,7 +594,7 @@ pub fn Herd.doubts_in(self, collections: Collections, known: Moment) -> List<Dou
 
 // Whether the records at that time withheld the cow at a collection that she wasn't kept out of.
 pub spec fn Herd.is_doubt(self, doubt: Doubt, known: Moment) -> Bool {
-  log = @logged(known)
+  events = @known_events(known)
   settlement = Settlement {
     number: doubt.number,
     cow: doubt.dose.cow,
@@ -599,10 +604,10 @@ pub spec fn Herd.is_doubt(self, doubt: Doubt, known: Moment) -> Bool {
   @treatment(doubt.number, known) is some(treatment)
     and treatment.dose == doubt.dose
     and treatment.withholds(doubt.collection)
-    and collection.was_collected(log, doubt.collection)
-    and not collection.was_cancelled(log, doubt.collection)
-    and not collection.was_kept_out(log, doubt.collection, doubt.dose.cow)
-    and doubt.is_settled == collection.was_settled(log, doubt.collection, settlement)
+    and collection.was_collected(events, doubt.collection)
+    and not collection.was_cancelled(events, doubt.collection)
+    and not collection.was_kept_out(events, doubt.collection, doubt.dose.cow)
+    and doubt.is_settled == collection.was_settled(events, doubt.collection, settlement)
 }
 
 pub fn Herd.doubts(self, known: Moment) -> List<Doubt> {
@@ -614,13 +619,13 @@ pub fn Herd.doubts(self, known: Moment) -> List<Doubt> {
 // Those of the times that had been collected by `known`.
 pub fn Herd.collections_at(self, times: [Moment], known: Moment) -> Collections {
   claim every time: Moment {
-    result.has(time) == (times.has(time) and collection.was_collected(@logged(known), time))
+    result.has(time) == (times.has(time) and collection.was_collected(@known_events(known), time))
   }
 
-  claim every time, found in result { found.agrees_with(@logged(known), time) }
+  claim every time, found in result { found.agrees_with(@known_events(known), time) }
 
   named = Set.of(times)
-  collection.replay(@logged(known), time => named.has(time))
+  collection.from_history(@known_events(known), time => named.has(time))
 }
 
 // The doubts that were open at those collections.
@@ -646,7 +651,7 @@ pub proof fn no_treatment_is_missed(herd: Herd, time: Moment, known: Moment, ent
 
   dose = entry.treatment.dose
   settlement = Settlement { number: entry.number, cow: dose.cow, medicine: dose.medicine }
-  is_settled = collection.was_settled(herd.logged(known), time, settlement)
+  is_settled = collection.was_settled(herd.known_events(known), time, settlement)
   prove if herd.collections(known).get(time) is some(shown)
       and not shown.is_cancelled
       and not shown.out.has(dose.cow) {
@@ -675,9 +680,9 @@ pub proof fn same_answers(a: Herd, b: Herd, known: Moment, cow: Cow?, collection
   same_rows(a.history(cow, known), b.history(cow, known))
 }
 
-// The same goes for collections and doubts, if the two herds had also logged the same.
+// The same goes for collections and doubts, if the two herds also knew of the same events.
 pub proof fn same_doubts(a: Herd, b: Herd, known: Moment) {
-  require knew_the_same(a, b, known), a.logged(known) == b.logged(known)
+  require knew_the_same(a, b, known), a.known_events(known) == b.known_events(known)
   claim identical(a.collections(known), b.collections(known))
   claim a.doubts(known) == b.doubts(known)
 

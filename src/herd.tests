@@ -81,12 +81,12 @@ test "recording times go forward even if the clock goes back" {
   expect treated_twice().next_recorded(hour(3)) == hour(48) + 1us
 }
 
-test "a collection is logged without touching the treatments or what was known earlier" {
+test "a collection is recorded without touching the treatments or what was known earlier" {
   var herd = treated_twice()
   event = Event { collection: hour(30), update: :collect(:collected, ["17", "4"], []) }
   mended = Event { ..event, update: :collect(:corrected, ["9"], ["4"]) }
-  herd.apply(Commit { recorded: hour(50), change: :log([event]) })
-  herd.apply(Commit { recorded: hour(60), change: :log([mended]) })
+  herd.apply(Commit { recorded: hour(50), change: :collection_events([event]) })
+  herd.apply(Commit { recorded: hour(60), change: :collection_events([mended]) })
 
   expect herd.histories == treated_twice().histories
   expect herd.collections(hour(50) - 1us).is_empty()

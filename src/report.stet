@@ -1,7 +1,7 @@
 // The tables that the commands print.
 import unicode
 import zone { Zone }
-import ./collection { Collections, Logged, Update }
+import ./collection { Collections, RecordedEvent, Update }
 import ./doubt { Doubt }
 import ./herd { Entry, Number, Version }
 import ./notation { format_time }
@@ -96,12 +96,12 @@ pub fn collections(by_time: Collections, found: [Doubt], local: Zone) -> Text {
 }
 
 // CHANGE comes last, since it can be very long, and the last column isn't padded.
-pub fn log(records: [Logged], local: Zone) -> Text {
+pub fn collection_history(records: [RecordedEvent], local: Zone) -> Text {
   summary = "{records.size.with_noun("record", "records")}.\n"
   if records.is_empty() { return summary }
 
   var rows: List<List<Text>> = [["RECORDED", "ACTION", "COLLECTION", "NOTE", "CHANGE"]]
-  for Logged { recorded, note, event } in records {
+  for RecordedEvent { recorded, note, event } in records {
     (action, change) = describe_update(event.update)
     rows.push([
       format_time(recorded, local),

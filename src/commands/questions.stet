@@ -120,7 +120,9 @@ pub fn Farm.collections(self, options: Listing) -> Text {
     any Farm.open(_, _) returned (herd, cutoff) {
       @is_cutoff(cutoff, options.known, herd)
         and if options.history {
-          any report.log(records, _) returned _ { records == herd.logged(cutoff) }
+          any report.collection_history(records, _) returned _ {
+            records == herd.known_events(cutoff)
+          }
         } else {
           any report.collections(shown, doubts, _) returned _ {
             identical(shown, herd.collections(cutoff)) and doubts == herd.doubts(cutoff)
@@ -130,7 +132,9 @@ pub fn Farm.collections(self, options: Listing) -> Text {
   }
 
   (herd, cutoff) = @open(@read_known(options.known))
-  if options.history { return report.log(herd.logged(cutoff), @local) }
+  if options.history {
+    return report.collection_history(herd.known_events(cutoff), @local)
+  }
 
   collections = herd.collections(cutoff)
   "{collections.size.with_noun("collection", "collections")}.\n"
