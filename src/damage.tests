@@ -14,7 +14,7 @@ test "a head is outdated once two whole records follow it" (first: List<u8>, sec
 
 type Few = List<List<u8>> where it.size <= 2
 
-// Earlier releases wrote no seals, so either of the two may be empty or not.
+// Older programs wrote no seals, so either of the two may be empty or not.
 test "a head that two records follow is outdated, whichever byte is damaged" (
   before: Few,
   first: List<u8>,

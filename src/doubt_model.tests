@@ -1,4 +1,4 @@
-// A model of collections and doubts, from the words of the ticket that asked for them. Like the
+// A model of collections and doubts, from their rules in README.md and NOTES.md. Like the
 // model of treatments that it builds on, it shares no code with the commands.
 import ./model { Model, Step, Tag, Withholding, shown, typed }
 

@@ -12,7 +12,7 @@ pub type Number = Int where it >= 1
 
 pub type Action = treated | released | held | amended | retracted
 
-// A change holds the treatment as it turned out, and not the request. So a later release with other
+// A change holds the treatment as it turned out, and not the request. So a newer program with other
 // rules for corrections still gives the same answers about the past.
 pub type Change =
   | add(List<Treatment>)

@@ -1,7 +1,5 @@
-import ./period { Span }
+import ./period { Span, hour }
 import ./treatment { Dose }
-
-fn hour(n: Int) -> Moment { Moment.epoch() + 1h * n }
 
 fn dosed(cow: Cow, given: Int, hours: treatment.Hours) -> Treatment {
   Treatment.new(Dose { cow, medicine: "penicillin", given: hour(given), hours })

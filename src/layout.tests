@@ -57,11 +57,11 @@ test "a record that the reader rejects can be reported by its offset" {
   expect offset_after(head.records(log)[..1]) == 15
 }
 
-// The first release wrote these, and farms have stores like them. Never write them afresh.
+// The first program wrote these, and farms have stores like them. Never write them afresh.
 const first_log: [u8] = embed "first_release/herd.log"
 const first_head: [u8] = embed "first_release/herd.head"
 
-test "records are framed byte for byte as the first release framed them" {
+test "records are framed byte for byte as the first program framed them" {
   head = Head { size: 717, checksum: 0xf0d3_24a6 }
   expect Head.decode(first_head) == head and head.encode() == first_head
 

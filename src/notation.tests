@@ -52,23 +52,14 @@ test "a cow's tag is the same in any case" {
 test "no character that can't be seen makes a cow of its own" {
   for code in 0..=0x10_ffff {
     char = Char.of(u32(code)) else continue
+
+    // It's unseen if Unicode says so, or if it would be in a medicine's name.
     is_unseen = char.is_space()
       or unicode.is_default_ignorable(char)
       or unicode.category(char) is :control | :format
+      or spelling.is_blank("{char}")
     if not is_unseen { continue }
 
-    for text in ["{char}17", "1{char}7", "17{char}"] {
-      expect parse_cow(text) is none | some("17") | some("1 7")
-    }
-
-    expect parse_cow("{char}") is none
-  }
-}
-
-test "whatever can't be seen in a medicine's name makes no cow of its own either" {
-  for code in 0..=0x10_ffff {
-    char = Char.of(u32(code)) else continue
-    if not spelling.is_blank("{char}") { continue }
     for text in ["{char}17", "17{char}"] { expect parse_cow(text) is none | some("17") }
     expect parse_cow("1{char}7") is none | some("1 7")
     expect parse_cow("{char}") is none

@@ -1,5 +1,5 @@
-fn hour(n: Int) -> Moment { Moment.epoch() + 1h * n }
-fn span(start: Int, end: Int) -> Span { Span { start: hour(start), end: hour(end) } }
+pub fn hour(n: Int) -> Moment { Moment.epoch() + 1h * n }
+pub fn span(start: Int, end: Int) -> Span { Span { start: hour(start), end: hour(end) } }
 
 test "a period covers its start and not its end" {
   period = Period.between(hour(2), hour(5))

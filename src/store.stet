@@ -33,7 +33,7 @@ const max_clock_lag = 60s
 pub data Snapshot { herd: Herd, now: Moment }
 
 // `is_sealed` is false if the last commit has no seal, because its command was stopped just before
-// that, or was an earlier release's.
+// that, or was an older program's.
 pub data Stored { herd: Herd, head: Head, is_sealed: Bool }
 
 // A seal is a record with nothing in it. Every other record is a commit.

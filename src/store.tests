@@ -10,7 +10,7 @@ fn dosing(cow: treatment.Cow) -> Change {
 
 fn treat(cow: treatment.Cow) { _ = change("farm", "", false, _ => dosing(cow)) }
 
-// Does what an earlier release's command did, or one that was killed before its seal.
+// Does what an older program's command did, or one that was killed before its seal.
 fn commit_unsealed(cow: treatment.Cow) {
   Stored { herd, head, .. } = load("farm")
   commit = Commit { recorded: herd.next_recorded(Clock.now()), change: dosing(cow) }
@@ -95,7 +95,7 @@ test "no damaged byte in a real log gets an answer from a head that lacks a conf
   log: List<u8> = each(io.read("farm/herd.log"), copy first_log, copy sealed_log)
   heads = heads_of(log)
 
-  // The last but one lacks only a seal, or an earlier release's last commit.
+  // The last but one lacks only a seal, or an older program's last commit.
   for head in heads[..heads.size - 2] {
     expect replay(head, log[..log.size - 1]) fails StoreError.old_head(_)
     for at in 0..log.size {

@@ -18,7 +18,7 @@ pub fn Dose.period(self) -> Period {
 }
 
 // `period` begins as the dose's own, and differs from it once a part has been corrected. `held` is
-// the part of it that's on hold, whether or not the dose covers that too. Earlier releases didn't
+// the part of it that's on hold, whether or not the dose covers that too. Older programs didn't
 // save `held`, so their holds only show in the period.
 pub data Treatment {
   dose: Dose,
@@ -192,13 +192,13 @@ fn Treatment.amended(self, amendment: Amendment) -> Treatment {
   if amendment.reset { return Treatment.new(dose) }
   if amendment.given is none and amendment.hours is none { return Treatment { ..self, dose } }
 
-  // An earlier release could leave a hole in the new period, and dropping an earlier hold could
-  // clear her too soon. Only the farmer can say which is right.
+  // Keeping the farmer's release could leave a hole in the new period, and dropping a hold
+  // could clear her too soon. Only the farmer can say which is right.
   if not @is_as_entered() or not @held.is_empty() { fail Refusal.needs_reset }
   Treatment.new(dose)
 }
 
-// Whether its record shows a hold on that moment, as this release or an earlier one saved it.
+// Whether its record shows a hold on that moment, as this program or an older one saved it.
 spec fn Treatment.shows_hold(self, at: Moment) -> Bool {
   @held.covers(at)
     or (@period.covers(at) and not @dose.given <= at < @dose.given + 1h * @dose.hours)

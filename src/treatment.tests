@@ -1,5 +1,4 @@
-fn hour(n: Int) -> Moment { Moment.epoch() + 1h * n }
-fn span(start: Int, end: Int) -> Span { Span { start: hour(start), end: hour(end) } }
+import ./period { hour, span }
 
 fn penicillin(hours: Hours = 96) -> Treatment {
   Treatment.new(Dose { cow: "17", medicine: "penicillin", given: hour(0), hours })
