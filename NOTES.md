@@ -62,9 +62,6 @@
   zero-width space, so it doesn't part two words. For `relabel`, an accented letter matches whether it
   was typed as one character or two.
 - For `treat` and for a settlement, any other spelling is another medicine.
-- An older store's tag that's now refused, or medicine with nothing visible, is still shown. But no
-  option can name it until `amend` has mended it, and a collection that has such a tag on record as
-  kept out keeps it.
 
 **Collections and doubts**
 - Two ways of writing one moment are one collection, and naming a time or a cow twice is the same as

@@ -1,26 +1,57 @@
 # herd
 
-A store for a dairy's treatment records. It knows when each cow's milk had to be kept out of the
-tank, and also when that was recorded, so a correction never erases what was known earlier.
+After a cow is given medicine, her milk has to be kept out of the tank for a withholding period.
+`herd` records those treatments and periods, and tells you which cows were withheld from a milk
+collection. It also keeps when each thing was recorded, so a correction never erases what was known
+earlier.
 
-Build it with `stet build -o tmp/herd`, and put tmp/herd on your PATH. The first argument is always
-the store's folder.
+## An example
+Build the program with `stet build -o tmp/herd`, and put the folder tmp on your PATH. The answers
+below are from a machine on UTC. Yours will have your own time zone and recording times.
 
+Create a store in the folder `demo`, and record that cow 17 had penicillin, with a period of four days.
 ```sh
-herd farm init
-herd farm treat 17 42 --medicine penicillin --given 2027-01-02T08:00 --withhold 4d  # treatments 1, 2
-herd farm treat 17 --medicine meloxicam --given 2027-01-03T08:00 --withhold 120h    # treatment 3
-before=$(date +%FT%T.%6N%:z)
-
-# Take a day out of the middle of treatment 2's period, and end treatment 1's early.
-herd farm release 2 --from 2027-01-04T00:00 --until 2027-01-05T00:00
-herd farm release 1 --from 2027-01-04T00:00 --note "the label says 40 hours"
-
-herd farm withheld 2027-01-04T06:00                    # 17, who is still under treatment 3
-herd farm withheld 2027-01-04T06:00 --known "$before"  # 17 and 42, as known before the corrections
-herd farm withheld 2027-01-04T06:00 --known then       # nobody: none of it was recorded that morning
-herd farm history --cow 17
+herd demo init
+herd demo treat 17 --medicine penicillin --given 2027-01-02T08:00 --withhold 4d
 ```
+```text
+Created an empty store.
+Recorded at 2027-01-06T09:00:05.118204+00:00.
+TREATMENT  COW  MEDICINE    GIVEN                   LENGTH  WITHHELD
+1          17   penicillin  2027-01-02T08:00+00:00  96h     2027-01-02T08:00+00:00 to 2027-01-06T08:00+00:00
+```
+
+Her period should have ended after two days. Note the time, and then correct treatment 1.
+```sh
+before=$(date +%FT%T.%6N%:z)
+herd demo release 1 --from 2027-01-04T08:00 --note "the vet says two days"
+```
+```text
+Recorded at 2027-01-06T09:01:30.527731+00:00.
+TREATMENT  COW  MEDICINE    GIVEN                   LENGTH  WITHHELD
+1          17   penicillin  2027-01-02T08:00+00:00  96h     2027-01-02T08:00+00:00 to 2027-01-04T08:00+00:00
+```
+
+Ask who was withheld on the morning of January 5, as known before the correction and as known now.
+```sh
+herd demo withheld 2027-01-05T06:00 --known "$before"
+herd demo withheld 2027-01-05T06:00
+```
+```text
+1 cow withheld at 2027-01-05T06:00+00:00, as known at 2027-01-06T09:01:12.904316+00:00.
+TREATMENT  COW  MEDICINE    GIVEN                   LENGTH  WITHHELD
+1          17   penicillin  2027-01-02T08:00+00:00  96h     2027-01-02T08:00+00:00 to 2027-01-06T08:00+00:00
+0 cows withheld at 2027-01-05T06:00+00:00, as known now.
+```
+
+## Everyday use
+A cow is withheld whenever any of her periods covers the collection. **On a boundary,** a collection
+at the very start of a period is withheld, and one at its very end isn't. A record counts as known
+from the very moment that it's recorded. `--known then` asks what was known at the collection itself,
+and you can give any other time of that morning instead.
+
+The first argument is always the store's folder, which is `farm` from here on. One of these commands
+follows it.
 
 | Command | What it does |
 |-|-|
@@ -47,9 +78,16 @@ is local unless it ends with `Z` or an offset, and a LENGTH is written as `96h`,
 option nor its value is refused, so write `4d12h` and `'Pen Strep'`. A tag may have spaces inside it,
 as in `'UK 9'`, but no command takes one with a comma.
 
-**Time on hold** stays withheld until a release takes it out, `--reset` discards it or the treatment
-is retracted. Earlier releases only kept the part of a hold that lay outside the dose's own period,
-and that's still protected. To protect the rest of such a hold, enter it again.
+The exit code is 1 for a change that's refused, as when `settle` or `cancel` names a time that was
+never collected, or `relabel` selects nothing. It's 2 for a bad argument, and 3 if the store is
+missing or damaged, or a read or a write fails.
+
+## Correcting treatments
+**Time on hold** stays withheld until a release takes it out, `amend --reset` discards it or the
+treatment is retracted.
+
+**After `amend --cow`,** enter the first cow's dose again if she had one too. A dose that matches one
+on record is that treatment, so hers was never recorded apart from the one that has moved.
 
 **`relabel` mends a misread label.** It prints every treatment that it selects. One that already has
 the length is left alone. Each of the others is `amended` in the history, and then withholds for all
@@ -63,24 +101,8 @@ Each treatment keeps its own spelling. **Other spellings are other medicines:** 
 match `Pen-Strep`, `PenStrep`, `Pén Strep`, or a name with a look-alike letter from another alphabet.
 So look in `list` for those, and relabel each. No command takes a `--medicine` with nothing visible.
 
-**After `amend --cow`,** enter the first cow's dose again if she had one too. A dose that matches one
-on record is that treatment, so hers was never recorded apart from the one that has moved.
-
-**On a boundary,** a collection at the very start of a period is withheld, and one at its very end
-isn't. A record counts as known from the very moment that it's recorded.
-
-**While the clock is more than 60 seconds behind the last record,** a command that would record
-something is refused. With `--despite-clock` it's recorded anyway, with a warning, and stamped just
-after the last record. That can change what `--known` says of any time since then. There are two
-limits:
-- A clock that's set back, but not behind the last record, goes unnoticed.
-- Records that are forced after one stamped in the future count as known only from then.
-
-The exit code is 1 for a change that's refused, as when `settle` or `cancel` names a time that was
-never collected, or `relabel` selects nothing. It's 2 for a bad argument, and 3 if the store is
-missing or damaged, or a read or a write fails.
-
 ## Collections and doubts
+If you record each collection, `herd` tells you when treated milk may have gone into one.
 ```sh
 herd farm collect 2027-01-03T06:00 2027-01-04T06:00 --out 17
 herd farm treat 9 --medicine penicillin --given 2027-01-02T08:00 --withhold 4d  # entered late, so it warns
@@ -109,32 +131,13 @@ returns. So a new treatment, cow or medicine is open, and a new time or length i
 `collected`, `corrected`, `restored`, `settled` or `cancelled`, and its CHANGE names the cows that
 were kept out or milked in, or the doubts that were settled.
 
-## The files
-`herd.log` has a checksummed record for each commit, and `herd.head` says where the committed part
-ends. A commit is added to the log and synced, and takes effect when a rename replaces the head.
-src/layout.stet describes the bytes.
-
-Before a change is confirmed, a *seal* is committed after it, which is an empty record. That's how a
-head from before a confirmed change is told from a command that was killed.
-**A store with such a head is refused as damaged** (exit 3), and no command writes to it. That's so
-even if any one byte of the log has changed too, or it has lost its last byte. **Heavier damage under
-an old head may look just like a kill or a power cut,** as when two bytes are lost or a block is
-zeroed. The commits after that head are then ignored, and the next change erases them. So never
-restore a head without its log.
-
-Earlier releases wrote no seals, so **the last commit that one of them made isn't protected.** With
-the head from just before it, it looks unfinished, and is ignored and then cut off. So is a commit
-whose command was stopped before its seal, and so never confirmed it. The next change that succeeds
-protects either, even if it records nothing. After that, releases from before seals can't open the
-store. Once it has a collection, nor can any release from before collections, and the same goes for
-a `relabel`.
-
-There's no index on disk. Each command checks the whole log, and indexes its versions by treatment in
-memory. With 200,000 treatments (a 13 MB log), `withheld` or a correction takes about 0.1 s and 85 MB.
-With 20 years of daily collections too, each command takes under a second and 300 MB. If nearly every
-treatment is in doubt, listing or settling all 800,000 doubts takes up to 1.5 s and 500 MB.
-Relabeling all 200,000 takes 0.5 to 1 s and 180 to 400 MB, however many doubts it opens. It adds as
-many versions to the log, so later commands have more to read.
+## A clock that's behind
+**While the clock is more than 60 seconds behind the last record,** a command that would record
+something is refused. With `--despite-clock` it's recorded anyway, with a warning, and stamped just
+after the last record. That can change what `--known` says of any time since then. There are two
+limits:
+- A clock that's set back, but not behind the last record, goes unnoticed.
+- Records that are forced after one stamped in the future count as known only from then.
 
 ## Backups
 Run these from the folder that holds `farm`. The first saves the store as `backup.tar`, and is safe to
@@ -163,12 +166,58 @@ tar -tf backup.tar > /dev/null && mkdir -p farm && flock farm/ sh -ec '
 ```
 
 If you copy a store in some other way, keep its two files together. A copy that was made without the
-lock may be refused. A `backup` folder from `cp -r farm backup` has only the first backup at its top,
-and the latest in `backup/farm`.
+lock may be refused.
+
+## The files
+`herd.log` has a checksummed record for each commit, and `herd.head` says where the committed part
+ends. A commit is added to the log and synced, and takes effect when a rename replaces the head.
+src/layout.stet describes the bytes.
+
+Before a change is confirmed, a *seal* is committed after it, which is an empty record. That's how a
+head from before a confirmed change is told from a command that was killed.
+**A store with such a head is refused as damaged** (exit 3), and no command writes to it. That's so
+even if any one byte of the log has changed too, or it has lost its last byte. **Heavier damage under
+an old head may look just like a kill or a power cut,** as when two bytes are lost or a block is
+zeroed. The commits after that head are then ignored, and the next change erases them. So never
+restore a head without its log.
+
+A commit whose command was stopped before its seal was never confirmed. With the head from just before
+it, it's ignored and then cut off. The next change that succeeds seals it, even if it records nothing.
+
+There's no index on disk. Each command checks the whole log, and indexes its versions by treatment in
+memory. With 200,000 treatments (a 13 MB log), `withheld` or a correction takes about 0.1 s and 85 MB.
+With 20 years of daily collections too, each command takes under a second and 300 MB. If nearly every
+treatment is in doubt, listing or settling all 800,000 doubts takes up to 1.5 s and 500 MB.
+Relabeling all 200,000 takes 0.5 to 1 s and 180 to 400 MB, however many doubts it opens. It adds as
+many versions to the log, so later commands have more to read.
+
+## Older stores
+A store that an older program wrote still opens, gives the same answers and can be added to. If yours
+has only been used with today's `herd`, you can skip this section.
+
+**Older programs saved only the part of a hold that lay outside the dose's own period.** That part is
+still protected, but a shorter length can clear the rest with no warning, and the proofs don't cover
+it. To protect all of such a hold, enter it again.
+
+Older programs wrote no seals, so **the last commit that one of them made isn't protected.** With the
+head from just before it, it looks unfinished, and is ignored and then cut off. The next change that
+succeeds protects it, even if it records nothing.
+
+**You may not be able to go back to an older program.** After that change, programs from before seals
+can't open the store. Once it has a collection, nor can any program from before collections, and the
+same goes for a `relabel`.
+
+**An older store may have a tag that's now refused,** or a medicine with nothing visible. `withheld`
+and `list` still show the treatment, but `--cow` or `relabel` can't name it until `amend --cow` or
+`amend --medicine` has mended it. A collection that has such a tag on record as kept out keeps it,
+since `--in` can't name it.
+
+If you used to back up with `cp -r farm backup`, that folder has only the first backup at its top, and
+the latest in `backup/farm`.
 
 ## What's proved
-These hold for any records and times. They say nothing of a run that panics, is killed or runs out of
-memory.
+`stet prove` proves the rules below for any records and times. They say nothing of a run that panics,
+is killed or runs out of memory.
 
 They cover the rows that a question *finds*, and the change that a command *plans* to record. Reading
 what you typed, saving every change that was planned and printing the answer are only tested. So is
@@ -212,9 +261,6 @@ bad arguments, the clock and trouble with the store.
   time on hold, and at no other time. A longer length clears no milk.
 - No command records any change but those, and the ones to collections below.
 
-Early releases saved only the part of a hold that lay outside the dose's own period. These rules
-protect just that part of such a hold, and a shorter length can clear the rest with no warning.
-
 **Collections and doubts**
 - `doubts` finds a treatment at a collection exactly when, as known at the time asked about, it
   withholds then, the collection is recorded and not cancelled, and its cow wasn't kept out. The doubt
@@ -246,32 +292,34 @@ protect just that part of such a hold, and a shorter length can clear the rest w
   added to the log and synced it.
 
 ## What's only tested
-- That the disk keeps what was written, so that commits survive whole or leave no trace. A simulation
+Tests check each of these on many cases, but nothing proves them.
+- The disk keeps what was written, so that commits survive whole or leave no trace. A simulation
   tries kills, power cuts and disk errors at the file operations of each command that writes, and a
   script kills the real program. Both check the history and earlier answers as well as today's list.
   Another script does the same to `collect` and `settle`, and checks their history and the doubts. A
   third kills `relabel`, and checks that each one changed all of its treatments or none.
-- That what a kill or a power cut leaves isn't taken for a second record, and so still opens. That
-  rests on checksums, so it could be refused by a very rare coincidence.
-- That an old head is still refused after those faults, and that the store is then left as it is.
-- That commands which run at once lose nothing, and that an answer about the past stands while a
-  commit is on its way. The proofs don't cover the lock, or a clock that's set back.
-- That only `--despite-clock` forces a commit, and that the clock stops no question, and no command
-  that records nothing.
-- That damage to the head, or to the part of the log that it commits, changes a checksum, and that
-  every command then exits with 3. The checksums are checked on every run.
-- The commands to back up and restore, which a script runs as they're printed above. It stops them at
-  each step, but doesn't cut the power.
-- That old stores stay readable. The tests open those in src/first_release, src/sealed_release and
+- What a kill or a power cut leaves isn't taken for a second record, and so still opens. That rests
+  on checksums, so it could be refused by a very rare coincidence.
+- An old head is still refused after those faults, and the store is then left as it is.
+- Commands that run at once lose nothing, and an answer about the past stands while a commit is on its
+  way. The proofs don't cover the lock, or a clock that's set back.
+- Only `--despite-clock` forces a commit. The clock stops no question, and no command that records
+  nothing.
+- Damage to the head, or to the part of the log that it commits, changes a checksum, and every command
+  then exits with 3. The checksums are checked on every run.
+- Scripts run the first example, and the commands to back up and restore, as they're printed above.
+  Backing up and restoring are stopped at each step, but the power isn't cut.
+- Older stores stay readable. The tests open those in src/first_release, src/sealed_release and
   src/relabel_release, which must never be written afresh.
-- That a hold records nothing when earlier holds cover all of it, and nor does a release outside the
+- A hold records nothing when earlier holds cover all of it, and nor does a release outside the
   period.
-- Reading arguments, times and tags, turning them into a dose, a correction or a selection, refusing a
-  period that ends too late, committing every change that was planned, the word in the history's
-  ACTION column, and printing. A model of the spec, in src/model.tests, checks `withheld`, `list` and
-  `history` from end to end, after every kind of change and as known at each step.
-- The warning about doubts, the order and the counts in `doubts` and `collections`, that no doubt is
-  listed twice, and the rows that `collect`, `settle` and `cancel` print. So is that `collect` refuses
+- Arguments, times and tags are read rightly, and become the right dose, correction or selection. A
+  period that ends too late is refused, every change that was planned is committed, and the answer is
+  printed rightly, including the word in the history's ACTION column. A model of the spec, in
+  src/model.tests, checks `withheld`, `list` and `history` from end to end, after every kind of change
+  and as known at each step.
+- The warning about doubts is right, as are the order and the counts in `doubts` and `collections`,
+  and the rows that `collect`, `settle` and `cancel` print. No doubt is listed twice. `collect` refuses
   a time that hasn't come, and records nothing if nothing would change. A second model, in
   src/doubt_model.tests, checks these from end to end. The wording of `collections --history` has a
   test of its own.
