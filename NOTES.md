@@ -66,8 +66,7 @@
 **Collections and doubts**
 - Two ways of writing one moment are one collection, and naming a time or a cow twice is the same as
   naming it once.
-- `--out` and `--in` apply to every collection that the command names. A cow in either needn't have
-  had a treatment.
+- A cow in `--out` or `--in` needn't have had a treatment.
 - A cancelled collection has no open doubts, so settling it, or cancelling it again, records nothing
   and succeeds.
 - `settle` prints only the doubts that it has just settled, so it prints no table if none was open.
@@ -77,6 +76,4 @@
   open already, or that returns settled, gives no warning. Nor does `collect`, whose rows show them.
 
 **Damage**
-- A damaged store is never repaired or written to, and has to be restored from a backup. If a
-  backup is refused because its head was copied before its log, cut the backup's log to the size in
-  the message. That discards the later records, so don't do it to the store's own log.
+- A damaged store is never repaired or written to, and has to be restored from a backup.

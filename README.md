@@ -131,6 +131,28 @@ returns. So a new treatment, cow or medicine is open, and a new time or length i
 `collected`, `corrected`, `restored`, `settled` or `cancelled`, and its CHANGE names the cows that
 were kept out or milked in, or the doubts that were settled.
 
+## Limits that can hurt
+- **Only the printed table shows some slips, so read it.** A tag typed in place of a treatment's number
+  can correct another cow, and a retraction can't be undone. Last year's date leaves her clear today,
+  and isn't warned of as a future one is. A mistyped `--in`, such as 017 for 17, succeeds and leaves
+  her on record as kept out, so her milk is never in doubt.
+- **`--out` and `--in` apply to every collection named.** `collect A --out 17 B --out 42` keeps both
+  cows out of both, so enter those collections one at a time.
+- **`settle` covers doubts that you haven't yet seen,** if a treatment was entered since you ran
+  `doubts`. It prints them, but nothing undoes a settlement.
+- **No command shows which time is on hold inside a dose's own period.** So you can't see what
+  `--reset` would discard, or what `relabel` would keep, unless you put the times in the hold's note.
+- **A very large store can be slow or hungry for memory.** These were seen with 200,000 treatments and
+  20 years of collections:
+  - Millions of doubts need gigabytes. After a relabel to 30d, `doubts` took 11 s and 5 GB, and after
+    one to 96d it passed 10 GB. Relabeling back still took a second.
+  - Questions that overlap keep a change waiting. With `withheld` running in three or four loops,
+    `treat` waited up to 11 s, and with six it waited until they stopped.
+  - A long note on a large `relabel` costs memory for good. With a 5 KB note, later commands took
+    1.1 GB in place of 160 MB.
+  - One collection with the whole herd out widens every row of `collections`. With 10,000 cows out,
+    it printed 430 MB.
+
 ## A clock that's behind
 **While the clock is more than 60 seconds behind the last record,** a command that would record
 something is refused. With `--despite-clock` it's recorded anyway, with a warning, and stamped just
@@ -166,7 +188,10 @@ tar -tf backup.tar > /dev/null && mkdir -p farm && flock farm/ sh -ec '
 ```
 
 If you copy a store in some other way, keep its two files together. A copy that was made without the
-lock may be refused.
+lock may be refused. If that's because its head was copied before its log, cut the backup's log to the
+size in the message. That discards the later records, so don't do it to the store's own log.
+**Never cut the log of a backup made with hard links,** as by `cp -al`. It's the same file as the
+store's log, so you would cut that too.
 
 ## The files
 `herd.log` has a checksummed record for each commit, and `herd.head` says where the committed part
