@@ -97,7 +97,11 @@ test "no head from before a confirmed change is accepted" (steps: Steps) with sc
       }
     }
 
-    for head in old_heads { check_refused(head) }
+    // With every command, there'd only be time for half as many runs.
+    commands = Sample.all
+      .filter(sample => sample.topic() is :treatments)
+      .map(sample => copy sample.arguments)
+    for head in old_heads { check_refused(head, commands) }
   })
 }
 

@@ -67,7 +67,7 @@ pub fn check_damage_reported(command: Str) {
 }
 
 // Puts back a head that lacks a confirmed record. No command may answer from it, or write.
-pub fn check_refused(old_head: [u8]) {
+pub fn check_refused(old_head: [u8], commands: List<Text> = every_command()) {
   write_file("farm/herd.head", old_head)
-  for command in every_command() { check_damage_reported(command) }
+  for command in commands { check_damage_reported(command) }
 }
